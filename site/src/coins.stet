@@ -1,0 +1,74 @@
+// Turns what a class typed into coins, and draws the page's own batch.
+import random
+import unicode
+
+// More digits than this won't fit on a coin, and more coins than this won't fit in the trays.
+pub const max_digits = 6
+pub const max_coins = 1000
+
+// A coin is the text that was typed and not its value, so 7, 07 and 007 are three different coins.
+pub type Coin = Text where is_number(it)
+
+pub fn is_number(word: Str) -> Bool {
+  1 <= word.size <= max_digits and word.bytes.all(byte => byte is '0'..='9')
+}
+
+// `left_over` counts the numbers that came after the batch was full.
+pub data Reading { coins: List<Coin> = [], set_aside: List<Text> = [], left_over: Int = 0 }
+
+pub fn read_numbers(text: Str) -> Reading { mint(words_in(text)) }
+
+fn mint(words: [Text]) -> Reading {
+  // The coins are the numbers, exactly as they were typed and in the same order.
+  claim result.coins == words.filter(word => is_number(word)).first_items(max_coins)
+  claim result.set_aside == words.filter(word => not is_number(word))
+
+  // Nothing goes missing without being reported.
+  claim result.coins.size + result.set_aside.size + result.left_over == words.size
+
+  var coins = List<Coin>(), set_aside = List<Text>()
+  for word in words {
+    if is_number(word) { coins.push(word) } else { set_aside.push(word) }
+  }
+
+  left_over = max(coins.size - max_coins, 0)
+  coins.truncate(coins.size - left_over)
+  Reading { coins, set_aside, left_over }
+}
+
+fn words_in(text: Str) -> List<Text> {
+  var spaced = ""
+  for char in text.chars {
+    spaced.push_char(if is_separator(char) { ' ' } else { char })
+  }
+
+  spaced.words().list().map(word => "{word}")
+}
+
+// Text from a chat or a document often has unusual spaces and invisible marks between its numbers.
+fn is_separator(char: Char) -> Bool {
+  char is ',' | ';' | '，' | '、'
+    or unicode.trim("{char}").is_empty()
+    or unicode.is_default_ignorable(char)
+}
+
+// Draws a batch of random digits. Each coin is as long as its twin in `coins`, so that chance
+// predicts the same for both batches.
+pub fn draw_like(coins: [Coin], seed: Int) -> List<Coin> {
+  claim result.size == coins.size
+  claim every at in 0..coins.size { result[at].size == coins[at].size }
+
+  var rng = random.new(seed), drawn = List<Coin>()
+  for coin in coins { drawn.push(draw_twin(coin, edit rng)) }
+
+  drawn
+}
+
+fn draw_twin(coin: Coin, edit rng: random.Rng) -> Coin {
+  claim result.size == coin.size
+
+  var digits = ""
+  for _ in 0..coin.size { digits.push('0' + u8(rng.below(10))) }
+
+  digits
+}

@@ -1,0 +1,40 @@
+test "leading zeros are kept" {
+  expect read_numbers("7 07 007 000").coins == ["7", "07", "007", "000"]
+}
+
+test "numbers can come from a spreadsheet, a sentence or a chat" {
+  reading = read_numbers("\u{feff}1\t2\r\n3, 4;5\u{a0}6\u{200b} 7，8\u{3000}9\n\n")
+  expect reading == Reading { coins: ["1", "2", "3", "4", "5", "6", "7", "8", "9"] }
+}
+
+test "a word that isn't plain digits is set aside whole, and never guessed at" {
+  reading = read_numbers("Ann: 12 -5 3.14 1e3 4x 1234567 123456 ٣")
+  expect reading.coins == ["12", "123456"]
+  expect reading.set_aside == ["Ann:", "-5", "3.14", "1e3", "4x", "1234567", "٣"]
+}
+
+expect read_numbers(" ,\n") == Reading {}
+
+test "numbers past the thousandth are counted but not minted" {
+  expect read_numbers("1 ".repeat(1000)).left_over == 0
+  reading = read_numbers("1 ".repeat(1000) + "2 3 x")
+  expect reading.coins.size == 1000 and not reading.coins.has("2")
+  expect reading.left_over == 2 and reading.set_aside == ["x"]
+}
+
+test "any numbers read back as they were written" (numbers: List<(u16, u8)>) {
+  words = numbers.first_items(max_coins).map(((value, width)) => Int(value).zero_pad(width % 7))
+  expect read_numbers(words.join(", ")).coins == words
+}
+
+test "a seed always draws the same batch, and another seed draws another" {
+  coins = read_numbers("1 22 333 4444 55555 666666").coins
+  expect draw_like(coins, 1) == draw_like(coins, 1)
+  expect draw_like(coins, 1) != draw_like(coins, 2)
+}
+
+test "every digit is drawn about equally often in each place, even a leading zero" {
+  drawn = draw_like(read_numbers("11 ".repeat(1000)).coins, 5)
+  (place, digit) = (each(0, 1), each(0..10))
+  expect 70 <= drawn.count(coin => Int(coin[place] - '0') == digit) <= 130
+}
