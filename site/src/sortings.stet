@@ -1,0 +1,130 @@
+// The three ways to sort a batch, and the tray that each coin belongs in.
+import ./coins { Coin }
+
+pub type Digit = Int where 0 <= it <= 9
+
+// A move round a dial of the ten digits, by the shorter way. Half a turn counts as 5.
+pub type Step = Int where -4 <= it <= 5
+
+// These are as in 472, 474, 447 and 444. A longer number goes by its longest run of one digit.
+pub type Repeat = no_repeat | split | double | triple
+
+pub type Sorting = last_digit | repeats | steps
+
+// The first coin has no neighbor to step from, so it has a tray to itself.
+pub type Tray = ending(Digit) | repeat(Repeat) | step(Step) | first_coin
+
+pub fn Sorting.trays(self) -> List<Tray> {
+  claim every wanted: Tray {
+    result.count(tray => tray == wanted) == if wanted.sorting() == self { 1 } else { 0 }
+  }
+
+  match self {
+    :last_digit => List.filled_by(10, digit => Tray.ending(digit))
+    :repeats => [:repeat(:no_repeat), :repeat(:split), :repeat(:double), :repeat(:triple)]
+    :steps => List.filled_by(11, at => if at == 0 { Tray.first_coin } else { Tray.step(at - 5) })
+  }
+}
+
+pub table Tray.sorting(self) -> Sorting {
+  :ending(_)              => :last_digit
+  :repeat(_)              => :repeats
+  :step(_) or :first_coin => :steps
+}
+
+// A coin's place is its position in the batch, counted from 0.
+pub fn Sorting.tray_for(self, coins: [Coin], place: Int) -> Tray {
+  require 0 <= place < coins.size
+  claim result.sorting() == self
+
+  match self {
+    :last_digit => :ending(last_digit(coins[place]))
+    :repeats => :repeat(repeat_in(coins[place]))
+    :steps if place == 0 => :first_coin
+    :steps => :step(step_between(last_digit(coins[place - 1]), last_digit(coins[place])))
+  }
+}
+
+fn last_digit(coin: Coin) -> Digit { Int(coin[coin.size - 1] - '0') }
+
+// Steps go by last digits, because those are equally likely whether the class was asked for 1 to 50
+// or for 100 to 999. The gap between whole numbers would depend on a range that the page can't
+// know.
+fn step_between(from: Digit, to: Digit) -> Step {
+  claim (from + result + 10) % 10 == to
+
+  (to - from + 14) % 10 - 4
+}
+
+fn repeat_in(coin: Coin) -> Repeat {
+  claim (result == :no_repeat) == every later in 0..coin.size {
+    every earlier in 0..later { coin[earlier] != coin[later] }
+  }
+
+  claim (result is :double | :triple) == any at in 1..coin.size { coin[at - 1] == coin[at] }
+  claim (result == :triple)
+    == any at in 2..coin.size { coin[at - 2] == coin[at - 1] and coin[at - 1] == coin[at] }
+
+  for at in 2..coin.size {
+    if coin[at] == coin[at - 1] and coin[at] == coin[at - 2] { return :triple }
+  }
+
+  for at in 1..coin.size {
+    if coin[at] == coin[at - 1] { return :double }
+  }
+
+  for at in 1..coin.size {
+    if coin.bytes[..at].has(coin[at]) { return :split }
+  }
+
+  :no_repeat
+}
+
+// The places of the coins in one tray, in the order that they landed.
+pub data Pile { tray: Tray, places: List<Int> }
+
+pub fn Sorting.sort(self, coins: [Coin]) -> List<Pile> {
+  claim result.map(pile => pile.tray) == @trays()
+  claim lands_once(result, coins.size)
+  claim every pile in result {
+    every place in 0..coins.size {
+      pile.places.has(place) == (@tray_for(coins, place) == pile.tray)
+    }
+  }
+
+  trays = @trays()
+  var piles = List<Pile>()
+  for at, tray in trays {
+    invariant every place in 0..coins.size {
+      piles.count(pile => pile.places.has(place))
+        == trays[..at].count(done => done == @tray_for(coins, place))
+    }
+
+    piles.push(Pile { tray, places: @places_in(tray, coins) })
+  }
+
+  piles
+}
+
+// Each of `count` coins is in exactly one pile, once, and the piles hold nothing else.
+pub spec fn lands_once(piles: [Pile], count: Int) -> Bool {
+  (every place in 0..count { piles.count(pile => pile.places.has(place)) == 1 })
+    and (every pile in piles { are_distinct_places(pile.places, count) })
+}
+
+spec fn are_distinct_places(places: [Int], count: Int) -> Bool {
+  (every place in places { 0 <= place < count })
+    and (every at in 1..places.size { places[at - 1] < places[at] })
+}
+
+fn Sorting.places_in(self, tray: Tray, coins: [Coin]) -> List<Int> {
+  claim are_distinct_places(result, coins.size)
+  claim every place in 0..coins.size { result.has(place) == (@tray_for(coins, place) == tray) }
+
+  var places = List<Int>()
+  for place in 0..coins.size {
+    if @tray_for(coins, place) == tray { places.push(place) }
+  }
+
+  places
+}
