@@ -1,0 +1,82 @@
+// What chance predicts for each tray, if every digit were a roll of a fair ten-sided die.
+import ./coins { Coin }
+import ./sortings { Repeat, Tray }
+
+// Chance leaves a tray below its range at most this often, and likewise above it. Over both sides
+// of 24 trays that adds up to 4.8%, so a random batch is accused less than 1 time in 20.
+const tail = 0.001
+
+// `odds[n]` is the probability that the tray gets exactly n coins. The chance range runs from `low`
+// to `high`, and includes both.
+pub data Chance { low: Int, high: Int, expected: F64, odds: List<F64> } where 0 <= low <= high
+
+pub fn chance_for(tray: Tray, coins: [Coin]) -> Chance {
+  shares = List.filled_by(coins.size, place => share_of(tray, place, coins[place].size))
+  odds = odds_of_counts(shares)
+  low = counts_in_tail(odds)
+  high = coins.size - counts_in_tail(odds.reversed())
+  Chance { low, high, expected: shares.sum(), odds }
+}
+
+// The probability of a count that's at least this far out, on the same side.
+pub fn Chance.rarity(self, count: Int) -> F64 {
+  if F64(count) < @expected { @odds[..count + 1].sum() } else { @odds[count..].sum() }
+}
+
+// The probability that a random coin of `length` digits, at this place, lands in the tray.
+fn share_of(tray: Tray, place: Int, length: Int) -> F64 {
+  match tray {
+    :ending(_) => 0.1
+    :repeat(kind) => F64(numbers_with(kind, length)) / F64(10.pow(length))
+    :step(_) => if place == 0 { 0.0 } else { 0.1 }
+    :first_coin => if place == 0 { 1.0 } else { 0.0 }
+  }
+}
+
+// Counts the strings of `length` digits that have this kind of repeat.
+fn numbers_with(kind: Repeat, length: Int) -> Int {
+  var all_different = 10, without_double = 10
+
+  // These two count the strings that have no triple, by the run that they end in.
+  var ending_alone = 10, ending_doubled = 0
+  for used in 1..length {
+    all_different *= 10 - used
+    without_double *= 9
+    (ending_alone, ending_doubled) = (9 * (ending_alone + ending_doubled), ending_alone)
+  }
+
+  without_triple = ending_alone + ending_doubled
+  match kind {
+    :no_repeat => all_different
+    :split => without_double - all_different
+    :double => without_triple - without_double
+    :triple => 10.pow(length) - without_triple
+  }
+}
+
+// Works out the odds of each count, one coin at a time. That needs the coins to land independently,
+// which holds for steps too: from any digit, each step round the dial is as likely as any other.
+fn odds_of_counts(shares: [F64]) -> List<F64> {
+  var odds = List.filled(shares.size + 1, 0.0)
+  odds[0] = 1.0
+  for done, share in shares {
+    for count in reverse 1..done + 2 {
+      odds[count] = odds[count] * (1.0 - share) + odds[count - 1] * share
+    }
+
+    odds[0] *= 1.0 - share
+  }
+
+  odds
+}
+
+// How many counts can be cut from the front of `odds` while they add up to no more than `tail`.
+fn counts_in_tail(odds: [F64]) -> Int {
+  var total = 0.0
+  for count, probability in odds {
+    total += probability
+    if total > tail { return count }
+  }
+
+  panic("the odds don't add up to 1")
+}

@@ -1,0 +1,67 @@
+import ./coins { read_numbers }
+import ./sortings { Sorting }
+
+fn range_for(tray: Tray, text: Str) -> (Int, Int) {
+  chance = chance_for(tray, read_numbers(text).coins)
+  (chance.low, chance.high)
+}
+
+// The figures in these tests were worked out apart from the page, in exact fractions.
+test "the ranges for two hundred numbers of three digits" {
+  text = "123 ".repeat(200)
+  expect range_for(:ending(7), text) == (8, 34)
+  expect range_for(:step(0), text) == (8, 34)
+  expect range_for(:first_coin, text) == (1, 1)
+  expect Repeat.all.map(kind => range_for(:repeat(kind), text))
+    == [(124, 163), (7, 32), (20, 54), (0, 8)]
+}
+
+test "the ranges for a small batch and for the largest" {
+  expect range_for(:ending(0), "1 ".repeat(70)) == (1, 16)
+  expect range_for(:ending(0), "1 ".repeat(1000)) == (72, 130)
+}
+
+test "the ranges for repeats follow the lengths that were typed" {
+  expect range_for(:repeat(:no_repeat), "1 ".repeat(100)) == (100, 100)
+  expect range_for(:repeat(:no_repeat), "01 ".repeat(100)) == (80, 98)
+  expect range_for(:repeat(:triple), "01 ".repeat(100)) == (0, 0)
+  mixed = "1 ".repeat(20) + "01 ".repeat(50) + "001 ".repeat(30)
+  expect range_for(:repeat(:double), mixed) == (2, 21)
+}
+
+test "a hundred coins take ninety-nine steps" {
+  expect chance_for(:step(1), read_numbers("1 ".repeat(100)).coins).expected.is_near(9.9, 1e-9)
+}
+
+test "rarity adds up the counts that are as far out or further" {
+  chance = chance_for(:ending(7), read_numbers("1 ".repeat(200)).coins)
+  expect chance.rarity(40).is_near(1.7007333e-5, 1e-11)
+  expect chance.rarity(5).is_near(3.8711932e-5, 1e-11)
+}
+
+test "the sums for repeats agree with sorting every number of that length" {
+  set_time_limit(2m)
+  length = each(1..=6)
+  var counts = Map<Tray, Int>()
+  for value in 0..10.pow(length) {
+    coin = Coin.of(value.zero_pad(length)) else panic("that isn't a coin")
+    counts.get_or_insert(Sorting.repeats.tray_for([coin], 0), 0) += 1
+  }
+
+  for kind in Repeat.all {
+    expect (counts.get(:repeat(kind)) else 0) == numbers_with(kind, length)
+  }
+}
+
+test "over all the trays, chance falls outside the ranges less than 1 time in 20" (
+  lengths: List<u8>,
+) {
+  batch = read_numbers(lengths.map(length => "1".repeat(1 + length % 6)).join(" ")).coins
+  var outside = 0.0
+  for tray in Sorting.all.flat_map(sorting => sorting.trays()) {
+    chance = chance_for(tray, batch)
+    outside += 1.0 - chance.odds[chance.low..chance.high + 1].sum()
+  }
+
+  expect outside < 0.05
+}
