@@ -1,0 +1,109 @@
+// Holds each tray's count against chance, and gives a batch its verdict.
+import ./chance { Chance, chance_for }
+import ./coins { Coin }
+import ./sortings { Pile, Sorting, Tray }
+
+// With many fewer coins, even an empty tray for a digit would be within chance, and a pass would
+// mean nothing.
+pub const min_coins = 70
+
+pub type Lean = too_few | too_many
+pub type Verdict = passed | flagged
+
+// A tray's coins and its chance range. It has no range if it isn't judged.
+pub data Tally { pile: Pile, chance: Chance? }
+
+pub fn Tally.count(self) -> Int { @pile.places.size }
+
+// A tray tarnishes if it has a lean. That comes from the same range that the page displays.
+pub fn Tally.lean(self) -> Lean? {
+  claim (result is not none) == @is_beyond_range()
+
+  chance = try @chance
+  if @count() < chance.low { return :too_few }
+  if @count() > chance.high { return :too_many }
+  none
+}
+
+spec fn Tally.is_beyond_range(self) -> Bool {
+  @chance is some(chance) and not (chance.low <= @pile.places.size <= chance.high)
+}
+
+fn tally_up(sorting: Sorting, coins: [Coin]) -> List<Tally> {
+  claim result.map(tally => tally.pile) == sorting.sort(coins)
+  claim every tally in result {
+    (tally.chance is none) == (coins.size < 70 or tally.pile.tray == :first_coin)
+  }
+
+  sorting.sort(coins).map(pile => {
+    is_judged = coins.size >= min_coins and pile.tray != :first_coin
+    Tally { pile, chance: if is_judged { chance_for(pile.tray, coins) } else { none } }
+  })
+}
+
+// A flagged tray. `rarity` is the probability that chance would lean as far.
+pub data Habit { tray: Tray, lean: Lean, count: Int, low: Int, high: Int, rarity: F64 }
+
+fn Tally.habit(self) -> Habit? {
+  claim (result is not none) == @is_beyond_range()
+  claim if result is some(habit) and @chance is some(chance) {
+    (habit.tray, habit.count, habit.low, habit.high)
+        == (@pile.tray, @pile.places.size, chance.low, chance.high)
+      and habit.lean == if habit.count < habit.low { :too_few } else { :too_many }
+  }
+
+  lean = try @lean()
+  chance = try @chance
+  count = @count()
+  Habit {
+    tray: @pile.tray,
+    lean,
+    count,
+    low: chance.low,
+    high: chance.high,
+    rarity: chance.rarity(count),
+  }
+}
+
+fn Habit.overshoot(self) -> Int { max(@low - @count, @count - @high) }
+
+// A batch, and its tallies for all three sortings.
+pub type Assay { pub readonly coins: List<Coin>, pub readonly tallies: List<Tally> }
+  claim if @coins.size < 70 {
+    every tally in @tallies { tally.chance is none }
+  }
+
+pub fn Assay.new(coins: [Coin]) -> Assay {
+  claim result.coins == coins
+  claim result.tallies.map(tally => tally.pile)
+    == Sorting.last_digit.sort(coins) + Sorting.repeats.sort(coins) + Sorting.steps.sort(coins)
+
+  Assay {
+    coins: coins.list(),
+    tallies: tally_up(:last_digit, coins) + tally_up(:repeats, coins) + tally_up(:steps, coins),
+  }
+}
+
+pub fn Assay.tallies_for(self, sorting: Sorting) -> List<Tally> {
+  @tallies.filter(tally => tally.pile.tray.sorting() == sorting)
+}
+
+// The strongest come first. The most extreme have odds that round to 0, so their counts break ties.
+pub fn Assay.habits(self) -> List<Habit> {
+  claim is_permutation(result, @tallies.filter_map(tally => tally.habit()))
+  claim if @coins.size < 70 { result.is_empty() }
+
+  @tallies
+    .filter_map(tally => tally.habit())
+    .sorted_by(habit => (habit.rarity.ordered_bits(), -habit.overshoot()))
+}
+
+pub fn Assay.verdict(self) -> Verdict? {
+  claim (result is none) == (@coins.size < 70)
+
+  // Nobody is accused unless one of their trays is outside its range.
+  claim (result == :flagged) == any tally in @tallies { tally.is_beyond_range() }
+
+  if @coins.size < min_coins { return none }
+  if @tallies.any(tally => tally.lean() is not none) { :flagged } else { :passed }
+}

@@ -1,0 +1,24 @@
+// Batches for tests, whose counts are easy to work out by hand.
+
+// A hundred one-digit numbers that use each digit ten times, and each step nine or ten times.
+pub fn even_digits() -> List<Text> {
+  var digits = List<Text>()
+  for low in 0..10 {
+    digits.push("{low}")
+    for high in low + 1..10 { digits.extend(["{low}", "{high}"]) }
+  }
+
+  digits
+}
+
+// Those digits as the ends of two-digit numbers, of which the first `doubles` are doubles. Chance
+// allows from 2 to 20 doubles.
+pub fn with_doubles(doubles: Int) -> Text {
+  var numbers = List<Text>()
+  for place, digit in even_digits() {
+    other = if digit == "0" { "1" } else { "0" }
+    numbers.push(if place < doubles { "{digit}{digit}" } else { "{other}{digit}" })
+  }
+
+  numbers.join(" ")
+}
