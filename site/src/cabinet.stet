@@ -1,0 +1,89 @@
+// Where the trays, and the coins in them, are in the picture.
+import ./assay { Tally }
+import ./sortings { Tray }
+
+// The picture is this many units high. It's as wide as its canvas up to `widest`, and a larger
+// canvas magnifies it. style.css gives the canvas the same shape.
+pub const height = 480.0
+pub const widest = 580.0
+pub const narrowest = 240.0
+
+pub const rim = 158.0
+pub const floor = 410.0
+
+const margin = 8.0
+const wall = 4.0
+const largest_coin = 24.0
+
+pub data Point { x: F64, y: F64 }
+
+// The inside of one tray, which fills a row at a time from the bottom left.
+pub data Bin { left: F64, width: F64, columns: Int, coin_size: F64 }
+
+pub fn Bin.middle(self) -> F64 { @left + @width / 2.0 }
+
+fn Bin.pitch(self) -> F64 { @width / F64(@columns) }
+
+// The center of the coin that lands on top of `slot` others.
+pub fn Bin.center_of(self, slot: Int) -> Point {
+  Point {
+    x: @left + (F64(slot % @columns) + 0.5) * @pitch(),
+    y: floor - (F64(slot / @columns) + 0.5) * @coin_size,
+  }
+}
+
+// The top edge of a pile of `count` coins, from left to right. It steps down where a row is partly
+// full, so that a chance range is drawn to the very coin.
+pub fn Bin.level(self, count: Int) -> List<Point> {
+  lower = floor - F64(count / @columns) * @coin_size
+  right = Point { x: @left + @width, y: lower }
+  if count % @columns == 0 { return [Point { x: @left, y: lower }, right] }
+
+  (x, upper) = (@left + F64(count % @columns) * @pitch(), lower - @coin_size)
+  [Point { x: @left, y: upper }, Point { x, y: upper }, Point { x, y: lower }, right]
+}
+
+fn Bin.holds(self, count: Int) -> Bool {
+  @columns > 0 and F64(count.ceil_div(@columns)) * @coin_size <= floor - rim
+}
+
+// Lays out one sorting's trays with the largest coins that fit. Both batches get the same layout,
+// so that their piles can be compared by eye.
+pub fn lay_out(width: F64, tallies: [Tally], twins: [Tally]) -> List<Bin> {
+  require width >= narrowest and tallies.size == twins.size
+
+  needs = List.filled_by(tallies.size, at => max(room_for(tallies[at]), room_for(twins[at])))
+  trays = tallies.map(tally => tally.pile.tray)
+  var coin_size = largest_coin
+  while not all_hold(bins_for(trays, width, coin_size), needs) { coin_size *= 0.98 }
+
+  bins_for(trays, width, coin_size)
+}
+
+fn room_for(tally: Tally) -> Int { max(tally.count(), tally.chance?.high else 0) }
+
+fn all_hold(bins: [Bin], needs: [Int]) -> Bool {
+  for at, bin in bins {
+    if not bin.holds(needs[at]) { return false }
+  }
+
+  true
+}
+
+// Most coins have no repeat, so that tray is wider.
+fn span_of(tray: Tray) -> F64 {
+  if tray == :repeat(:no_repeat) { 3.0 } else { 1.0 }
+}
+
+fn bins_for(trays: [Tray], width: F64, coin_size: F64) -> List<Bin> {
+  unit = (width - 2.0 * margin) / trays.sum(span_of)
+  var bins = List<Bin>(), edge = margin
+  for tray in trays {
+    inside = unit * span_of(tray) - wall
+    columns = (inside / coin_size).floor().to_int_clamped()
+    bins.push(Bin { left: edge + wall / 2.0, width: inside, columns, coin_size })
+    edge += inside + wall
+  }
+
+  bins
+}
