@@ -1,5 +1,6 @@
 import ./assay { Assay }
 import ./coins { draw_like, read_numbers }
+import ./sortings { Sorting }
 
 const three_wide = Bin { left: 10.0, width: 60.0, columns: 3, coin_size: 18.0 }
 
@@ -21,8 +22,7 @@ test "a level has just that many coins under it" {
 }
 
 test "every coin fits in its tray, even if a thousand land in one on a small phone" {
-  (width, count, sorting) =
-    (each(narrowest, 358.0, widest), each(1, 200, 1000), each(sortings.Sorting.all))
+  (width, count, sorting) = (each(narrowest, 358.0, widest), each(1, 200, 1000), each(Sorting.all))
   batch = read_numbers("777 ".repeat(count)).coins
   tallies = Assay(batch).tallies_for(sorting)
   twins = Assay(draw_like(batch, 1)).tallies_for(sorting)

@@ -1,0 +1,64 @@
+// One batch's sorting machine, on a canvas.
+import browser
+import ./assay { Assay }
+import ./cabinet
+import ./counter { Side }
+import ./paint/scene { Scene }
+
+table heading_of(side: Side) -> Str {
+  :invented => "Invented by the class"
+  :drawn    => "Drawn by the page"
+}
+
+// `twin` is the other side's batch, which the trays need room for too.
+pub view Machine(side: Side, assay: Assay, twin: Assay) {
+  var canvas: HTMLCanvasElement? = none
+  var canvas_width = cabinet.widest
+
+  live scene = {
+    width = @canvas_width.clamp(cabinet.narrowest, cabinet.widest)
+    tallies = assay.tallies_for(counter.sorting)
+    bins = cabinet.lay_out(width, tallies, twin.tallies_for(counter.sorting))
+    Scene {
+      width,
+      coins: assay.coins,
+      metal: if side == :invented { :gold } else { :silver },
+      tallies,
+      bins,
+    }
+  }
+
+  fn watch(element: HTMLCanvasElement) {
+    @canvas = element
+    ResizeObserver(_ => @canvas_width = element.get_bounding_client_rect().width).observe(element)
+  }
+
+  task repaint {
+    restart on @canvas is none, @canvas_width, @scene
+
+    if @canvas is some(canvas) { show(@scene, canvas) }
+  }
+
+  <section class="machine {side.name}" aria-label={heading_of(side)}>
+    <header>
+      <h2>{heading_of(side)}</h2>
+    </header>
+    <canvas
+      role="img"
+      aria-label="{assay.coins.size} coins in trays"
+      on.mount={watch(element)}
+    ></canvas>
+  </section>
+}
+
+// The canvas gets a pixel for each of the screen's, to keep the small digits sharp.
+fn show(scene: Scene, canvas: HTMLCanvasElement) {
+  pen = canvas.get_context("2d") else return
+  box = canvas.get_bounding_client_rect()
+  width = (box.width * window.device_pixel_ratio).round().to_int_clamped(1, 8000)
+  height = (box.height * window.device_pixel_ratio).round().to_int_clamped(1, 8000)
+  if canvas.width != width { canvas.width = width }
+  if canvas.height != height { canvas.height = height }
+  pen.set_transform(F64(width) / scene.width, 0, 0, F64(height) / cabinet.height, 0, 0)
+  scene.paint(pen)
+}

@@ -1,0 +1,80 @@
+// These tests read the canvas back. The example's counts were made apart from the page.
+import test_tabs { BrowserTab, TestColor, css, open_blank_tab, wait }
+import ./cabinet { Bin, Point }
+import ./coins { draw_like, read_numbers }
+import ./example
+import ./sortings { Sorting }
+
+with test_tabs
+
+fn open_still_page(width: Int = 1280) -> BrowserTab {
+  tab = open_blank_tab()
+  tab.resize(width, 1000, pixel_ratio: 2.0)
+  tab.set_reduced_motion(true)
+  tab.visit("/")
+  wait(100ms)
+  tab
+}
+
+fn canvas() -> Text { css(".invented canvas") }
+
+fn example_bins(tab: BrowserTab, sorting: Sorting) -> List<Bin> {
+  batch = read_numbers(example.numbers).coins
+  width = min(tab.bounding_box(canvas()).width, cabinet.widest)
+  cabinet.lay_out(
+    width,
+    Assay(batch).tallies_for(sorting),
+    Assay(draw_like(batch, 1)).tallies_for(sorting),
+  )
+}
+
+fn color_at(tab: BrowserTab, point: Point) -> TestColor {
+  scale = tab.bounding_box(canvas()).height / cabinet.height
+  tab.color_at(canvas(), point.x * scale, point.y * scale)
+}
+
+// This looks just above the coin's digits.
+fn has_coin(tab: BrowserTab, bin: Bin, slot: Int) -> Bool {
+  center = bin.center_of(slot)
+  color = color_at(tab, Point { ..center, y: center.y - 0.28 * bin.coin_size })
+  color.r > 180 and color.b < 120
+}
+
+fn expect_piles(tab: BrowserTab, bins: [Bin], counts: [Int]) {
+  expect bins.size == counts.size
+  for at, bin in bins {
+    expect counts[at] == 0 or has_coin(tab, bin, counts[at] - 1)
+    expect not has_coin(tab, bin, counts[at])
+  }
+}
+
+fn green_plates(tab: BrowserTab, bins: [Bin]) -> List<Int> {
+  List.filled_by(bins.size, at => at).filter(at => {
+    color = color_at(tab, Point { x: bins[at].left + 2.0, y: cabinet.floor + 6.0 })
+    color.g > color.r
+  })
+}
+
+test "each sorting draws its piles, and tarnishes just the trays beyond their range" {
+  tab = open_still_page(width: each(1280, 390))
+  (title, sorting, counts, tarnished): (Str, Sorting, List<Int>, List<Int>) = each(
+    ("Last digit", :last_digit, [1, 16, 14, 34, 20, 6, 14, 49, 23, 23], [0, 5, 7]),
+    ("Repeated digits", :repeats, [190, 6, 4, 0], [0, 1, 2]),
+    ("Steps between neighbors", :steps, [1, 12, 15, 5, 6, 1, 53, 18, 36, 31, 22], [3, 4, 5, 6, 8]),
+  )
+  tab.click(css("[role=tab]", showing: title))
+  bins = example_bins(tab, sorting)
+  expect_piles(tab, bins, counts)
+  expect green_plates(tab, bins) == tarnished
+}
+
+test "the band covers the room for the 9th coin to the 34th" {
+  tab = open_still_page()
+  bin = example_bins(tab, :last_digit)[0]
+  is_blue = [7, 8, 33, 34].map(slot => {
+    color = color_at(tab, bin.center_of(slot))
+    color.b > color.g
+  })
+
+  expect is_blue == [false, true, true, false]
+}

@@ -1,0 +1,53 @@
+// Shapes and lettering that all parts of the picture use.
+import browser
+import math { tau }
+import ../cabinet { Point }
+
+pub type Pen = CanvasRenderingContext2D
+
+pub const serif = "'Iowan Old Style', 'Palatino Linotype', 'Times New Roman', serif"
+pub const sans = "system-ui, sans-serif"
+
+pub fn disc(pen: Pen, center: Point, radius: F64, color: Str) {
+  pen.fill_style = color
+  pen.begin_path()
+  pen.arc(center.x, center.y, radius, 0, tau)
+  pen.fill()
+}
+
+pub fn trace_path(pen: Pen, points: [Point]) {
+  pen.begin_path()
+  for point in points { pen.line_to(point.x, point.y) }
+}
+
+pub fn line(pen: Pen, points: [Point], width: F64, color: Str) {
+  trace_path(pen, points)
+  pen.line_width = width
+  pen.stroke_style = color
+  pen.stroke()
+}
+
+// Fills a rounded box in the pen's current style.
+pub fn slab(pen: Pen, left: F64, top: F64, width: F64, height: F64, radius: F64 = 3.0) {
+  pen.begin_path()
+  pen.round_rect(left, top, width, height, radius)
+  pen.fill()
+}
+
+// Makes the pen fill with colors that are spread evenly from `top` to `bottom`.
+pub fn shade(pen: Pen, top: F64, bottom: F64, colors: [Str]) {
+  gradient = pen.create_linear_gradient(0, top, 0, bottom)
+  for at, color in colors {
+    gradient.add_color_stop(F64(at) / F64(colors.size - 1), color)
+  }
+
+  pen.fill_style = gradient
+}
+
+// Text that's wider than `room` is squeezed to fit.
+pub fn letter(pen: Pen, text: Str, center: Point, room: F64, color: Str) {
+  pen.text_align = :center
+  pen.text_baseline = :middle
+  pen.fill_style = color
+  pen.fill_text(text, center.x, center.y, room)
+}
