@@ -37,7 +37,12 @@ hgroup p { max-width: 35rem; margin-top: 0.6rem; font-size: 1rem; }
 h2, h3, [role=tab] { font-family: var(--font-heading); letter-spacing: 0; }
 [role=tab] { font-size: 1.2rem; font-weight: 700; }
 
-.explanation { margin: 0.6rem 0 0.75rem; color: var(--muted-foreground); }
+.explanation { display: flex; flex-wrap: wrap; align-items: center; gap: 0.5rem 1rem; margin: 0.5rem 0 0.75rem; }
+.explanation p { flex: 1 1 20rem; margin: 0; color: var(--muted-foreground); }
+
+@media (prefers-reduced-motion: reduce) {
+  .roll { display: none; }
+}
 
 .legend {
   display: flex;

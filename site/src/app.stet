@@ -1,3 +1,4 @@
+import icons { Icon }
 import widgets/tabs
 import ./counter
 import ./machine { Machine }
@@ -30,7 +31,10 @@ view Bench() {
       view label(sorting) { {title_of(sorting)} }
     </tabs.Tabs>
     <tabs.Panel id="sortings">
-      <p class="explanation">{explanation_of(counter.sorting)}</p>
+      <div class="explanation">
+        <p>{explanation_of(counter.sorting)}</p>
+        <RollButton/>
+      </div>
       <div class="machines">
         <Machine side={:invented} assay={counter.invented} twin={counter.drawn}/>
         <Machine side={:drawn} assay={counter.drawn} twin={counter.invented}/>
@@ -46,4 +50,20 @@ view Bench() {
       </ul>
     </tabs.Panel>
   </section>
+}
+
+// This is one button with two labels, so that it keeps the focus when the coins land.
+view RollButton() {
+  <button
+    class="small roll"
+    on.click={if counter.is_rolling { counter.finish_rolling() } else { counter.roll_again() }}
+  >
+    if counter.is_rolling {
+      <Icon name={icons.skip_forward}/>
+      "Skip to the end"
+    } else {
+      <Icon name={icons.rotate_ccw}/>
+      "Roll again"
+    }
+  </button>
 }

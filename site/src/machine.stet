@@ -34,7 +34,7 @@ pub view Machine(side: Side, assay: Assay, twin: Assay) {
   }
 
   task repaint {
-    restart on @canvas is none, @canvas_width, @scene
+    restart on @canvas is none, @canvas_width, @scene, counter.run
 
     if @canvas is some(canvas) { show(@scene, canvas) }
   }
@@ -60,5 +60,5 @@ fn show(scene: Scene, canvas: HTMLCanvasElement) {
   if canvas.width != width { canvas.width = width }
   if canvas.height != height { canvas.height = height }
   pen.set_transform(F64(width) / scene.width, 0, 0, F64(height) / cabinet.height, 0, 0)
-  scene.paint(pen)
+  scene.paint(pen, counter.run)
 }

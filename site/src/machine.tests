@@ -78,3 +78,48 @@ test "the band covers the room for the 9th coin to the 34th" {
 
   expect is_blue == [false, true, true, false]
 }
+
+fn open_rolling_page() -> BrowserTab {
+  tab = open_blank_tab()
+  tab.resize(1280, 1000, pixel_ratio: 2.0)
+  tab.set_frame_rate(5)
+  tab.visit("/")
+  wait(400ms)
+  tab
+}
+
+test "the trays start empty, fill as the coins roll, and tarnish at the end" {
+  tab = open_rolling_page()
+  bins = example_bins(tab, :last_digit)
+  expect_piles(tab, bins, List.filled(10, 0))
+  wait(5s)
+  expect has_coin(tab, bins[7], 0) and green_plates(tab, bins).is_empty()
+  wait(5s)
+  expect tab.is_visible("Roll again")
+  expect_piles(tab, bins, [1, 16, 14, 34, 20, 6, 14, 49, 23, 23])
+  expect green_plates(tab, bins) == [0, 5, 7]
+}
+
+test "no coin is lost when a roll is interrupted, begun again and skipped" {
+  tab = open_rolling_page()
+  wait(3s)
+  tab.click(css("[role=tab]", showing: "Repeated digits"))
+  wait(400ms)
+  bins = example_bins(tab, :repeats)
+  expect_piles(tab, bins, [0, 0, 0, 0])
+  tab.click("Skip to the end")
+  tab.click("Roll again")
+  wait(400ms)
+  expect_piles(tab, bins, [0, 0, 0, 0])
+  tab.click("Skip to the end")
+  expect_piles(tab, bins, [190, 6, 4, 0])
+}
+
+test "a sorting that has been watched doesn't roll a second time" {
+  tab = open_rolling_page()
+  tab.click("Skip to the end")
+  tab.click(css("[role=tab]", showing: "Repeated digits"))
+  expect tab.is_visible("Skip to the end")
+  tab.click(css("[role=tab]", showing: "Last digit"))
+  expect tab.is_visible("Roll again")
+}

@@ -3,8 +3,10 @@ import browser
 import ../assay { Tally }
 import ../cabinet { Bin, height }
 import ../coins { Coin }
+import ../rolling { Run }
 import ./coin { Metal, choose_coin_font, paint_coin }
 import ./pen { Pen }
+import ./press { paint_press, paint_rails }
 import ./tray { engrave_plate, paint_limits, paint_tray }
 
 pub data Scene {
@@ -15,19 +17,40 @@ pub data Scene {
   bins: List<Bin>,
 }
 
-pub fn Scene.paint(self, pen: Pen) {
+pub fn Scene.paint(self, pen: Pen, run: Run) {
   pen.clear_rect(0, 0, @width, height)
-  for at, tally in @tallies { @paint_pile(pen, @bins[at], tally) }
-}
+  paint_rails(pen, @width)
+  for at, tally in @tallies { paint_tray(pen, @bins[at], tally, tarnish_of(tally, run)) }
 
-fn Scene.paint_pile(self, pen: Pen, bin: Bin, tally: Tally) {
-  tarnish = if tally.lean() is none { 0.0 } else { 1.0 }
-  paint_tray(pen, bin, tally, tarnish)
-  choose_coin_font(pen)
-  for slot, place in tally.pile.places {
-    paint_coin(pen, @coins[place], @metal, bin.center_of(slot), bin.coin_size)
+  for at, tally in @tallies {
+    landed = @paint_coins(pen, @bins[at], tally, run)
+    if tally.chance is some(chance) { paint_limits(pen, @bins[at], chance) }
+    engrave_plate(pen, @bins[at], tally, landed, tarnish_of(tally, run) > 0.0)
   }
 
-  if tally.chance is some(chance) { paint_limits(pen, bin, chance) }
-  engrave_plate(pen, bin, tally, tally.count(), tarnish > 0.0)
+  paint_press(pen, @width, run)
+}
+
+fn tarnish_of(tally: Tally, run: Run) -> F64 {
+  if tally.lean() is none { 0.0 } else { run.tarnish() }
+}
+
+// Paints the coins that are in a tray or on their way to it, and returns how many have landed.
+fn Scene.paint_coins(self, pen: Pen, bin: Bin, tally: Tally, run: Run) -> Int {
+  choose_coin_font(pen)
+  var landed = 0
+  for slot, place in tally.pile.places {
+    rest = bin.center_of(slot)
+    match run.whereabouts(place, @width, rest, bin.coin_size) {
+      :in_press => break
+      :moving(center, size, turn) =>
+        paint_coin(pen, @coins[place], @metal, center, size, turn: turn)
+      :landed => {
+        paint_coin(pen, @coins[place], @metal, rest, bin.coin_size)
+        landed += 1
+      }
+    }
+  }
+
+  landed
 }
