@@ -1,6 +1,7 @@
 import icons { Icon }
 import widgets/tabs
 import ./counter
+import ./desk { Desk }
 import ./machine { Machine }
 import ./sortings { Sorting }
 import ./wording { explanation_of, title_of }
@@ -14,6 +15,7 @@ view Page() {
           "Ask the class to invent two hundred random numbers, from 000 to 999. The counter mints them, sorts them beside a batch drawn by chance, and looks for the habits that give people away."
         </p>
       </hgroup>
+      <Desk/>
     </header>
     <Bench/>
   </main>

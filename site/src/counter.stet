@@ -1,16 +1,18 @@
 // What's on the counter now: two batches, and the sorting that they're in.
 import ./assay { Assay }
-import ./coins { draw_like, read_numbers }
+import ./coins { Coin, draw_like, read_numbers }
 import ./example
 import ./rolling { Run }
 import ./sortings { Sorting }
 
 pub type Side = invented | drawn
 
+var batch = read_numbers(example.numbers).coins
+var seed = 1
 pub var sorting = Sorting.last_digit
 
-pub live invented = Assay(read_numbers(example.numbers).coins)
-pub live drawn = Assay(draw_like(@invented.coins, 1))
+pub live invented = Assay(@batch)
+pub live drawn = Assay(draw_like(@batch, @seed))
 
 // The coins roll the first time that each sorting is chosen. After that it shows at once.
 var watched = Set<Sorting>()
@@ -21,6 +23,14 @@ pub live is_rolling = not @watched.has(@sorting)
 pub live run = Run {
   count: @invented.coins.size,
   time: if @is_rolling { @seconds_rolled } else { F64.infinity() },
+}
+
+pub fn mint(coins: [Coin]) {
+  @batch = coins.list()
+  @seed = Random.below(1_000_000_000)
+  @sorting = :last_digit
+  @watched = Set<Sorting>()
+  @seconds_rolled = 0.0
 }
 
 pub fn sort_by(chosen: Sorting) {

@@ -19,6 +19,7 @@ header {
 }
 
 h2 { margin: 0; color: var(--metal); font-size: 1.2rem; }
+h2 small { margin-left: 0.3rem; font: 0.85rem var(--font-sans); white-space: nowrap; }
 
 /* This shape matches `widest` and `height` in cabinet.stet. */
 canvas { display: block; width: 100%; height: auto; aspect-ratio: 580 / 480; min-height: 480px; }

@@ -41,7 +41,7 @@ pub view Machine(side: Side, assay: Assay, twin: Assay) {
 
   <section class="machine {side.name}" aria-label={heading_of(side)}>
     <header>
-      <h2>{heading_of(side)}</h2>
+      <h2>"{heading_of(side)} "<small>{assay.coins.size.with_noun("coin", "coins")}</small></h2>
     </header>
     <canvas
       role="img"

@@ -1,20 +1,12 @@
 // These tests read the canvas back. The example's counts were made apart from the page.
-import test_tabs { BrowserTab, TestColor, css, open_blank_tab, wait }
+import test_tabs { BrowserTab, TestColor, css, wait }
 import ./cabinet { Bin, Point }
 import ./coins { draw_like, read_numbers }
 import ./example
 import ./sortings { Sorting }
+import ./visits { choose_sorting, open_rolling_page, open_still_page }
 
 with test_tabs
-
-fn open_still_page(width: Int = 1280) -> BrowserTab {
-  tab = open_blank_tab()
-  tab.resize(width, 1000, pixel_ratio: 2.0)
-  tab.set_reduced_motion(true)
-  tab.visit("/")
-  wait(100ms)
-  tab
-}
 
 fn canvas() -> Text { css(".invented canvas") }
 
@@ -62,7 +54,7 @@ test "each sorting draws its piles, and tarnishes just the trays beyond their ra
     ("Repeated digits", :repeats, [190, 6, 4, 0], [0, 1, 2]),
     ("Steps between neighbors", :steps, [1, 12, 15, 5, 6, 1, 53, 18, 36, 31, 22], [3, 4, 5, 6, 8]),
   )
-  tab.click(css("[role=tab]", showing: title))
+  choose_sorting(tab, title)
   bins = example_bins(tab, sorting)
   expect_piles(tab, bins, counts)
   expect green_plates(tab, bins) == tarnished
@@ -77,15 +69,6 @@ test "the band covers the room for the 9th coin to the 34th" {
   })
 
   expect is_blue == [false, true, true, false]
-}
-
-fn open_rolling_page() -> BrowserTab {
-  tab = open_blank_tab()
-  tab.resize(1280, 1000, pixel_ratio: 2.0)
-  tab.set_frame_rate(5)
-  tab.visit("/")
-  wait(400ms)
-  tab
 }
 
 test "the trays start empty, fill as the coins roll, and tarnish at the end" {
@@ -103,7 +86,7 @@ test "the trays start empty, fill as the coins roll, and tarnish at the end" {
 test "no coin is lost when a roll is interrupted, begun again and skipped" {
   tab = open_rolling_page()
   wait(3s)
-  tab.click(css("[role=tab]", showing: "Repeated digits"))
+  choose_sorting(tab, "Repeated digits")
   wait(400ms)
   bins = example_bins(tab, :repeats)
   expect_piles(tab, bins, [0, 0, 0, 0])
@@ -118,8 +101,8 @@ test "no coin is lost when a roll is interrupted, begun again and skipped" {
 test "a sorting that has been watched doesn't roll a second time" {
   tab = open_rolling_page()
   tab.click("Skip to the end")
-  tab.click(css("[role=tab]", showing: "Repeated digits"))
+  choose_sorting(tab, "Repeated digits")
   expect tab.is_visible("Skip to the end")
-  tab.click(css("[role=tab]", showing: "Last digit"))
+  choose_sorting(tab, "Last digit")
   expect tab.is_visible("Roll again")
 }

@@ -1,0 +1,66 @@
+// The box where a class's numbers are pasted.
+import icons { Icon }
+import storage
+import ./assay { min_coins }
+import ./coins { max_coins, max_digits, read_numbers }
+import ./counter
+
+const words_quoted = 5
+
+// Two hundred numbers take a while to type, so they outlast a reload.
+live draft = storage.slot("draft", "", area: :session)
+live reading = read_numbers(@draft.value)
+
+fn mint() {
+  if @reading.coins.is_empty() { return }
+  counter.mint(@reading.coins)
+  Window.scroll_into_view("bench")
+}
+
+fn progress(count: Int) -> Text {
+  numbers = count.with_noun("number", "numbers")
+  match count {
+    0 => "A verdict needs at least {min_coins} numbers."
+    _ if count < min_coins => "{numbers}. A verdict needs {min_coins - count} more."
+    else => "{numbers}. That's enough for a verdict."
+  }
+}
+
+fn quote(words: [Text]) -> Text {
+  quoted = words.first_items(words_quoted).map(word => "“{shorten(word)}”").join(", ")
+  if words.size > words_quoted { "{quoted} and {words.size - words_quoted} more" } else { quoted }
+}
+
+fn shorten(word: Str) -> Text {
+  if word.char_count() > 12 { "{word.first_chars(12)}…" } else { word }
+}
+
+pub view Desk() {
+  <form on.submit={mint()}>
+    <textarea
+      id="numbers"
+      aria-label="The class's numbers"
+      aria-describedby="progress"
+      placeholder="Paste or type the class's numbers in the order they were invented, with spaces, commas or new lines between them: 372, 849, 007…"
+      spellcheck="false"
+      value={@draft.value}
+      on.input={@draft.set(value)}
+    ></textarea>
+    <div class="actions">
+      <p id="progress">{progress(@reading.coins.size)}</p>
+      <button class="primary" disabled={@reading.coins.is_empty()}>
+        <Icon name={icons.coins}/>"Mint the coins"
+      </button>
+    </div>
+    if not @reading.set_aside.is_empty() {
+      <p class="warning" role="status">
+        "Set aside: {quote(@reading.set_aside)}. A number is 1 to {max_digits} digits and nothing else."
+      </p>
+    }
+    if @reading.left_over > 0 {
+      <p class="warning" role="status">
+        "The trays hold {max_coins.with_commas()} coins, which leaves out the last {@reading.left_over.with_noun("number", "numbers")}."
+      </p>
+    }
+  </form>
+}

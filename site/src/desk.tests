@@ -1,0 +1,42 @@
+import test_tabs { css }
+import ./visits { mint_numbers, open_rolling_page, open_still_page }
+
+with test_tabs
+
+test "the desk counts the numbers as they're typed" {
+  tab = open_still_page()
+  expect tab.is_disabled("Mint the coins")
+  tab.type("The class's numbers", "007")
+  expect tab.is_visible("1 number. A verdict needs 69 more.")
+  tab.type("The class's numbers", "1,".repeat(69))
+  expect tab.is_visible("69 numbers. A verdict needs 1 more.")
+  tab.type("The class's numbers", "1\n".repeat(70))
+  expect tab.is_visible("70 numbers. That's enough for a verdict.")
+}
+
+test "it says what it can't mint" {
+  tab = open_still_page()
+  tab.type("The class's numbers", "Ann -5 3.14 1234567890123456 e f g")
+  expect tab.is_disabled("Mint the coins")
+  expect tab.texts(css("form .warning")) == [
+    "Set aside: “Ann”, “-5”, “3.14”, “123456789012…”, “e” and 2 more. A number is 1 to 6 digits and nothing else.",
+  ]
+  tab.type("The class's numbers", "1 ".repeat(1002))
+  expect tab.texts(css("form .warning"))
+    == ["The trays hold 1,000 coins, which leaves out the last 2 numbers."]
+}
+
+test "minting starts the coins rolling" {
+  tab = open_rolling_page()
+  tab.click("Skip to the end")
+  mint_numbers(tab, "1 2 x 3")
+  expect tab.is_visible("Skip to the end")
+  expect tab.texts(css(".machine h2 small")) == ["3 coins", "3 coins"]
+}
+
+test "a half-typed list outlasts a reload" {
+  tab = open_still_page()
+  tab.type("The class's numbers", "007 12")
+  tab.reload()
+  expect tab.value("The class's numbers") == "007 12"
+}
