@@ -24,7 +24,7 @@ main {
   background: none;
 }
 
-.masthead, .machines {
+.masthead, .reports, .machines {
   display: grid;
   grid-template-columns: repeat(2, minmax(0, 1fr));
   gap: 1.25rem;
@@ -36,6 +36,8 @@ hgroup p { max-width: 35rem; margin-top: 0.6rem; font-size: 1rem; }
 
 h2, h3, [role=tab] { font-family: var(--font-heading); letter-spacing: 0; }
 [role=tab] { font-size: 1.2rem; font-weight: 700; }
+
+.badge.tarnished { background: #173f33; color: #9fe6c9; font-family: var(--font-sans); }
 
 .explanation { display: flex; flex-wrap: wrap; align-items: center; gap: 0.5rem 1rem; margin: 0.5rem 0 0.75rem; }
 .explanation p { flex: 1 1 20rem; margin: 0; color: var(--muted-foreground); }
@@ -59,6 +61,6 @@ h2, h3, [role=tab] { font-family: var(--font-heading); letter-spacing: 0; }
 .swatch.tarnish { border-radius: 3px; background: linear-gradient(#9adcc0, #55a587); }
 
 @media (max-width: 52rem) {
-  .masthead, .machines { grid-template-columns: minmax(0, 1fr); }
-  [role=tab] { flex: 1 1 auto; height: auto; padding-block: 0.4rem; font-size: 1rem; line-height: 1.15; white-space: normal; }
+  .masthead, .reports, .machines { grid-template-columns: minmax(0, 1fr); }
+  [role=tab] { flex: 1 1 0; flex-direction: column; height: auto; padding-block: 0.4rem; font-size: 1rem; line-height: 1.15; white-space: normal; }
 }

@@ -1,5 +1,6 @@
 import icons { Icon }
 import widgets/tabs
+import ./card { Card }
 import ./counter
 import ./desk { Desk }
 import ./machine { Machine }
@@ -18,6 +19,9 @@ view Page() {
       <Desk/>
     </header>
     <Bench/>
+    <div class="reports">
+      <Card/>
+    </div>
   </main>
 }
 
@@ -30,7 +34,7 @@ view Bench() {
       selected={counter.sorting}
       on.select={counter.sort_by(value)}
     >
-      view label(sorting) { {title_of(sorting)} }
+      view label(sorting) { <TabLabel sorting={sorting}/> }
     </tabs.Tabs>
     <tabs.Panel id="sortings">
       <div class="explanation">
@@ -52,6 +56,15 @@ view Bench() {
       </ul>
     </tabs.Panel>
   </section>
+}
+
+view TabLabel(sorting: Sorting) {
+  live tarnished = counter.invented.habits().count(habit => habit.tray.sorting() == sorting)
+
+  {title_of(sorting)}
+  if counter.is_revealed and @tarnished > 0 {
+    <span class="badge tarnished">"{@tarnished} tarnished"</span>
+  }
 }
 
 // This is one button with two labels, so that it keeps the focus when the coins land.

@@ -18,6 +18,9 @@ pub live drawn = Assay(draw_like(@batch, @seed))
 var watched = Set<Sorting>()
 var seconds_rolled = 0.0
 
+// A new batch's verdict is held back until its coins have landed once.
+pub var is_revealed = false
+
 pub live is_rolling = not @watched.has(@sorting)
 
 pub live run = Run {
@@ -30,6 +33,7 @@ pub fn mint(coins: [Coin]) {
   @seed = Random.below(1_000_000_000)
   @sorting = :last_digit
   @watched = Set<Sorting>()
+  @is_revealed = false
   @seconds_rolled = 0.0
 }
 
@@ -43,7 +47,10 @@ pub fn roll_again() {
   @seconds_rolled = 0.0
 }
 
-pub fn finish_rolling() { @watched.add(@sorting) }
+pub fn finish_rolling() {
+  @watched.add(@sorting)
+  @is_revealed = true
+}
 
 task roll {
   run while @is_rolling

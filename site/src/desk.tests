@@ -1,5 +1,5 @@
 import test_tabs { css }
-import ./visits { mint_numbers, open_rolling_page, open_still_page }
+import ./visits { mint_numbers, open_rolling_page, open_still_page, paste_numbers }
 
 with test_tabs
 
@@ -8,9 +8,9 @@ test "the desk counts the numbers as they're typed" {
   expect tab.is_disabled("Mint the coins")
   tab.type("The class's numbers", "007")
   expect tab.is_visible("1 number. A verdict needs 69 more.")
-  tab.type("The class's numbers", "1,".repeat(69))
+  paste_numbers(tab, "1,".repeat(69))
   expect tab.is_visible("69 numbers. A verdict needs 1 more.")
-  tab.type("The class's numbers", "1\n".repeat(70))
+  paste_numbers(tab, "1\n".repeat(70))
   expect tab.is_visible("70 numbers. That's enough for a verdict.")
 }
 
@@ -21,7 +21,7 @@ test "it says what it can't mint" {
   expect tab.texts(css("form .warning")) == [
     "Set aside: “Ann”, “-5”, “3.14”, “123456789012…”, “e” and 2 more. A number is 1 to 6 digits and nothing else.",
   ]
-  tab.type("The class's numbers", "1 ".repeat(1002))
+  paste_numbers(tab, "1 ".repeat(1002))
   expect tab.texts(css("form .warning"))
     == ["The trays hold 1,000 coins, which leaves out the last 2 numbers."]
 }

@@ -21,5 +21,21 @@ header {
 h2 { margin: 0; color: var(--metal); font-size: 1.2rem; }
 h2 small { margin-left: 0.3rem; font: 0.85rem var(--font-sans); white-space: nowrap; }
 
+.verdict {
+  display: flex;
+  align-items: center;
+  gap: 0.3rem;
+  padding: 0.15rem 0.6rem;
+  border: 1px solid;
+  border-radius: 5px;
+  color: var(--muted-foreground);
+  font: 700 1.05rem var(--font-heading);
+  text-decoration: none;
+  white-space: nowrap;
+}
+
+.verdict[data-verdict=flagged] { color: #ff9c8a; }
+.verdict[data-verdict=passed] { color: var(--chance); }
+
 /* This shape matches `widest` and `height` in cabinet.stet. */
 canvas { display: block; width: 100%; height: auto; aspect-ratio: 580 / 480; min-height: 480px; }

@@ -1,9 +1,11 @@
 // One batch's sorting machine, on a canvas.
 import browser
-import ./assay { Assay }
+import icons { Icon }
+import ./assay { Assay, Verdict }
 import ./cabinet
 import ./counter { Side }
 import ./paint/scene { Scene }
+import ./wording { stamp_for }
 
 table heading_of(side: Side) -> Str {
   :invented => "Invented by the class"
@@ -42,6 +44,7 @@ pub view Machine(side: Side, assay: Assay, twin: Assay) {
   <section class="machine {side.name}" aria-label={heading_of(side)}>
     <header>
       <h2>"{heading_of(side)} "<small>{assay.coins.size.with_noun("coin", "coins")}</small></h2>
+      if counter.is_revealed { <VerdictLink side={side} verdict={assay.verdict()}/> }
     </header>
     <canvas
       role="img"
@@ -49,6 +52,13 @@ pub view Machine(side: Side, assay: Assay, twin: Assay) {
       on.mount={watch(element)}
     ></canvas>
   </section>
+}
+
+view VerdictLink(side: Side, verdict: Verdict?) {
+  <a class="verdict" href="#card" data-verdict={verdict?.name}>
+    if side == :drawn and verdict == :flagged { "False alarm" } else { {stamp_for(verdict)} }
+    <Icon name={icons.arrow_down}/>
+  </a>
 }
 
 // The canvas gets a pixel for each of the screen's, to keep the small digits sharp.

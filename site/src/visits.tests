@@ -20,8 +20,13 @@ pub fn open_rolling_page() -> BrowserTab {
   tab
 }
 
+pub fn paste_numbers(tab: BrowserTab, numbers: Str) {
+  tab.type("The class's numbers", "")
+  tab.paste("The class's numbers", numbers)
+}
+
 pub fn mint_numbers(tab: BrowserTab, numbers: Str) {
-  tab.type("The class's numbers", numbers)
+  paste_numbers(tab, numbers)
   tab.click("Mint the coins")
 }
 

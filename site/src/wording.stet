@@ -1,4 +1,5 @@
-// The page's names for sortings and trays.
+// The page's names for sortings, trays, habits and verdicts.
+import ./assay { Habit, Verdict }
 import ./sortings { Repeat, Sorting, Step, Tray }
 
 pub table title_of(sorting: Sorting) -> Str {
@@ -34,4 +35,37 @@ pub fn engraving_of(tray: Tray) -> Text {
     :step(step) => signed(step)
     :first_coin => "1st"
   }
+}
+
+pub fn name_of_habit(habit: Habit) -> Text {
+  verb = if habit.lean == :too_many { "Favors" } else { "Avoids" }
+  match habit.tray {
+    :ending(digit) => "{verb} ending on {digit}"
+    :repeat(:no_repeat) => "{verb} all-different digits"
+    :repeat(:split) => "{verb} split repeats, like 474"
+    :repeat(:double) => "{verb} doubled digits, like 44"
+    :repeat(:triple) => "{verb} triples, like 444"
+    :step(0) => "{verb} the same ending twice in a row"
+    :step(5) => "{verb} stepping by 5"
+    :step(step) => "{verb} stepping {if step > 0 { "up" } else { "down" }} by {step.abs()}"
+    :first_coin => panic("the first coin's tray is never judged")
+  }
+}
+
+// The odds are rounded to two figures, since more would suggest a precision that doesn't matter.
+pub fn how_often(probability: F64) -> Text {
+  if probability < 1e-6 { return "less than 1 time in a million" }
+  times = 1.0 / probability
+  unit = (10.0).pow(times.log10().floor() - 1.0)
+  "about 1 time in {((times / unit).round() * unit).round().to_int_clamped().with_commas()}"
+}
+
+expect how_often(1.0 / 37_648.0) == "about 1 time in 38,000"
+expect how_often(0.001) == "about 1 time in 1,000"
+expect how_often(0.0) == "less than 1 time in a million"
+
+pub table stamp_for(verdict: Verdict?) -> Str {
+  none           => "No verdict"
+  some(:passed)  => "Passed"
+  some(:flagged) => "Counterfeit"
 }

@@ -1,0 +1,101 @@
+// The assay card, which gives the class its verdict and names its strongest habits.
+import ./assay { Assay, Habit, min_coins }
+import ./counter
+import ./wording { how_often, name_of_habit, stamp_for }
+
+const habits_in_full = 3
+
+pub view Card() {
+  <section id="card" class="light" aria-label="Assay card">
+    <header>
+      <div>
+        <h2>"Assay card"</h2>
+        <p class="subject">{counter.invented.coins.size.with_noun("coin", "coins")}</p>
+      </div>
+      if counter.is_revealed {
+        <p class="stamp" data-verdict={counter.invented.verdict()?.name}>
+          {stamp_for(counter.invented.verdict())}
+        </p>
+      }
+    </header>
+    if counter.is_revealed {
+      <Findings assay={counter.invented}/>
+      <Comparison assay={counter.drawn}/>
+    } else {
+      <p class="summary">"The coins are still rolling. Which trays do you think will tarnish?"</p>
+    }
+  </section>
+}
+
+view Findings(assay: Assay) {
+  live habits = assay.habits()
+
+  <p class="summary">
+    match assay.verdict() {
+      none => "This batch is too small to tell a habit from luck. A verdict needs {min_coins} coins, so add {min_coins - assay.coins.size} more."
+      some(
+        :passed
+      ) => "You fooled the counter! Every tray is inside its chance range. That doesn't prove that the numbers are random, only that these three sortings found no habit."
+      some(:flagged) if @habits.size == 1 => "One tray tarnished. This habit gave the class away."
+      some(:flagged) => "{@habits.size} trays tarnished. These are the class's strongest habits."
+    }
+  </p>
+  if not @habits.is_empty() {
+    <ol>
+      for habit in @habits.first_items(habits_in_full) key habit.tray {
+        <StrongHabit habit={habit}/>
+      }
+    </ol>
+  }
+  if @habits.size > habits_in_full {
+    <details>
+      <summary>{(@habits.size - habits_in_full).with_noun("more habit", "more habits")}</summary>
+      <ul>
+        for habit in @habits[habits_in_full..] key habit.tray {
+          <li>"{name_of_habit(habit)}: {evidence_for(habit)}"</li>
+        }
+      </ul>
+    </details>
+  }
+}
+
+fn evidence_for(habit: Habit) -> Text {
+  "{habit.count.with_noun("coin", "coins")}, against a chance range of {habit.low} to {habit.high}."
+}
+
+view StrongHabit(habit: Habit) {
+  extreme = if habit.lean == :too_many { "high" } else { "low" }
+
+  <li class="habit">
+    <h3>{name_of_habit(habit)}</h3>
+    <Gauge habit={habit}/>
+    <p>
+      "{evidence_for(habit)} By chance, a count this {extreme} comes up {how_often(habit.rarity)}."
+    </p>
+  </li>
+}
+
+// A line from 0, with the chance range marked on it and a coin at the count.
+view Gauge(habit: Habit) {
+  percent_a_coin = 100.0 / F64(max(habit.count, habit.high))
+
+  <div class="gauge" aria-hidden="true">
+    <span
+      class="range"
+      style.left="{F64(habit.low) * percent_a_coin}%"
+      style.width="{F64(habit.high - habit.low) * percent_a_coin}%"
+    ></span>
+    <span class="marker" style.left="{F64(habit.count) * percent_a_coin}%">"{habit.count}"</span>
+  </div>
+}
+
+view Comparison(assay: Assay) {
+  verdict = assay.verdict() else return
+
+  <p class="comparison">
+    match verdict {
+      :passed => "The page's own batch went through the same assay, and passed."
+      :flagged => "The page's own batch tarnished {assay.habits().size.with_noun("tray", "trays")}. That's a false alarm, which happens to fewer than 1 random batch in 20."
+    }
+  </p>
+}

@@ -1,0 +1,56 @@
+import test_tabs { css }
+import ./batches { with_doubles }
+import ./visits { mint_numbers, open_rolling_page, open_still_page }
+
+with test_tabs
+
+test "the card keeps its verdict until the coins have landed" {
+  tab = open_rolling_page()
+  expect tab.count(css(".stamp, .verdict, [role=tab] .badge")) == 0
+  tab.click("Skip to the end")
+  expect tab.texts(css(".verdict")) == ["Counterfeit", "Passed"]
+  expect tab.texts(css("[role=tab] .badge")) == ["3 tarnished", "3 tarnished", "5 tarnished"]
+}
+
+test "it names the example's three strongest habits, and then the rest" {
+  tab = open_still_page()
+  expect tab.is_visible("11 trays tarnished. These are the class's strongest habits.")
+  expect tab.texts(css(".habit h3"))
+    == ["Favors all-different digits", "Avoids doubled digits, like 44", "Favors stepping up by 1"]
+  tab.click("8 more habits")
+  expect tab.texts(css("#card details li")) == [
+    "Favors ending on 7: 49 coins, against a chance range of 8 to 34.",
+    "Avoids ending on 0: 1 coin, against a chance range of 8 to 34.",
+    "Avoids the same ending twice in a row: 1 coin, against a chance range of 8 to 34.",
+    "Avoids stepping down by 2: 5 coins, against a chance range of 8 to 34.",
+    "Avoids ending on 5: 6 coins, against a chance range of 8 to 34.",
+    "Avoids stepping down by 1: 6 coins, against a chance range of 8 to 34.",
+    "Favors stepping up by 3: 36 coins, against a chance range of 8 to 34.",
+    "Avoids split repeats, like 474: 6 coins, against a chance range of 7 to 32.",
+  ]
+}
+
+test "a habit comes with its count, its range and its odds" {
+  tab = open_still_page()
+  mint_numbers(tab, with_doubles(22))
+  expect tab.texts(css(".habit p")).sorted() == [
+    "22 coins, against a chance range of 2 to 20. By chance, a count this high comes up about 1 time in 3,200.",
+    "78 coins, against a chance range of 80 to 98. By chance, a count this low comes up about 1 time in 3,200.",
+  ]
+}
+
+test "a batch on the edge of its range fools the counter" {
+  tab = open_still_page()
+  mint_numbers(tab, with_doubles(20))
+  expect tab.texts(css(".stamp")) == ["Passed"] and tab.count(css(".habit")) == 0
+}
+
+test "sixty-nine coins get no verdict, and seventy do" {
+  tab = open_still_page()
+  mint_numbers(tab, "777 ".repeat(69))
+  expect tab.texts(css(".verdict, .stamp")) == ["No verdict", "No verdict", "No verdict"]
+  expect tab.has_text(css(".summary"), "A verdict needs 70 coins, so add 1 more.")
+  expect tab.count(css(".habit, .comparison, [role=tab] .badge")) == 0
+  mint_numbers(tab, "777 ".repeat(70))
+  expect tab.texts(css(".stamp")) == ["Counterfeit"]
+}
