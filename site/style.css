@@ -46,6 +46,11 @@ h2, h3, [role=tab] { font-family: var(--font-heading); letter-spacing: 0; }
   .roll { display: none; }
 }
 
+.panel { display: grid; grid-template-columns: minmax(0, 1fr); gap: 0.6rem; padding: 1rem; border: 1px solid #3d2f1c; border-radius: 12px; background: #1b1510; }
+.panel > header { display: flex; align-items: center; justify-content: space-between; gap: 1rem; }
+.panel h2 { margin: 0; color: var(--gold); font-size: 1.3rem; }
+.note { margin: 0; color: var(--muted-foreground); font-size: 0.9rem; }
+
 .legend {
   display: flex;
   flex-wrap: wrap;

@@ -1,8 +1,10 @@
 import icons { Icon }
+import widgets/dialog
 import widgets/tabs
 import ./card { Card }
 import ./counter
 import ./desk { Desk }
+import ./logbook { Logbook }
 import ./machine { Machine }
 import ./sortings { Sorting }
 import ./wording { explanation_of, title_of }
@@ -21,7 +23,9 @@ view Page() {
     <Bench/>
     <div class="reports">
       <Card/>
+      <Logbook/>
     </div>
+    <dialog.ConfirmDialog/>
   </main>
 }
 
@@ -39,6 +43,9 @@ view Bench() {
     <tabs.Panel id="sortings">
       <div class="explanation">
         <p>{explanation_of(counter.sorting)}</p>
+        <button class="small" on.click={counter.draw_again()}>
+          <Icon name={icons.dices}/>"Redraw the page's batch"
+        </button>
         <RollButton/>
       </div>
       <div class="machines">

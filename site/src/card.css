@@ -71,6 +71,11 @@ ol { padding: 0; list-style: none; }
 }
 
 details { margin: 0; padding: 0; border: 0; }
+summary { padding-block: 0.25rem; }
+
+footer button { border: 1px solid var(--ink); background: none; color: var(--ink); }
+footer button.primary { background: var(--ink); color: #fbf4e0; }
+footer button:hover { box-shadow: 0 0 0 2px #a88a55; }
 
 @media (prefers-reduced-motion: no-preference) {
   .stamp { animation: stamp 0.25s ease-in; }

@@ -1,16 +1,19 @@
 // The assay card, which gives the class its verdict and names its strongest habits.
 import ./assay { Assay, Habit, min_coins }
 import ./counter
+import ./desk
 import ./wording { how_often, name_of_habit, stamp_for }
 
 const habits_in_full = 3
 
 pub view Card() {
+  coins = counter.invented.coins
+
   <section id="card" class="light" aria-label="Assay card">
     <header>
       <div>
         <h2>"Assay card"</h2>
-        <p class="subject">{counter.invented.coins.size.with_noun("coin", "coins")}</p>
+        <p class="subject">"{counter.name_of(coins)}, {coins.size.with_noun("coin", "coins")}"</p>
       </div>
       if counter.is_revealed {
         <p class="stamp" data-verdict={counter.invented.verdict()?.name}>
@@ -21,6 +24,7 @@ pub view Card() {
     if counter.is_revealed {
       <Findings assay={counter.invented}/>
       <Comparison assay={counter.drawn}/>
+      <NextSteps assay={counter.invented}/>
     } else {
       <p class="summary">"The coins are still rolling. Which trays do you think will tarnish?"</p>
     }
@@ -98,4 +102,17 @@ view Comparison(assay: Assay) {
       :flagged => "The page's own batch tarnished {assay.habits().size.with_noun("tray", "trays")}. That's a false alarm, which happens to fewer than 1 random batch in 20."
     }
   </p>
+}
+
+view NextSteps(assay: Assay) {
+  <footer class="row">
+    if assay.verdict() is some(verdict) {
+      <button class="primary" on.click={desk.begin_next_try()}>
+        if verdict == :passed { "Fool it again" } else { "Try to fool it" }
+      </button>
+      <button on.click={desk.edit_numbers(assay.coins)}>"Edit these numbers"</button>
+    } else {
+      <button class="primary" on.click={desk.edit_numbers(assay.coins)}>"Add more numbers"</button>
+    }
+  </footer>
 }

@@ -1,5 +1,7 @@
 // What's on the counter now: two batches, and the sorting that they're in.
+import storage
 import ./assay { Assay }
+import ./attempts { Attempt, Attempts }
 import ./coins { Coin, draw_like, read_numbers }
 import ./example
 import ./rolling { Run }
@@ -7,12 +9,16 @@ import ./sortings { Sorting }
 
 pub type Side = invented | drawn
 
-var batch = read_numbers(example.numbers).coins
-var seed = 1
+pub const example_attempt = Attempt { coins: read_numbers(example.numbers).coins, seed: 1 }
+
+live saved = storage.slot("attempts", Attempts {})
+pub live attempts = @saved.value
+
+var shown: Attempt = @attempts.all.last() else example_attempt
 pub var sorting = Sorting.last_digit
 
-pub live invented = Assay(@batch)
-pub live drawn = Assay(draw_like(@batch, @seed))
+pub live invented = Assay(@shown.coins)
+pub live drawn = Assay(draw_like(@shown.coins, @shown.seed))
 
 // The coins roll the first time that each sorting is chosen. After that it shows at once.
 var watched = Set<Sorting>()
@@ -28,10 +34,35 @@ pub live run = Run {
   time: if @is_rolling { @seconds_rolled } else { F64.infinity() },
 }
 
+pub fn name_of(coins: [Coin]) -> Text {
+  if coins == example_attempt.coins { return "Example class" }
+  if @attempts.number_of(coins) is some(number) { "Try {number}" } else { "Unsaved try" }
+}
+
+pub fn is_on_record(coins: [Coin]) -> Bool {
+  coins == example_attempt.coins or @attempts.number_of(coins) is not none
+}
+
 pub fn mint(coins: [Coin]) {
-  @batch = coins.list()
-  @seed = Random.below(1_000_000_000)
   @sorting = :last_digit
+  draw_against(coins)
+}
+
+pub fn draw_again() { draw_against(copy @shown.coins) }
+
+fn draw_against(coins: [Coin]) {
+  attempt = Attempt { coins: coins.list(), seed: Random.below(1_000_000_000) }
+  if coins != example_attempt.coins { @saved.change(it => it.record(attempt)) }
+  show(attempt)
+}
+
+pub fn erase_attempts() {
+  @saved.set(Attempts {})
+  show(example_attempt)
+}
+
+pub fn show(attempt: Attempt) {
+  @shown = attempt
   @watched = Set<Sorting>()
   @is_revealed = false
   @seconds_rolled = 0.0

@@ -1,8 +1,9 @@
 // The box where a class's numbers are pasted.
 import icons { Icon }
 import storage
+import widgets/dialog
 import ./assay { min_coins }
-import ./coins { max_coins, max_digits, read_numbers }
+import ./coins { Coin, max_coins, max_digits, read_numbers }
 import ./counter
 
 const words_quoted = 5
@@ -10,6 +11,33 @@ const words_quoted = 5
 // Two hundred numbers take a while to type, so they outlast a reload.
 live draft = storage.slot("draft", "", area: :session)
 live reading = read_numbers(@draft.value)
+live has_unminted_work = not @draft.value.is_blank() and not counter.is_on_record(@reading.coins)
+
+// Empties the box for the next try, unless that has been started already.
+pub fn begin_next_try() {
+  if not @has_unminted_work { @draft.set("") }
+  Window.focus("numbers")
+}
+
+pub action edit_numbers(coins: List<Coin>) {
+  skip if running
+
+  if @reading.coins != coins {
+    if @has_unminted_work and not await may_replace() { return }
+    @draft.set(coins.join(" "))
+  }
+
+  Window.focus("numbers")
+}
+
+fn may_replace() -> Bool {
+  await dialog.confirm(
+    "Replace the numbers in the box?",
+    detail: "They haven't been minted yet.",
+    accept: "Replace",
+    is_destructive: true,
+  )
+}
 
 fn mint() {
   if @reading.coins.is_empty() { return }

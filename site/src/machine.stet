@@ -7,9 +7,12 @@ import ./counter { Side }
 import ./paint/scene { Scene }
 import ./wording { stamp_for }
 
-table heading_of(side: Side) -> Str {
-  :invented => "Invented by the class"
-  :drawn    => "Drawn by the page"
+fn heading_of(side: Side) -> Str {
+  match side {
+    :invented if counter.invented.coins == counter.example_attempt.coins => "An invented example"
+    :invented => "Invented by the class"
+    :drawn => "Drawn by the page"
+  }
 }
 
 // `twin` is the other side's batch, which the trays need room for too.

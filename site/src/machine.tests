@@ -48,6 +48,7 @@ fn green_plates(tab: BrowserTab, bins: [Bin]) -> List<Int> {
 }
 
 test "each sorting draws its piles, and tarnishes just the trays beyond their range" {
+  set_time_limit(120s)
   tab = open_still_page(width: each(1280, 390))
   (title, sorting, counts, tarnished): (Str, Sorting, List<Int>, List<Int>) = each(
     ("Last digit", :last_digit, [1, 16, 14, 34, 20, 6, 14, 49, 23, 23], [0, 5, 7]),

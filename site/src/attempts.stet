@@ -1,0 +1,31 @@
+// The record of a class's tries at fooling the counter.
+import json { Json }
+import ./coins { Coin }
+
+// `seed` is the one that the page's batch was drawn from.
+pub data Attempt { coins: List<Coin>, seed: Int }
+pub Attempt is Json
+
+pub data Attempts { all: List<Attempt> = [] }
+pub Attempts is Json
+
+// Minting the same numbers a second time isn't a new try.
+pub fn Attempts.record(edit self, attempt: Attempt) {
+  claim @all.has(attempt)
+  claim @all.size
+    == old @all.size + if old @all.any(other => other.coins == attempt.coins) { 0 } else { 1 }
+
+  // No earlier try loses its numbers or its place.
+  claim every at in 0..old @all.size { @all[at].coins == (old @all)[at].coins }
+
+  if @all.find_where(other => other.coins == attempt.coins) is some(at) {
+    @all[at] = attempt
+  } else {
+    @all.push(attempt)
+  }
+}
+
+// Tries are numbered from 1.
+pub fn Attempts.number_of(self, coins: [Coin]) -> Int? {
+  @all.find_where(attempt => attempt.coins == coins).map(at => at + 1)
+}

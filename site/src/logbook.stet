@@ -1,0 +1,78 @@
+// The list of tries, which shows whether the class is getting better at it.
+import widgets/dialog
+import ./assay { Assay }
+import ./attempts { Attempt }
+import ./counter
+import ./desk
+import ./wording { stamp_for }
+
+action start_new_class() {
+  skip if running
+
+  detail = "Their numbers will be erased from this browser."
+  if await dialog.confirm(
+    "Erase every try?",
+    detail: detail,
+    accept: "Erase",
+    is_destructive: true,
+  ) {
+    desk.begin_next_try()
+    counter.erase_attempts()
+  }
+}
+
+pub view Logbook() {
+  <section class="panel" aria-label="Logbook">
+    <header>
+      <h2>"Logbook"</h2>
+      if not counter.attempts.all.is_empty() {
+        <button class="small ghost" on.click={start_new_class()}>"Start a new class"</button>
+      }
+    </header>
+    <ol>
+      <Entry attempt={counter.example_attempt}/>
+      for at, attempt in counter.attempts.all key at { <Entry attempt={attempt}/> }
+    </ol>
+    <p class="note">
+      "Each try is kept here, in this browser. A square stands for a tray, and the aim is to leave none of them green."
+    </p>
+  </section>
+}
+
+view Entry(attempt: Attempt) {
+  fn open() {
+    counter.show(attempt)
+    counter.finish_rolling()
+    Window.scroll_into_view("bench")
+  }
+
+  is_shown = attempt.coins == counter.invented.coins
+
+  <li>
+    <button class="plain entry" aria-current={is_shown} on.click={open()}>
+      <span class="name">
+        <strong>{counter.name_of(attempt.coins)}</strong>
+        <small>{attempt.coins.size.with_noun("coin", "coins")}</small>
+      </span>
+      if is_shown and not counter.is_revealed {
+        <span class="result"><strong>"Rolling…"</strong></span>
+      } else {
+        <Outcome attempt={attempt}/>
+      }
+    </button>
+  </li>
+}
+
+view Outcome(attempt: Attempt) {
+  live assay = Assay(attempt.coins)
+
+  <span class="squares" aria-hidden="true">
+    for tally in @assay.tallies key tally.pile.tray {
+      if tally.chance is not none { <span class.green={tally.lean() is not none}></span> }
+    }
+  </span>
+  <span class="result">
+    <strong>{stamp_for(@assay.verdict())}</strong>
+    if @assay.verdict() is not none { <small>"{@assay.habits().size} tarnished"</small> }
+  </span>
+}

@@ -1,0 +1,98 @@
+import test_tabs { BrowserTab, css }
+import ./batches { with_doubles }
+import ./visits { mint_numbers, open_rolling_page, open_still_page, paste_numbers }
+
+with test_tabs
+
+fn names(tab: BrowserTab) -> List<Text> { tab.texts(css(".entry .name strong")) }
+
+test "a class tries again, and the logbook keeps every try through a reload" {
+  tab = open_still_page()
+  mint_numbers(tab, with_doubles(0))
+  tab.click("Try to fool it")
+  expect tab.value("The class's numbers") == "" and tab.is_focused("The class's numbers")
+  mint_numbers(tab, with_doubles(10))
+  tab.reload()
+  expect tab.texts(css(".subject")) == ["Try 2, 100 coins"]
+  expect names(tab) == ["Example class", "Try 1", "Try 2"]
+  expect tab.texts(css(".entry .result > *"))
+    == ["Counterfeit", "11 tarnished", "Counterfeit", "2 tarnished", "Passed", "0 tarnished"]
+  expect tab.count(css(".squares .green")) == 13
+
+  tab.click(css(".entry", showing: "Try 1"))
+  expect tab.texts(css(".subject, .stamp")) == ["Try 1, 100 coins", "Counterfeit"]
+  tab.click("Edit these numbers")
+  expect tab.value("The class's numbers") == with_doubles(0)
+}
+
+test "the logbook doesn't give the verdict away while the coins roll" {
+  tab = open_rolling_page()
+  mint_numbers(tab, with_doubles(0))
+  expect tab.texts(css(".entry .result strong")) == ["Counterfeit", "Rolling…"]
+}
+
+test "minting the same numbers twice makes one try, and minting the example makes none" {
+  tab = open_still_page()
+  tab.click("Edit these numbers")
+  tab.click("Mint the coins")
+  mint_numbers(tab, "07 7")
+  mint_numbers(tab, "07, 7")
+  expect names(tab) == ["Example class", "Try 1"]
+  mint_numbers(tab, "7 7")
+  expect names(tab) == ["Example class", "Try 1", "Try 2"]
+}
+
+test "numbers that haven't been minted are never replaced without asking" {
+  tab = open_still_page()
+  paste_numbers(tab, "1 2 3")
+  tab.click("Try to fool it")
+  expect tab.value("The class's numbers") == "1 2 3"
+  tab.click("Edit these numbers")
+  tab.click("Cancel")
+  expect tab.value("The class's numbers") == "1 2 3"
+  tab.click("Edit these numbers")
+  tab.click("Replace")
+  expect tab.value("The class's numbers").starts_with("372 849 517")
+  expect tab.is_focused("The class's numbers")
+}
+
+test "a small batch can be added to" {
+  tab = open_still_page()
+  mint_numbers(tab, "007,12")
+  tab.click("Add more numbers")
+  expect tab.value("The class's numbers") == "007,12" and tab.is_focused("The class's numbers")
+}
+
+test "starting a new class asks first, and goes back to the example" {
+  tab = open_still_page()
+  mint_numbers(tab, "1 2 3")
+  tab.click("Start a new class")
+  tab.click("Cancel")
+  expect names(tab) == ["Example class", "Try 1"]
+  tab.click("Start a new class")
+  tab.click("Erase")
+  expect names(tab) == ["Example class"] and tab.value("The class's numbers") == ""
+  expect tab.texts(css(".subject")) == ["Example class, 200 coins"]
+}
+
+test "two tabs share a logbook, and each keeps its own batch on the counter" {
+  (first, second) = (open_still_page(), open_still_page())
+  paste_numbers(first, "1 2 3")
+  mint_numbers(second, "4 5")
+  first.click("Mint the coins")
+  expect names(second) == ["Example class", "Try 1", "Try 2"]
+  expect first.texts(css(".subject")) == ["Try 2, 3 coins"]
+  first.click("Start a new class")
+  first.click("Erase")
+  expect second.texts(css(".subject")) == ["Unsaved try, 2 coins"]
+}
+
+test "the counter still works when its storage is damaged or full" {
+  tab = open_still_page()
+  tab.store(:local, "attempts", `{"all":[{"coins":["x"],"seed":1}]}`)
+  tab.reload()
+  expect names(tab) == ["Example class"]
+  tab.set_storage_full(true)
+  mint_numbers(tab, with_doubles(10))
+  expect tab.texts(css(".stamp")) == ["Passed"]
+}
