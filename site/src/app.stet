@@ -4,6 +4,7 @@ import widgets/tabs
 import ./card { Card }
 import ./counter
 import ./desk { Desk }
+import ./ledger { Ledger }
 import ./logbook { Logbook }
 import ./machine { Machine }
 import ./sortings { Sorting }
@@ -23,7 +24,10 @@ view Page() {
     <Bench/>
     <div class="reports">
       <Card/>
-      <Logbook/>
+      <div class="stack">
+        <Logbook/>
+        <Ledger/>
+      </div>
     </div>
     <dialog.ConfirmDialog/>
   </main>

@@ -1,5 +1,5 @@
 // The page's names for sortings, trays, habits and verdicts.
-import ./assay { Habit, Verdict }
+import ./assay { Habit, Lean, Verdict }
 import ./sortings { Repeat, Sorting, Step, Tray }
 
 pub table title_of(sorting: Sorting) -> Str {
@@ -35,6 +35,22 @@ pub fn engraving_of(tray: Tray) -> Text {
     :step(step) => signed(step)
     :first_coin => "1st"
   }
+}
+
+pub fn name_of_tray(tray: Tray) -> Text {
+  match tray {
+    :ending(digit) => "Ends on {digit}"
+    :repeat(kind) => label_of(kind)
+    :step(step) => "Step of {signed(step)}"
+    :first_coin => "First coin"
+  }
+}
+
+// The arrow says what the tarnish does, for anyone who can't tell green from brass.
+pub table arrow_for(lean: Lean?) -> Str {
+  some(:too_many) => "▲"
+  some(:too_few)  => "▼"
+  none            => ""
 }
 
 pub fn name_of_habit(habit: Habit) -> Text {

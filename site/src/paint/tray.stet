@@ -4,7 +4,7 @@ import random
 import ../assay { Tally }
 import ../cabinet { Bin, Point, floor, height, rim }
 import ../chance { Chance }
-import ../wording { engraving_of }
+import ../wording { arrow_for, engraving_of }
 import ./pen { Pen, disc, letter, line, sans, serif, shade, slab, trace_path }
 
 const plate_top = floor + 2.0
@@ -75,13 +75,7 @@ pub fn paint_limits(pen: Pen, bin: Bin, chance: Chance) {
 
 // `count` is the number of coins that have landed so far.
 pub fn engrave_plate(pen: Pen, bin: Bin, tally: Tally, count: Int, is_tarnished: Bool) {
-  // The arrow says what the color does, for anyone who can't tell green from brass.
-  arrow = match tally.lean() {
-    some(:too_many) if is_tarnished => "▲"
-    some(:too_few) if is_tarnished => "▼"
-    else => ""
-  }
-
+  arrow = if is_tarnished { arrow_for(tally.lean()) } else { "" }
   (x, room) = (bin.middle(), bin.width - 5.0)
   pen.font = "bold 18px {serif}"
   letter(pen, engraving_of(tally.pile.tray), Point { x, y: plate_top + 13.0 }, room, "#241603")

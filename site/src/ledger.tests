@@ -1,0 +1,62 @@
+import test_tabs { BrowserTab, css }
+import ./visits { choose_sorting, mint_numbers, open_still_page }
+
+with test_tabs
+
+fn column(tab: BrowserTab, number: Int) -> Text {
+  tab.texts(css("tbody tr > :nth-child({number})")).join(", ")
+}
+
+fn total(cells: Str) -> Int {
+  cells
+    .replace("▲", "")
+    .replace("▼", "")
+    .split_text(", ")
+    .sum(cell => cell.to_int() else panic("that isn't a count"))
+}
+
+test "the ledger has the example's counts and ranges" {
+  tab = open_still_page()
+  expect column(tab, 4) == "▼1, 16, 14, 34, 20, ▼6, 14, ▲49, 23, 23"
+  choose_sorting(tab, "Repeated digits")
+  expect column(tab, 1) == "No repeat, Split, Double, Triple"
+  expect column(tab, 2) == "144.0, 18.0, 36.0, 2.0"
+  expect column(tab, 3) == "124 to 163, 7 to 32, 20 to 54, 0 to 8"
+  expect column(tab, 4) == "▲190, ▼6, ▼4, 0"
+  choose_sorting(tab, "Steps between neighbors")
+  expect column(tab, 1).starts_with("First coin, Step of −4, Step of −3")
+  expect column(tab, 4) == "1, 12, 15, ▼5, ▼6, ▼1, ▲53, 18, ▲36, 31, 22"
+}
+
+test "a small batch is counted as it was typed, but not judged" {
+  tab = open_still_page()
+  mint_numbers(tab, "7 07 007 0007 070")
+  choose_sorting(tab, "Repeated digits")
+  expect column(tab, 4) == "2, 1, 1, 1"
+  expect column(tab, 3) == "Not judged, Not judged, Not judged, Not judged"
+}
+
+test "redrawing changes the page's batch and leaves the class's alone" {
+  tab = open_still_page()
+  (invented, drawn) = (column(tab, 4), column(tab, 5))
+  tab.click("Redraw the page's batch")
+  expect column(tab, 4) == invented and column(tab, 5) != drawn
+}
+
+test "the page's batch is the same after a reload" {
+  tab = open_still_page()
+  mint_numbers(tab, "12 ".repeat(80))
+  tab.click("Redraw the page's batch")
+  drawn = column(tab, 5)
+  tab.reload()
+  expect column(tab, 5) == drawn
+}
+
+test "all of the largest batch lands in each sorting, on both sides" {
+  tab = open_still_page()
+  mint_numbers(tab, "1 22 303 4444 000005 ".repeat(250))
+  for title in ["Last digit", "Repeated digits", "Steps between neighbors"] {
+    choose_sorting(tab, title)
+    expect total(column(tab, 4)) == 1000 and total(column(tab, 5)) == 1000
+  }
+}
