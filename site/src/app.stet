@@ -59,11 +59,12 @@ view Bench() {
       <ul class="legend">
         <li>
           <span class="swatch band"></span>
-          "The chance range. A random pile nearly always ends between its lines."
+          "Chance range: a random pile nearly always ends in here."
         </li>
         <li>
-          <span class="swatch tarnish"></span>"Tarnish. This tray has too many ▲ or too few ▼."
+          <span class="swatch tarnish"></span>"Tarnish: too many ▲ or too few ▼."
         </li>
+        <li><Icon name={icons.search}/>"Point at a coin for a closer look."</li>
       </ul>
     </tabs.Panel>
   </section>

@@ -32,6 +32,12 @@ pub fn Bin.center_of(self, slot: Int) -> Point {
   }
 }
 
+pub fn Bin.slot_at(self, point: Point) -> Int? {
+  column = try ((point.x - @left) / @pitch()).floor().to_int()
+  row = try ((floor - point.y) / @coin_size).floor().to_int()
+  if 0 <= column < @columns and row >= 0 { row * @columns + column } else { none }
+}
+
 // The top edge of a pile of `count` coins, from left to right. It steps down where a row is partly
 // full, so that a chance range is drawn to the very coin.
 pub fn Bin.level(self, count: Int) -> List<Point> {

@@ -9,6 +9,12 @@ test "coins fill a tray a row at a time" {
   expect three_wide.center_of(5) == Point { x: 60.0, y: floor - 27.0 }
 }
 
+test "a point finds the coin that's drawn there" (slot: u8) {
+  expect three_wide.slot_at(three_wide.center_of(slot)) == Int(slot)
+  expect three_wide.slot_at(Point { x: 71.0, y: floor - 1.0 }) is none
+  expect three_wide.slot_at(Point { x: 20.0, y: floor + 1.0 }) is none
+}
+
 fn is_under(point: Point, level: [Point]) -> Bool {
   edge = level.last_where(corner => corner.x <= point.x) else panic("it's outside the tray")
   point.y > edge.y

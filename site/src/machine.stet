@@ -4,6 +4,7 @@ import icons { Icon }
 import ./assay { Assay, Verdict }
 import ./cabinet
 import ./counter { Side }
+import ./loupe { Loupe }
 import ./paint/scene { Scene }
 import ./wording { stamp_for }
 
@@ -19,6 +20,9 @@ fn heading_of(side: Side) -> Str {
 pub view Machine(side: Side, assay: Assay, twin: Assay) {
   var canvas: HTMLCanvasElement? = none
   var canvas_width = cabinet.widest
+
+  // This is the place of the coin that's under the loupe.
+  var examined: Int? = none
 
   live scene = {
     width = @canvas_width.clamp(cabinet.narrowest, cabinet.widest)
@@ -38,10 +42,30 @@ pub view Machine(side: Side, assay: Assay, twin: Assay) {
     ResizeObserver(_ => @canvas_width = element.get_bounding_client_rect().width).observe(element)
   }
 
-  task repaint {
-    restart on @canvas is none, @canvas_width, @scene, counter.run
+  fn examine_at(event: PointerEvent) {
+    point = cabinet.Point {
+      x: event.x * @scene.width / event.width,
+      y: event.y * cabinet.height / event.height,
+    }
 
-    if @canvas is some(canvas) { show(@scene, canvas) }
+    @examined = @scene.coin_at(point, counter.run)
+  }
+
+  fn examine_next(by: Int) {
+    next = @examined.map(place => place + by) else 0
+    if 0 <= next < assay.coins.size { @examined = next }
+  }
+
+  task put_loupe_away {
+    restart on assay.coins
+
+    @examined = none
+  }
+
+  task repaint {
+    restart on @canvas is none, @canvas_width, @scene, counter.run, @examined
+
+    if @canvas is some(canvas) { show(@scene, @examined, canvas) }
   }
 
   <section class="machine {side.name}" aria-label={heading_of(side)}>
@@ -51,9 +75,20 @@ pub view Machine(side: Side, assay: Assay, twin: Assay) {
     </header>
     <canvas
       role="img"
-      aria-label="{assay.coins.size} coins in trays"
+      aria-label="Coins in trays. The ledger has their counts, and the arrow keys go through them."
+      tabindex="0"
       on.mount={watch(element)}
+      on.mousemove={examine_at(event)}
+      on.click={examine_at(event)}
+      on.mouseleave={@examined = none}
+      on.blur={@examined = none}
+      on.keydown.escape={@examined = none}
+      on.keydown.left.prevent={examine_next(-1)}
+      on.keydown.right.prevent={examine_next(1)}
     ></canvas>
+    <div aria-live="polite">
+      if @examined is some(place) { <Loupe coins={assay.coins} place={place}/> }
+    </div>
   </section>
 }
 
@@ -65,7 +100,7 @@ view VerdictLink(side: Side, verdict: Verdict?) {
 }
 
 // The canvas gets a pixel for each of the screen's, to keep the small digits sharp.
-fn show(scene: Scene, canvas: HTMLCanvasElement) {
+fn show(scene: Scene, examined: Int?, canvas: HTMLCanvasElement) {
   pen = canvas.get_context("2d") else return
   box = canvas.get_bounding_client_rect()
   width = (box.width * window.device_pixel_ratio).round().to_int_clamped(1, 8000)
@@ -74,4 +109,5 @@ fn show(scene: Scene, canvas: HTMLCanvasElement) {
   if canvas.height != height { canvas.height = height }
   pen.set_transform(F64(width) / scene.width, 0, 0, F64(height) / cabinet.height, 0, 0)
   scene.paint(pen, counter.run)
+  if examined is some(place) { scene.ring_coin(pen, place) }
 }

@@ -25,6 +25,11 @@ fn color_at(tab: BrowserTab, point: Point) -> TestColor {
   tab.color_at(canvas(), point.x * scale, point.y * scale)
 }
 
+fn point_at(tab: BrowserTab, point: Point) {
+  scale = tab.bounding_box(canvas()).height / cabinet.height
+  tab.point_at(canvas(), point.x * scale, point.y * scale)
+}
+
 // This looks just above the coin's digits.
 fn has_coin(tab: BrowserTab, bin: Bin, slot: Int) -> Bool {
   center = bin.center_of(slot)
@@ -106,4 +111,26 @@ test "a sorting that has been watched doesn't roll a second time" {
   expect tab.is_visible("Skip to the end")
   choose_sorting(tab, "Last digit")
   expect tab.is_visible("Roll again")
+}
+
+test "pointing at a coin shows it close up, until the pointer leaves" {
+  tab = open_still_page(width: each(1600, 390))
+  bins = example_bins(tab, :last_digit)
+  point_at(tab, bins[0].center_of(0))
+  expect tab.texts(css(".loupe :is(span, strong)"))
+    == ["420", "Coin 161 of 200, after 369", "Ends on 0 · No repeat · Step of +1"]
+  point_at(tab, bins[0].center_of(1))
+  expect tab.count(css(".loupe")) == 0
+  point_at(tab, bins[7].center_of(4))
+  expect tab.texts(css(".loupe .coin")) == ["837"]
+  tab.hover(css("h1"))
+  expect tab.count(css(".loupe")) == 0
+}
+
+test "a tapped coin stays under the loupe after the finger lifts" {
+  tab = open_still_page(width: 390)
+  center = example_bins(tab, :last_digit)[0].center_of(0)
+  tab.finger_down(canvas(), center.x, center.y)
+  tab.finger_up()
+  expect tab.texts(css(".loupe .coin")) == ["420"]
 }

@@ -15,6 +15,14 @@ pub fn disc(pen: Pen, center: Point, radius: F64, color: Str) {
   pen.fill()
 }
 
+pub fn ring(pen: Pen, center: Point, radius: F64, width: F64, color: Str) {
+  pen.line_width = width
+  pen.stroke_style = color
+  pen.begin_path()
+  pen.arc(center.x, center.y, radius, 0, tau)
+  pen.stroke()
+}
+
 pub fn trace_path(pen: Pen, points: [Point]) {
   pen.begin_path()
   for point in points { pen.line_to(point.x, point.y) }

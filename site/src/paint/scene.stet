@@ -1,11 +1,11 @@
 // Paints one batch's whole picture.
 import browser
 import ../assay { Tally }
-import ../cabinet { Bin, height }
+import ../cabinet { Bin, Point, height }
 import ../coins { Coin }
 import ../rolling { Run }
 import ./coin { Metal, choose_coin_font, paint_coin }
-import ./pen { Pen }
+import ./pen { Pen, ring }
 import ./press { paint_press, paint_rails }
 import ./tray { engrave_plate, paint_limits, paint_tray }
 
@@ -29,6 +29,28 @@ pub fn Scene.paint(self, pen: Pen, run: Run) {
   }
 
   paint_press(pen, @width, run)
+}
+
+// The place of the coin that has landed at this point.
+pub fn Scene.coin_at(self, point: Point, run: Run) -> Int? {
+  for at, bin in @bins {
+    slot = bin.slot_at(point) else continue
+    place = @tallies[at].pile.places.get(slot) else continue
+    if run.whereabouts(place, @width, bin.center_of(slot), bin.coin_size) is :landed {
+      return place
+    }
+  }
+
+  none
+}
+
+// Rings the spot where the coin at this place comes to rest.
+pub fn Scene.ring_coin(self, pen: Pen, place: Int) {
+  for at, bin in @bins {
+    slot = @tallies[at].pile.places.find(place) else continue
+    ring(pen, bin.center_of(slot), bin.coin_size / 2.0 + 2.0, 5.0, "#17110a")
+    ring(pen, bin.center_of(slot), bin.coin_size / 2.0 + 2.0, 2.5, "#ff7a63")
+  }
 }
 
 fn tarnish_of(tally: Tally, run: Run) -> F64 {

@@ -1,0 +1,20 @@
+// A close look at one coin, and where it lands in each sorting.
+import ./coins { Coin }
+import ./sortings { Sorting }
+import ./wording { name_of_tray }
+
+pub view Loupe(coins: [Coin], place: Int) {
+  coin = coins.get(place) else return
+  trays = Sorting.all.map(sorting => name_of_tray(sorting.tray_for(coins, place)))
+
+  <div class="loupe">
+    <span class="coin" class.long={coin.size > 4}>{coin}</span>
+    <p>
+      <strong>
+        "Coin {place + 1} of {coins.size}"
+        if place > 0 { ", after {coins[place - 1]}" }
+      </strong>
+      <span>{trays.join(" · ")}</span>
+    </p>
+  </div>
+}
