@@ -7,6 +7,7 @@ import ./desk { Desk }
 import ./ledger { Ledger }
 import ./logbook { Logbook }
 import ./machine { Machine }
+import ./method { Method }
 import ./sortings { Sorting }
 import ./wording { explanation_of, title_of }
 
@@ -29,6 +30,7 @@ view Page() {
         <Ledger/>
       </div>
     </div>
+    <Method/>
     <dialog.ConfirmDialog/>
   </main>
 }

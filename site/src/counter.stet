@@ -50,8 +50,10 @@ pub fn mint(coins: [Coin]) {
 
 pub fn draw_again() { draw_against(copy @shown.coins) }
 
+pub fn new_seed() -> Int { Random.below(1_000_000_000) }
+
 fn draw_against(coins: [Coin]) {
-  attempt = Attempt { coins: coins.list(), seed: Random.below(1_000_000_000) }
+  attempt = Attempt { coins: coins.list(), seed: new_seed() }
   if coins != example_attempt.coins { @saved.change(it => it.record(attempt)) }
   show(attempt)
 }
