@@ -4,6 +4,7 @@
   <meta charset="utf-8">
   <meta name="viewport" content="width=device-width, initial-scale=1">
   <title>The Counterfeit Number Counter</title>
+  <link rel="icon" href="/coin.svg">
   %SCRIPTS%
   %STYLES%
 </head>

@@ -39,8 +39,9 @@ h2, h3, [role=tab] { font-family: var(--font-heading); letter-spacing: 0; }
 
 .badge.tarnished { background: #173f33; color: #9fe6c9; font-family: var(--font-sans); }
 
-.explanation { display: flex; flex-wrap: wrap; align-items: center; gap: 0.5rem 1rem; margin: 0.5rem 0 0.75rem; }
+.explanation { display: flex; flex-wrap: wrap; align-items: center; gap: 0.5rem; margin: 0.5rem 0 0.75rem; }
 .explanation p { flex: 1 1 20rem; margin: 0; color: var(--muted-foreground); }
+.roll { min-width: 9.5rem; }
 
 @media (prefers-reduced-motion: reduce) {
   .roll { display: none; }
@@ -67,5 +68,5 @@ h2, h3, [role=tab] { font-family: var(--font-heading); letter-spacing: 0; }
 
 @media (max-width: 52rem) {
   .masthead, .reports, .machines { grid-template-columns: minmax(0, 1fr); }
-  [role=tab] { flex: 1 1 0; flex-direction: column; height: auto; padding-block: 0.4rem; font-size: 1rem; line-height: 1.15; white-space: normal; }
+  [role=tab] { flex: 1 1 0; flex-direction: column; justify-content: end; height: auto; padding-block: 0.4rem; font-size: 1rem; line-height: 1.15; white-space: normal; }
 }

@@ -2,6 +2,7 @@
   --ink: #2c1f10;
   --faded-ink: #65523a;
   display: grid;
+  scroll-margin: 1rem;
   gap: 0.9rem;
   padding: clamp(1.4rem, 3vw, 2.25rem);
   border-radius: 6px;
@@ -48,9 +49,9 @@ ol { padding: 0; list-style: none; }
 
 .gauge {
   position: relative;
-  width: 9rem;
+  width: 8rem;
   height: 1.9rem;
-  margin-inline: 1rem;
+  margin-inline: 1.9rem;
   background: linear-gradient(#a88a55 0 0) center / 100% 2px no-repeat;
 }
 
@@ -67,8 +68,9 @@ ol { padding: 0; list-style: none; }
   background: #eab648;
   font-size: 0.7rem;
   font-weight: 700;
-  translate: -50%;
 }
+
+.marker.below { translate: -100%; }
 
 details { margin: 0; padding: 0; border: 0; }
 summary { padding-block: 0.25rem; }

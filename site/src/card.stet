@@ -10,7 +10,7 @@ pub view Card() {
   coins = counter.invented.coins
 
   <section id="card" class="light" aria-label="Assay card">
-    <header>
+    <header aria-live="polite">
       <div>
         <h2>"Assay card"</h2>
         <p class="subject">"{counter.name_of(coins)}, {coins.size.with_noun("coin", "coins")}"</p>
@@ -79,7 +79,8 @@ view StrongHabit(habit: Habit) {
   </li>
 }
 
-// A line from 0, with the chance range marked on it and a coin at the count.
+// A line from 0, with the chance range marked on it. The coin touches the count from the far side,
+// so that it never seems to be inside the range.
 view Gauge(habit: Habit) {
   percent_a_coin = 100.0 / F64(max(habit.count, habit.high))
 
@@ -89,7 +90,13 @@ view Gauge(habit: Habit) {
       style.left="{F64(habit.low) * percent_a_coin}%"
       style.width="{F64(habit.high - habit.low) * percent_a_coin}%"
     ></span>
-    <span class="marker" style.left="{F64(habit.count) * percent_a_coin}%">"{habit.count}"</span>
+    <span
+      class="marker"
+      class.below={habit.lean == :too_few}
+      style.left="{F64(habit.count) * percent_a_coin}%"
+    >
+      "{habit.count}"
+    </span>
   </div>
 }
 

@@ -39,3 +39,8 @@ h2 small { margin-left: 0.3rem; font: 0.85rem var(--font-sans); white-space: now
 
 /* This shape matches `widest` and `height` in cabinet.stet. */
 canvas { display: block; width: 100%; height: auto; aspect-ratio: 580 / 480; min-height: 480px; }
+canvas:focus-visible { border-radius: 12px; outline-offset: -2px; }
+
+@media (max-width: 30rem) {
+  h2, .verdict { font-size: 0.95rem; }
+}

@@ -13,7 +13,7 @@ pub view Method() {
       <div>
         <h3>"What chance predicts"</h3>
         <p>
-          "The page rolls a ten-sided die for every digit, and makes each of its numbers as long as one of yours. Digits are read as typed, so 7, 07 and 007 are different coins. For a fair test, ask for a range in which every last digit is equally likely, such as 000 to 999 or 1 to 100."
+          "The page rolls a ten-sided die for every digit, and makes each of its numbers as long as one of yours. Digits are read as typed, so 7, 07 and 007 are different coins. For a fair test, ask for a full range, such as 000 to 999 or 1 to 100. Even honest numbers from 1 to 6 would tarnish."
         </p>
       </div>
       <div>

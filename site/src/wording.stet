@@ -12,7 +12,7 @@ pub fn explanation_of(sorting: Sorting) -> Str {
   match sorting {
     :last_digit => "Each coin drops into the tray for its last digit. Chance has no favorites."
     :repeats => "474 is a split repeat, 447 is a double and 444 is a triple. Leading zeros count, so 007 is a double."
-    :steps => "How far does the last digit turn from one coin to the next, as on a padlock's dial? From 47 to 18 is +1, and so is 39 to 60."
+    :steps => "From one coin to the next, the last digit turns like a padlock's dial. 47 to 18 is +1, and so is 39 to 60."
   }
 }
 
