@@ -45,6 +45,7 @@ ol { padding: 0; list-style: none; }
 }
 
 .habit h3 { flex: 1 1 14rem; font-size: 1.3rem; }
+.habit .link { color: #1f4f9c; font-size: inherit; }
 .habit p { flex: 1 1 100%; }
 
 .gauge {

@@ -67,6 +67,12 @@ fn evidence_for(habit: Habit) -> Text {
   "{habit.count.with_noun("coin", "coins")}, against a chance range of {habit.low} to {habit.high}."
 }
 
+fn show_trays(habit: Habit) {
+  counter.sort_by(habit.tray.sorting())
+  counter.finish_rolling()
+  Window.scroll_into_view("bench")
+}
+
 view StrongHabit(habit: Habit) {
   extreme = if habit.lean == :too_many { "high" } else { "low" }
 
@@ -74,7 +80,8 @@ view StrongHabit(habit: Habit) {
     <h3>{name_of_habit(habit)}</h3>
     <Gauge habit={habit}/>
     <p>
-      "{evidence_for(habit)} By chance, a count this {extreme} comes up {how_often(habit.rarity)}."
+      "{evidence_for(habit)} By chance, a count this {extreme} comes up {how_often(habit.rarity)}. "
+      <button class="link" on.click={show_trays(habit)}>"See the trays"</button>
     </p>
   </li>
 }

@@ -34,9 +34,15 @@ test "a habit comes with its count, its range and its odds" {
   tab = open_still_page()
   mint_numbers(tab, with_doubles(22))
   expect tab.texts(css(".habit p")).sorted() == [
-    "22 coins, against a chance range of 2 to 20. By chance, a count this high comes up about 1 time in 3,200.",
-    "78 coins, against a chance range of 80 to 98. By chance, a count this low comes up about 1 time in 3,200.",
+    "22 coins, against a chance range of 2 to 20. By chance, a count this high comes up about 1 time in 3,200. See the trays",
+    "78 coins, against a chance range of 80 to 98. By chance, a count this low comes up about 1 time in 3,200. See the trays",
   ]
+}
+
+test "a habit leads to the sorting that shows it" {
+  tab = open_still_page()
+  tab.click(css(".habit:nth-child(3) button"))
+  expect tab.has_text(css("[role=tab][aria-selected=true]"), "Steps between neighbors")
 }
 
 test "a batch on the edge of its range fools the counter" {

@@ -3,6 +3,7 @@ import test_tabs { BrowserTab, TestColor, css, wait }
 import ./cabinet { Bin, Point }
 import ./coins { draw_like, read_numbers }
 import ./example
+import ./paint/coin { Metal }
 import ./sortings { Sorting }
 import ./visits { choose_sorting, open_rolling_page, open_still_page }
 
@@ -31,11 +32,15 @@ fn point_at(tab: BrowserTab, point: Point) {
 }
 
 // This looks just above the coin's digits.
-fn has_coin(tab: BrowserTab, bin: Bin, slot: Int) -> Bool {
+fn metal_at(tab: BrowserTab, bin: Bin, slot: Int) -> Metal? {
   center = bin.center_of(slot)
   color = color_at(tab, Point { ..center, y: center.y - 0.28 * bin.coin_size })
-  color.r > 180 and color.b < 120
+  if color.r > 180 and color.b < 120 { return :gold }
+  if color.r < 150 and color.g > 200 { return :tarnished }
+  none
 }
+
+fn has_coin(tab: BrowserTab, bin: Bin, slot: Int) -> Bool { metal_at(tab, bin, slot) is not none }
 
 fn expect_piles(tab: BrowserTab, bins: [Bin], counts: [Int]) {
   expect bins.size == counts.size
@@ -75,6 +80,12 @@ test "the band covers the room for the 9th coin to the 34th" {
   })
 
   expect is_blue == [false, true, true, false]
+}
+
+test "only the coins above the range turn green" {
+  tab = open_still_page()
+  bin = example_bins(tab, :last_digit)[7]
+  expect metal_at(tab, bin, 33) == :gold and metal_at(tab, bin, 34) == :tarnished
 }
 
 test "the trays start empty, fill as the coins roll, and tarnish at the end" {

@@ -6,6 +6,7 @@ import ./pen { Pen, disc, letter }
 pub table Metal | shine: Str | face: Str | edge: Str | ink: Str {
   gold          | "#ffeeb8"  | "#eab648" | "#8f5f14" | "#3f2603"
   silver        | "#ffffff"  | "#c9d1d9" | "#66717d" | "#1f2730"
+  tarnished     | "#d6f7e6"  | "#7fdcb4" | "#1d5c48" | "#0c2b20"
 }
 
 // A coin is painted at this size and then scaled, so that all of them can share one font.

@@ -57,6 +57,13 @@ fn tarnish_of(tally: Tally, run: Run) -> F64 {
   if tally.lean() is none { 0.0 } else { run.tarnish() }
 }
 
+// Tarnish creeps down a pile that's too tall, as far as the top of its chance range.
+fn bright_coins(tally: Tally, run: Run) -> Int {
+  chance = tally.chance else return tally.count()
+  excess = max(tally.count() - chance.high, 0)
+  tally.count() - (F64(excess) * run.tarnish()).round().to_int_clamped()
+}
+
 // Paints the coins that are in a tray or on their way to it, and returns how many have landed.
 fn Scene.paint_coins(self, pen: Pen, bin: Bin, tally: Tally, run: Run) -> Int {
   choose_coin_font(pen)
@@ -68,7 +75,8 @@ fn Scene.paint_coins(self, pen: Pen, bin: Bin, tally: Tally, run: Run) -> Int {
       :moving(center, size, turn) =>
         paint_coin(pen, @coins[place], @metal, center, size, turn: turn)
       :landed => {
-        paint_coin(pen, @coins[place], @metal, rest, bin.coin_size)
+        metal = if slot >= bright_coins(tally, run) { Metal.tarnished } else { @metal }
+        paint_coin(pen, @coins[place], metal, rest, bin.coin_size)
         landed += 1
       }
     }
