@@ -1,5 +1,8 @@
+import json
 import test_tabs { css }
+import ./attempts { Attempt, Attempts }
 import ./batches { with_doubles }
+import ./coins { draw_like, read_numbers }
 import ./visits { mint_numbers, open_rolling_page, open_still_page }
 
 with test_tabs
@@ -59,4 +62,16 @@ test "sixty-nine coins get no verdict, and seventy do" {
   expect tab.count(css(".habit, .comparison, [role=tab] .badge")) == 0
   mint_numbers(tab, "777 ".repeat(70))
   expect tab.texts(css(".stamp")) == ["Counterfeit"]
+}
+
+test "if the page's own batch tarnishes, that's called a false alarm" {
+  batch = read_numbers(with_doubles(10)).coins
+  var seed = 0
+  while Assay(draw_like(batch, seed)).habits().size != 1 { seed += 1 }
+
+  tab = open_still_page()
+  tab.store(:local, "attempts", json.encode(Attempts { all: [Attempt { coins: batch, seed }] }))
+  tab.reload()
+  expect tab.texts(css(".verdict")) == ["Passed", "False alarm"]
+  expect tab.has_text(css(".comparison"), "tarnished 1 tray. That's a false alarm")
 }

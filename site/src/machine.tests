@@ -145,3 +145,22 @@ test "a tapped coin stays under the loupe after the finger lifts" {
   tab.finger_up()
   expect tab.texts(css(".loupe .coin")) == ["420"]
 }
+
+test "the page's canvas has its own batch, with the counts that the ledger gives" {
+  tab = open_still_page()
+  counts = tab.texts(css("tbody tr > :nth-child(5)")).filter_map(cell => cell.to_int())
+  scale = tab.bounding_box(canvas()).height / cabinet.height
+  for at, bin in example_bins(tab, :last_digit) {
+    is_silver = [counts[at] - 1, counts[at]].map(slot => {
+      center = bin.center_of(slot)
+      color = tab.color_at(
+        css(".drawn canvas"),
+        center.x * scale,
+        (center.y - 0.28 * bin.coin_size) * scale,
+      )
+      color.r > 180 and color.b > 180
+    })
+
+    expect is_silver == [true, false]
+  }
+}

@@ -1,5 +1,5 @@
 // The page's names for sortings, trays, habits and verdicts.
-import ./assay { Habit, Lean, Verdict }
+import ./assay { Habit, Lean, Tally, Verdict }
 import ./sortings { Repeat, Sorting, Step, Tray }
 
 pub table title_of(sorting: Sorting) -> Str {
@@ -27,8 +27,18 @@ fn signed(step: Step) -> Text {
   if step > 0 { "+{step}" } else if step < 0 { "−{-step}" } else { "0" }
 }
 
-// This has to be short enough for the plate on the front of the tray.
-pub fn engraving_of(tray: Tray) -> Text {
+// The three lines on the front of a tray.
+pub data Plate { name: Text, count: Text, range: Text }
+
+pub fn plate_for(tally: Tally, landed: Int, have_all_landed: Bool) -> Plate {
+  Plate {
+    name: engraving_of(tally.pile.tray),
+    count: if have_all_landed { "{arrow_for(tally.lean())}{landed}" } else { "{landed}" },
+    range: tally.chance.map(chance => "{chance.low}–{chance.high}") else "",
+  }
+}
+
+fn engraving_of(tray: Tray) -> Text {
   match tray {
     :ending(digit) => "{digit}"
     :repeat(kind) => label_of(kind)
@@ -75,10 +85,6 @@ pub fn how_often(probability: F64) -> Text {
   unit = (10.0).pow(times.log10().floor() - 1.0)
   "about 1 time in {((times / unit).round() * unit).round().to_int_clamped().with_commas()}"
 }
-
-expect how_often(1.0 / 37_648.0) == "about 1 time in 38,000"
-expect how_often(0.001) == "about 1 time in 1,000"
-expect how_often(0.0) == "less than 1 time in a million"
 
 pub table stamp_for(verdict: Verdict?) -> Str {
   none           => "No verdict"

@@ -4,6 +4,7 @@ import ../assay { Tally }
 import ../cabinet { Bin, Point, height }
 import ../coins { Coin }
 import ../rolling { Run }
+import ../wording { plate_for }
 import ./coin { Metal, choose_coin_font, paint_coin }
 import ./pen { Pen, ring }
 import ./press { paint_press, paint_rails }
@@ -25,7 +26,7 @@ pub fn Scene.paint(self, pen: Pen, run: Run) {
   for at, tally in @tallies {
     landed = @paint_coins(pen, @bins[at], tally, run)
     if tally.chance is some(chance) { paint_limits(pen, @bins[at], chance) }
-    engrave_plate(pen, @bins[at], tally, landed, tarnish_of(tally, run) > 0.0)
+    engrave_plate(pen, @bins[at], plate_for(tally, landed, run.tarnish() > 0.0))
   }
 
   paint_press(pen, @width, run)

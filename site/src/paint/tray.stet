@@ -4,7 +4,7 @@ import random
 import ../assay { Tally }
 import ../cabinet { Bin, Point, floor, height, rim }
 import ../chance { Chance }
-import ../wording { arrow_for, engraving_of }
+import ../wording { Plate }
 import ./pen { Pen, disc, letter, line, sans, serif, shade, slab, trace_path }
 
 const plate_top = floor + 2.0
@@ -73,18 +73,14 @@ pub fn paint_limits(pen: Pen, bin: Bin, chance: Chance) {
   }
 }
 
-// `count` is the number of coins that have landed so far.
-pub fn engrave_plate(pen: Pen, bin: Bin, tally: Tally, count: Int, is_tarnished: Bool) {
-  arrow = if is_tarnished { arrow_for(tally.lean()) } else { "" }
+pub fn engrave_plate(pen: Pen, bin: Bin, plate: Plate) {
   (x, room) = (bin.middle(), bin.width - 5.0)
   pen.font = "bold 18px {serif}"
-  letter(pen, engraving_of(tally.pile.tray), Point { x, y: plate_top + 13.0 }, room, "#241603")
+  letter(pen, plate.name, Point { x, y: plate_top + 13.0 }, room, "#241603")
   pen.fill_style = "#17110a"
   slab(pen, x - min(room, 46.0) / 2.0, plate_top + 24.0, min(room, 46.0), 18.0)
   pen.font = "bold 12px {sans}"
-  letter(pen, "{arrow}{count}", Point { x, y: plate_top + 34.0 }, room - 2.0, "#fff3d6")
-  if tally.chance is some(chance) {
-    pen.font = "11px {sans}"
-    letter(pen, "{chance.low}–{chance.high}", Point { x, y: plate_top + 52.0 }, room, "#101a30")
-  }
+  letter(pen, plate.count, Point { x, y: plate_top + 34.0 }, room - 2.0, "#fff3d6")
+  pen.font = "11px {sans}"
+  letter(pen, plate.range, Point { x, y: plate_top + 52.0 }, room, "#101a30")
 }
