@@ -42,6 +42,7 @@ pub view Machine(side: Side, assay: Assay, twin: Assay) {
     ResizeObserver(_ => @canvas_width = element.get_bounding_client_rect().width).observe(element)
   }
 
+  // A tap sends a mouse move too, and no mouse leave, so the loupe stays once the finger lifts.
   fn examine_at(event: PointerEvent) {
     point = cabinet.Point {
       x: event.x * @scene.width / event.width,
@@ -79,7 +80,6 @@ pub view Machine(side: Side, assay: Assay, twin: Assay) {
       tabindex="0"
       on.mount={watch(element)}
       on.mousemove={examine_at(event)}
-      on.click={examine_at(event)}
       on.mouseleave={@examined = none}
       on.blur={@examined = none}
       on.keydown.escape={@examined = none}
