@@ -42,6 +42,20 @@ test "a habit comes with its count, its range and its odds" {
   ]
 }
 
+test "a gauge puts the range and the count on one scale" {
+  tab = open_still_page()
+
+  // The third habit has 53 coins, against 8 to 34.
+  [gauge, range, marker] = tab.bounding_boxes(
+    css(".habit:nth-child(3) :is(.gauge, .range, .marker)")
+  ) else {
+    panic("the gauge has other parts")
+  }
+
+  edges = [range.x, range.x + range.width, marker.x]
+  expect edges.map(x => ((x - gauge.x) / gauge.width * 53.0).round()) == [8.0, 34.0, 53.0]
+}
+
 test "a habit leads to the sorting that shows it" {
   tab = open_still_page()
   tab.click(css(".habit:nth-child(3) button"))

@@ -1,5 +1,5 @@
 import test_tabs { css }
-import ./visits { mint_numbers, open_rolling_page, open_still_page, paste_numbers }
+import ./visits { choose_sorting, mint_numbers, open_rolling_page, open_still_page, paste_numbers }
 
 with test_tabs
 
@@ -26,11 +26,13 @@ test "it says what it can't mint" {
     == ["The trays hold 1,000 coins, which leaves out the last 2 numbers."]
 }
 
-test "minting starts the coins rolling" {
+test "minting starts the coins rolling, from the first sorting" {
   tab = open_rolling_page()
+  choose_sorting(tab, "Repeated digits")
   tab.click("Skip to the end")
   mint_numbers(tab, "1 2 x 3")
   expect tab.is_visible("Skip to the end")
+  expect tab.texts(css("[role=tab][aria-selected=true]")) == ["Last digit"]
   expect tab.texts(css(".machine h2 small")) == ["3 coins", "3 coins"]
 }
 

@@ -27,6 +27,7 @@ test "a class tries again, and the logbook keeps every try through a reload" {
 
 test "the logbook doesn't give the verdict away while the coins roll" {
   tab = open_rolling_page()
+  tab.click("Skip to the end")
   mint_numbers(tab, with_doubles(0))
   expect tab.texts(css(".entry .result strong")) == ["Counterfeit", "Rolling…"]
 }

@@ -5,7 +5,7 @@ import ./coins { draw_like, read_numbers }
 import ./example
 import ./paint/coin { Metal }
 import ./sortings { Sorting }
-import ./visits { choose_sorting, open_rolling_page, open_still_page }
+import ./visits { choose_sorting, mint_numbers, open_rolling_page, open_still_page }
 
 with test_tabs
 
@@ -80,6 +80,21 @@ test "the band covers the room for the 9th coin to the 34th" {
   })
 
   expect is_blue == [false, true, true, false]
+}
+
+test "a coin bears its own digits" {
+  tab = open_still_page()
+  mint_numbers(tab, "1 888888")
+  tallies = Assay(read_numbers("1 888888").coins).tallies_for(:last_digit)
+  bins = cabinet.lay_out(cabinet.widest, tallies, tallies)
+
+  // Only the long number has ink near the edge of its coin.
+  has_ink = [bins[1], bins[8]].map(bin => {
+    center = bin.center_of(0)
+    [5.0, 6.0, 7.0].any(offset => color_at(tab, Point { ..center, x: center.x + offset }).r < 180)
+  })
+
+  expect has_ink == [false, true]
 }
 
 test "only the coins above the range turn green" {
@@ -163,4 +178,13 @@ test "the page's canvas has its own batch, with the counts that the ledger gives
 
     expect is_silver == [true, false]
   }
+}
+
+test "the loupe is put away when another batch comes" {
+  tab = open_still_page()
+  tab.type("The class's numbers", "1 2 3")
+  point_at(tab, example_bins(tab, :last_digit)[2].center_of(0))
+  expect tab.texts(css(".loupe .coin")) == ["372"]
+  tab.press_in("Mint the coins", "enter")
+  expect tab.count(css(".loupe")) == 0
 }
