@@ -32,10 +32,48 @@ pub table Tray.sorting(self) -> Sorting {
   :step(_) or :first_coin => :steps
 }
 
-// A coin's place is its position in the batch, counted from 0.
+// What each tray is for, in terms of the digits that were typed. A coin's place is its position in
+// the batch, counted from 0.
+pub spec fn Tray.is_for(self, coins: [Coin], place: Int) -> Bool {
+  require 0 <= place < coins.size
+
+  coin = coins[place]
+  match self {
+    :ending(digit) => ending_of(coin) == digit
+    :repeat(:no_repeat) => not has_repeat(coin)
+    :repeat(:split) => has_repeat(coin) and not has_double(coin)
+    :repeat(:double) => has_double(coin) and not has_triple(coin)
+    :repeat(:triple) => has_triple(coin)
+    :step(step) => place > 0 and (ending_of(coins[place - 1]) + step + 10) % 10 == ending_of(coin)
+    :first_coin => place == 0
+  }
+}
+
+spec fn ending_of(coin: Coin) -> Int { Int(coin.bytes.reversed()[0]) - Int('0') }
+
+spec fn has_repeat(coin: Coin) -> Bool {
+  any later in 0..coin.size {
+    any earlier in 0..later { coin[earlier] == coin[later] }
+  }
+}
+
+spec fn has_double(coin: Coin) -> Bool {
+  any at in 1..coin.size { coin[at - 1] == coin[at] }
+}
+
+spec fn has_triple(coin: Coin) -> Bool {
+  any at in 2..coin.size { coin[at - 2] == coin[at - 1] and coin[at - 1] == coin[at] }
+}
+
 pub fn Sorting.tray_for(self, coins: [Coin], place: Int) -> Tray {
   require 0 <= place < coins.size
   claim result.sorting() == self
+
+  // It's the right tray for the coin, and no other in this sorting is.
+  claim result.is_for(coins, place)
+  claim every other: Tray {
+    if other.sorting() == self and other.is_for(coins, place) { other == result }
+  }
 
   match self {
     :last_digit => :ending(last_digit(coins[place]))
@@ -57,13 +95,9 @@ fn step_between(from: Digit, to: Digit) -> Step {
 }
 
 fn repeat_in(coin: Coin) -> Repeat {
-  claim (result == :no_repeat) == every later in 0..coin.size {
-    every earlier in 0..later { coin[earlier] != coin[later] }
-  }
-
-  claim (result is :double | :triple) == any at in 1..coin.size { coin[at - 1] == coin[at] }
-  claim (result == :triple)
-    == any at in 2..coin.size { coin[at - 2] == coin[at - 1] and coin[at - 1] == coin[at] }
+  claim (result == :no_repeat) == not has_repeat(coin)
+  claim (result is :double | :triple) == has_double(coin)
+  claim (result == :triple) == has_triple(coin)
 
   for at in 2..coin.size {
     if coin[at] == coin[at - 1] and coin[at] == coin[at - 2] { return :triple }
@@ -83,9 +117,16 @@ fn repeat_in(coin: Coin) -> Repeat {
 // The places of the coins in one tray, in the order that they landed.
 pub data Pile { tray: Tray, places: List<Int> }
 
+// The pile has every coin that its tray is for, once each, and nothing else.
+pub spec fn Pile.is_right_for(self, coins: [Coin]) -> Bool {
+  are_distinct_places(@places, coins.size)
+    and (every place in 0..coins.size { @places.has(place) == @tray.is_for(coins, place) })
+}
+
 pub fn Sorting.sort(self, coins: [Coin]) -> List<Pile> {
   claim result.map(pile => pile.tray) == @trays()
   claim lands_once(result, coins.size)
+  claim every pile in result { pile.is_right_for(coins) }
   claim every pile in result {
     every place in 0..coins.size {
       pile.places.has(place) == (@tray_for(coins, place) == pile.tray)
