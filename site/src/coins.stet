@@ -16,7 +16,36 @@ pub fn is_number(word: Str) -> Bool {
 // `left_over` counts the numbers that came after the batch was full.
 pub data Reading { coins: List<Coin> = [], set_aside: List<Text> = [], left_over: Int = 0 }
 
-pub fn read_numbers(text: Str) -> Reading { mint(words_in(text)) }
+pub fn read_numbers(text: Str) -> Reading {
+  spec numbers = typed_words(text).filter(word => is_one_to_six_digits(word))
+
+  // The coins are the text's numbers, byte for byte and in order, and all the rest is reported.
+  claim result.coins == numbers[..min(numbers.size, 1000)]
+  claim result.left_over == max(numbers.size - 1000, 0)
+  claim result.set_aside == typed_words(text).filter(word => not is_one_to_six_digits(word))
+
+  mint(words_in(text))
+}
+
+// The runs of characters between the gaps in a text.
+spec fn typed_words(text: Str) -> List<List<u8>> { with_plain_gaps(text).word_list() }
+
+spec fn with_plain_gaps(text: [u8]) -> List<u8> {
+  utf8_chars(text).flat_map(code => plain_form(code))
+}
+
+spec fn plain_form(code: Int) -> List<u8> {
+  char = Char.of(code) else return []
+  if is_gap(char) { [' '] } else { utf8_of(code) }
+}
+
+spec fn is_gap(char: Char) -> Bool {
+  char is ',' | ';' | '，' | '、' or char.is_space() or unicode.is_default_ignorable(char)
+}
+
+spec fn is_one_to_six_digits(word: [u8]) -> Bool {
+  1 <= word.size <= 6 and (every byte in word { '0' <= byte <= '9' })
+}
 
 fn mint(words: [Text]) -> Reading {
   // The coins are the numbers, exactly as they were typed and in the same order.
@@ -37,8 +66,12 @@ fn mint(words: [Text]) -> Reading {
 }
 
 fn words_in(text: Str) -> List<Text> {
+  claim result == typed_words(text)
+
   var spaced = ""
   for char in text.chars {
+    invariant spaced.bytes + with_plain_gaps(_rest) == with_plain_gaps(text)
+
     spaced.push_char(if is_separator(char) { ' ' } else { char })
   }
 
@@ -47,6 +80,8 @@ fn words_in(text: Str) -> List<Text> {
 
 // Text from a chat or a document often has unusual spaces and invisible marks between its numbers.
 fn is_separator(char: Char) -> Bool {
+  claim result == is_gap(char)
+
   char is ',' | ';' | '，' | '、'
     or unicode.trim("{char}").is_empty()
     or unicode.is_default_ignorable(char)
