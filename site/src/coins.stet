@@ -2,6 +2,8 @@
 import random
 import unicode
 
+part lemmas/coins
+
 // More digits than this won't fit on a coin, and more coins than this won't fit in the trays.
 pub const max_digits = 6
 pub const max_coins = 1000
@@ -45,6 +47,20 @@ spec fn is_gap(char: Char) -> Bool {
 
 spec fn is_one_to_six_digits(word: [u8]) -> Bool {
   1 <= word.size <= 6 and (every byte in word { '0' <= byte <= '9' })
+}
+
+// Numbers that go back in the box to be edited come out as the same coins, and none is refused.
+pub proof fn coins_read_back(coins: [Coin], text: Str) {
+  require coins.size <= 1000, text == coins.join(" ")
+  claim read_numbers(text).coins == coins
+  claim read_numbers(text).set_aside.is_empty() and read_numbers(text).left_over == 0
+
+  joined_is_plain(coins)
+  joined_words(coins)
+  prove typed_words(text) == coins
+  prove every word in typed_words(text) { is_one_to_six_digits(word) }
+  filter_all(typed_words(text), word => is_one_to_six_digits(word))
+  filter_none(typed_words(text), word => not is_one_to_six_digits(word))
 }
 
 fn mint(words: [Text]) -> Reading {
