@@ -1,7 +1,9 @@
 // Holds each tray's count against chance, and gives a batch its verdict.
 import ./chance { Chance, chance_for }
 import ./coins { Coin }
-import ./sortings { Pile, Sorting, Tray }
+import ./sortings { Pile, Sorting, Tray, lands_once }
+
+part lemmas/assay
 
 // With many fewer coins, even an empty tray for a digit would be within chance, and a pass would
 // mean nothing.
@@ -29,11 +31,17 @@ spec fn Tally.is_beyond_range(self) -> Bool {
   @chance is some(chance) and not (chance.low <= @pile.places.size <= chance.high)
 }
 
+// The tally has its own tray's coins from this batch, and the range for that tray and this batch.
+// From 70 coins on, only the first coin's tray goes without a range.
+spec fn Tally.is_right_for(self, coins: [Coin]) -> Bool {
+  @pile.is_right_for(coins)
+    and (@chance is none) == (coins.size < 70 or @pile.tray == :first_coin)
+    and if @chance is some(chance) { identical(chance, chance_for(@pile.tray, coins)) }
+}
+
 fn tally_up(sorting: Sorting, coins: [Coin]) -> List<Tally> {
   claim result.map(tally => tally.pile) == sorting.sort(coins)
-  claim every tally in result {
-    (tally.chance is none) == (coins.size < 70 or tally.pile.tray == :first_coin)
-  }
+  claim every tally in result { tally.is_right_for(coins) }
 
   sorting.sort(coins).map(pile => {
     is_judged = coins.size >= min_coins and pile.tray != :first_coin
@@ -69,14 +77,15 @@ fn Habit.overshoot(self) -> Int { max(@low - @count, @count - @high) }
 
 // A batch, and its tallies for all three sortings.
 pub type Assay { pub readonly coins: List<Coin>, pub readonly tallies: List<Tally> }
+  claim @tallies.map(tally => tally.pile)
+    == Sorting.last_digit.sort(@coins) + Sorting.repeats.sort(@coins) + Sorting.steps.sort(@coins)
+  claim every tally in @tallies { tally.is_right_for(@coins) }
   claim if @coins.size < 70 {
     every tally in @tallies { tally.chance is none }
   }
 
 pub fn Assay.new(coins: [Coin]) -> Assay {
   claim result.coins == coins
-  claim result.tallies.map(tally => tally.pile)
-    == Sorting.last_digit.sort(coins) + Sorting.repeats.sort(coins) + Sorting.steps.sort(coins)
 
   Assay {
     coins: coins.list(),
@@ -85,6 +94,17 @@ pub fn Assay.new(coins: [Coin]) -> Assay {
 }
 
 pub fn Assay.tallies_for(self, sorting: Sorting) -> List<Tally> {
+  claim result.map(tally => tally.pile) == sorting.sort(@coins)
+  claim lands_once(result.map(tally => tally.pile), @coins.size)
+  claim every tally in result { tally.is_right_for(@coins) }
+
+  proof filter_goes_by_piles(@tallies, sorting)
+  proof filter_picks_one_sorting(
+    Sorting.last_digit.sort(@coins),
+    Sorting.repeats.sort(@coins),
+    Sorting.steps.sort(@coins),
+    sorting,
+  )
   @tallies.filter(tally => tally.pile.tray.sorting() == sorting)
 }
 
