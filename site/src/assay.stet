@@ -20,6 +20,7 @@ pub fn Tally.count(self) -> Int { @pile.places.size }
 // A tray tarnishes if it has a lean. That comes from the same range that the page displays.
 pub fn Tally.lean(self) -> Lean? {
   claim (result is not none) == @is_beyond_range()
+  claim (result == :too_many) == (@chance is some(range) and @pile.places.size > range.high)
 
   chance = try @chance
   if @count() < chance.low { return :too_few }
@@ -57,7 +58,8 @@ fn Tally.habit(self) -> Habit? {
   claim if result is some(habit) and @chance is some(chance) {
     (habit.tray, habit.count, habit.low, habit.high)
         == (@pile.tray, @pile.places.size, chance.low, chance.high)
-      and habit.lean == if habit.count < habit.low { :too_few } else { :too_many }
+      and habit.lean == (if habit.count < habit.low { :too_few } else { :too_many })
+      and identical(habit.rarity, chance.rarity(habit.count))
   }
 
   lean = try @lean()
@@ -74,6 +76,16 @@ fn Tally.habit(self) -> Habit? {
 }
 
 fn Habit.overshoot(self) -> Int { max(@low - @count, @count - @high) }
+
+// A rarer habit is stronger. Of two that are as rare, so is the one that's further from its range.
+spec fn Habit.is_stronger_than(self, other: Habit) -> Bool {
+  @rarity < other.rarity
+    or (identical(@rarity, other.rarity) and @coins_beyond_range() > other.coins_beyond_range())
+}
+
+spec fn Habit.coins_beyond_range(self) -> Int {
+  if @lean == :too_many { @count - @high } else { @low - @count }
+}
 
 // A batch, and its tallies for all three sortings.
 pub type Assay { pub readonly coins: List<Coin>, pub readonly tallies: List<Tally> }
@@ -112,6 +124,19 @@ pub fn Assay.tallies_for(self, sorting: Sorting) -> List<Tally> {
 pub fn Assay.habits(self) -> List<Habit> {
   claim is_permutation(result, @tallies.filter_map(tally => tally.habit()))
   claim if @coins.size < 70 { result.is_empty() }
+  claim every later in 0..result.size {
+    every earlier in 0..later { not result[later].is_stronger_than(result[earlier]) }
+  }
+
+  // An accused class is always given a reason, and no reason is a count that chance allows.
+  claim (@verdict() == :flagged) == not result.is_empty()
+  claim every habit in result {
+    habit.low <= habit.high
+      and if habit.lean == :too_many { habit.count > habit.high } else { habit.count < habit.low }
+  }
+
+  // The card has no name for this tray.
+  claim every habit in result { habit.tray != :first_coin }
 
   @tallies
     .filter_map(tally => tally.habit())
