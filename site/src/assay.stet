@@ -1,6 +1,6 @@
 // Holds each tray's count against chance, and gives a batch its verdict.
-import ./chance { Chance, chance_for }
-import ./coins { Coin }
+import ./chance { Chance, chance_for, only_lengths_matter }
+import ./coins { Coin, draw_like }
 import ./sortings { Pile, Sorting, Tray, lands_once }
 
 part lemmas/assay
@@ -37,7 +37,9 @@ spec fn Tally.is_beyond_range(self) -> Bool {
 spec fn Tally.is_right_for(self, coins: [Coin]) -> Bool {
   @pile.is_right_for(coins)
     and (@chance is none) == (coins.size < 70 or @pile.tray == :first_coin)
-    and if @chance is some(chance) { identical(chance, chance_for(@pile.tray, coins)) }
+    and if @chance is some(chance) {
+      chance_for(@pile.tray, coins) returns _ and identical(chance, chance_for(@pile.tray, coins))
+    }
 }
 
 fn tally_up(sorting: Sorting, coins: [Coin]) -> List<Tally> {
@@ -118,6 +120,27 @@ pub fn Assay.tallies_for(self, sorting: Sorting) -> List<Tally> {
     sorting,
   )
   @tallies.filter(tally => tally.pile.tray.sorting() == sorting)
+}
+
+// The ledger and the cabinet pair the two batches' tallies by position, and the ledger displays one
+// range for both.
+pub proof fn twins_share_their_ranges(invented: Assay, drawn: Assay, seed: Int, sorting: Sorting) {
+  require drawn.coins == draw_like(invented.coins, seed)
+
+  spec ours = invented.tallies_for(sorting)
+  spec theirs = drawn.tallies_for(sorting)
+  claim ours.size == theirs.size and every at in 0..ours.size {
+    ours[at].pile.tray == theirs[at].pile.tray and identical(ours[at].chance, theirs[at].chance)
+  }
+
+  prove ours.size == sorting.trays().size and theirs.size == sorting.trays().size
+  prove every at in 0..ours.size {
+    ours[at].pile.tray == sorting.trays()[at] and theirs[at].pile.tray == sorting.trays()[at]
+  }
+
+  prove every at in 0..ours.size { identical(ours[at].chance, theirs[at].chance) } by {
+    only_lengths_matter(ours[at].pile.tray, invented.coins, drawn.coins)
+  }
 }
 
 // The strongest come first. The most extreme have odds that round to 0, so their counts break ties.

@@ -18,6 +18,15 @@ pub fn chance_for(tray: Tray, coins: [Coin]) -> Chance {
   Chance { low, high, expected: shares.sum(), odds }
 }
 
+// A range goes by the coins' lengths alone, so a class can't move it by its choice of digits.
+pub proof fn only_lengths_matter(tray: Tray, coins: [Coin], twins: [Coin]) {
+  require twins.size == coins.size
+  require every at in 0..coins.size { twins[at].size == coins[at].size }
+  claim if chance_for(tray, coins) returns chance and chance_for(tray, twins) returns twin {
+    identical(chance, twin)
+  }
+}
+
 // The probability of a count that's at least this far out, on the same side.
 pub fn Chance.rarity(self, count: Int) -> F64 {
   if F64(count) < @expected { @odds[..count + 1].sum() } else { @odds[count..].sum() }
