@@ -1,0 +1,137 @@
+// A slow, plain assay that's written from README.md, and shares no code with the real one.
+import random
+import ./assay { Assay }
+import ./coins { read_numbers }
+import ./sortings { Repeat, Tray }
+
+// Of all the numbers with 1 to 6 digits, how many have no repeat, a split, a double and a triple.
+// They were counted apart from the page.
+const repeats_by_length = [
+  [10, 0, 0, 0],
+  [90, 0, 10, 0],
+  [720, 90, 180, 10],
+  [5040, 2250, 2520, 190],
+  [30_240, 35_370, 31_590, 2800],
+  [151_200, 439_290, 372_600, 36_910],
+]
+
+fn has_run(number: Str, length: Int) -> Bool {
+  List.filled_by(10, digit => "{digit}".repeat(length)).any(run => number.contains(run))
+}
+
+fn kind_of(number: Str) -> Repeat {
+  if has_run(number, 3) { return :triple }
+  if has_run(number, 2) { return :double }
+  if Set.of(number.bytes).size < number.size { :split } else { :no_repeat }
+}
+
+fn count_in(tray: Tray, numbers: [Text]) -> Int {
+  values = numbers.map(number => number.to_int() else panic("that isn't a number"))
+  gaps = List.filled_by(values.size - 1, at => values[at + 1] - values[at])
+  match tray {
+    :ending(digit) => values.count(value => value % 10 == digit)
+    :repeat(kind) => numbers.count(number => kind_of(number) == kind)
+    :step(step) => gaps.count(gap => (gap - step) % 10 == 0)
+    :first_coin => 1
+  }
+}
+
+fn binomial(tries: Int, share: F64) -> List<F64> {
+  var odds = List<F64>(), ways = 1.0
+  for hits in 0..=tries {
+    odds.push(ways * share.powi(hits) * (1.0 - share).powi(tries - hits))
+    ways *= F64(tries - hits) / F64(hits + 1)
+  }
+
+  odds
+}
+
+fn odds_of_sum(first: [F64], second: [F64]) -> List<F64> {
+  var odds = List.filled(first.size + second.size - 1, 0.0)
+  for count, probability in first {
+    for more, other in second { odds[count + more] += probability * other }
+  }
+
+  odds
+}
+
+fn odds_in(tray: Tray, numbers: [Text]) -> List<F64> {
+  if tray == :first_coin { return binomial(1, 1.0) }
+  if tray is :step(_) { return binomial(numbers.size - 1, 0.1) }
+  :repeat(kind) = tray else return binomial(numbers.size, 0.1)
+  var odds: List<F64> = [1.0]
+  for at, row in repeats_by_length {
+    tries = numbers.count(number => number.size == at + 1)
+    odds = odds_of_sum(odds, binomial(tries, F64(row[Int(kind)]) / F64(row.sum())))
+  }
+
+  odds
+}
+
+fn rarity_of(count: Int, odds: [F64]) -> F64 { min(odds[..count + 1].sum(), odds[count..].sum()) }
+
+fn allowed_counts(odds: [F64]) -> List<Int> {
+  List.filled_by(odds.size, count => count).filter(count => rarity_of(count, odds) > 0.001)
+}
+
+// A class of 70 to 250 numbers, which may have a favorite digit and may like to count.
+fn invent(seed: Int) -> List<Text> {
+  var rng = random.new(seed), numbers = List<Text>(), digit = 0
+  (favorite, stride, whims) = (rng.below(10), rng.below(10), 2 + rng.below(15))
+  shortest = 1 + rng.below(6)
+  lengths = 1 + rng.below(7 - shortest)
+  for _ in 0..70 + rng.below(181) {
+    var number = ""
+    for _ in 0..shortest + rng.below(lengths) {
+      digit = match rng.below(whims) {
+        0 => favorite
+        1 => (digit + stride) % 10
+        else => rng.below(10)
+      }
+
+      number.add("{digit}")
+    }
+
+    numbers.push(number)
+  }
+
+  numbers
+}
+
+test "every tray's count and range agree with the plain assay" (seed: u32) {
+  numbers = invent(seed)
+  tallies = Assay(read_numbers(numbers.join(" ")).coins).tallies
+  expect tallies.size == 25 and tallies.count(tally => tally.chance is not none) == 24
+  for tally in tallies {
+    expect tally.count() == count_in(tally.pile.tray, numbers)
+    chance = tally.chance else continue
+    odds = odds_in(tally.pile.tray, numbers)
+    allowed = allowed_counts(odds)
+    expect allowed.first() == chance.low and allowed.last() == chance.high
+    mean = List.filled_by(odds.size, count => F64(count) * odds[count]).sum()
+    expect chance.expected.is_near(mean, 1e-6)
+  }
+}
+
+test "the habits are the plain assay's, with its odds and the rarest first" (seed: u32) {
+  numbers = invent(seed)
+  assay = Assay(read_numbers(numbers.join(" ")).coins)
+  rarities = Map.of(
+    assay.tallies.map(tally => tally.pile.tray),
+    tray => (tray, rarity_of(count_in(tray, numbers), odds_in(tray, numbers))),
+  )
+  rarest_first = rarities.values().filter(rarity => rarity <= 0.001).sorted_by(rarity => rarity)
+  expect assay.verdict() == if rarest_first.is_empty() { :passed } else { :flagged }
+  expect assay.habits().size == rarest_first.size
+  for at, habit in assay.habits() {
+    own_rarity = rarities.get(habit.tray) else panic("there's no such tray")
+    expect (own_rarity / rarest_first[at]).is_near(1.0, 1e-9)
+    expect (habit.rarity / own_rarity).is_near(1.0, 1e-9)
+  }
+}
+
+test "the invented classes include some that pass and some with several habits" {
+  habits =
+    List.filled_by(60, seed => Assay(read_numbers(invent(seed).join(" ")).coins).habits().size)
+  expect habits.count(size => size == 0) >= 10 and habits.count(size => size >= 3) >= 10
+}
