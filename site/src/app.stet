@@ -8,8 +8,11 @@ import ./ledger { Ledger }
 import ./logbook { Logbook }
 import ./machine { Machine }
 import ./method { Method }
+import ./paint/pen { CanvasLettering, Lettering }
 import ./sortings { Sorting }
 import ./wording { explanation_of, title_of }
+
+with Lettering = CanvasLettering {}
 
 view Page() {
   <main class="dark">

@@ -97,6 +97,27 @@ test "a coin bears its own digits" {
   expect has_ink == [false, true]
 }
 
+// Whether each of a plate's three lines stands out from what's behind it. lettering.tests reads
+// them.
+fn inked_lines(tab: BrowserTab, bin: Bin) -> List<Bool> {
+  [15.0, 36.0, 54.0].map(depth => {
+    greens = List.filled_by(10, at => {
+      color_at(tab, Point { x: bin.middle() + F64(at - 5), y: cabinet.floor + depth }).g
+    })
+
+    greens.any(green => greens.any(other => green - other > 60))
+  })
+}
+
+test "a plate's lines can be seen on brass and on tarnish, and an unjudged one has no third" {
+  tab = open_still_page()
+  choose_sorting(tab, "Steps between neighbors")
+  bins = example_bins(tab, :steps)
+  expect inked_lines(tab, bins[0]) == [true, true, false]
+  expect inked_lines(tab, bins[1]) == [true, true, true]
+  expect inked_lines(tab, bins[6]) == [true, true, true]
+}
+
 test "only the coins above the range turn green" {
   tab = open_still_page()
   bin = example_bins(tab, :last_digit)[7]

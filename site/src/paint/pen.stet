@@ -57,5 +57,18 @@ pub fn letter(pen: Pen, text: Str, center: Point, room: F64, color: Str) {
   pen.text_align = :center
   pen.text_baseline = :middle
   pen.fill_style = color
-  pen.fill_text(text, center.x, center.y, room)
+  Lettering.write(pen, text, center, room)
+}
+
+// A canvas only gives back pixels, so its text goes through a port, where a test can read it.
+pub port Lettering {
+  write(pen: Pen, text: Str, center: Point, room: F64)
+}
+
+pub data CanvasLettering {}
+
+pub CanvasLettering is Lettering {
+  fn write(self, pen: Pen, text: Str, center: Point, room: F64) {
+    pen.fill_text(text, center.x, center.y, room)
+  }
 }
