@@ -1,7 +1,7 @@
 import json
 import test_tabs { css }
 import ./attempts { Attempt, Attempts }
-import ./batches { with_doubles }
+import ./batches { even_digits, with_doubles }
 import ./coins { draw_like, read_numbers }
 import ./visits { mint_numbers, open_rolling_page, open_still_page }
 
@@ -31,6 +31,25 @@ test "it names the example's three strongest habits, and then the rest" {
     "Favors stepping up by 3: 36 coins, against a chance range of 8 to 34.",
     "Avoids split repeats, like 474: 6 coins, against a chance range of 7 to 32.",
   ]
+}
+
+test "it names a liking for triples" {
+  tab = open_still_page()
+
+  // Only three coins are long enough to be triples. The last digits are even, and so are the steps.
+  var numbers = even_digits()
+  for place in 0..3 { numbers[place] = numbers[place].repeat(3) }
+
+  mint_numbers(tab, numbers.join(" "))
+  expect tab.texts(css(".summary")) == ["One tray tarnished. This habit gave the class away."]
+  expect tab.texts(css(".habit h3")) == ["Favors triples, like 444"]
+}
+
+test "it names a liking for steps of 5" {
+  tab = open_still_page()
+  mint_numbers(tab, "2 7 ".repeat(50))
+  expect tab.texts(css(".habit h3"))
+    == ["Favors stepping by 5", "Favors ending on 2", "Favors ending on 7"]
 }
 
 test "a habit comes with its count, its range and its odds" {
