@@ -18,6 +18,9 @@ pub fn Attempts.record(edit self, attempt: Attempt) {
   // No earlier try loses its numbers or its place.
   claim every at in 0..old @all.size { @all[at].coins == (old @all)[at].coins }
 
+  // Nor does any other try lose the batch that the page drew for it.
+  claim every at, other in old @all { other.coins == attempt.coins or @all[at] == other }
+
   if @all.find_where(other => other.coins == attempt.coins) is some(at) {
     @all[at] = attempt
   } else {
@@ -27,5 +30,8 @@ pub fn Attempts.record(edit self, attempt: Attempt) {
 
 // Tries are numbered from 1.
 pub fn Attempts.number_of(self, coins: [Coin]) -> Int? {
+  claim (result is none) == every attempt in @all { attempt.coins != coins }
+  claim if result is some(number) { 1 <= number <= @all.size and @all[number - 1].coins == coins }
+
   @all.find_where(attempt => attempt.coins == coins).map(at => at + 1)
 }
