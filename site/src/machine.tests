@@ -82,6 +82,19 @@ test "the band covers the room for the 9th coin to the 34th" {
   expect is_blue == [false, true, true, false]
 }
 
+test "a range's two limits are drawn over a pile that hides its band" {
+  tab = open_still_page()
+  bin = example_bins(tab, :last_digit)[7]
+  under_a_line = List.filled_by(49, slot => slot).filter(slot => {
+    center = bin.center_of(slot)
+    color = color_at(tab, Point { ..center, y: center.y - bin.coin_size / 2.0 })
+    color.b > 230 and color.r < 180
+  })
+
+  // The tray is three coins wide, so these are the tops of a pile of 8 and a pile of 34.
+  expect under_a_line == [5, 6, 7, 31, 32, 33]
+}
+
 test "a coin bears its own digits" {
   tab = open_still_page()
   mint_numbers(tab, "1 888888")
@@ -172,6 +185,20 @@ test "pointing at a coin shows it close up, until the pointer leaves" {
   expect tab.texts(css(".loupe .coin")) == ["837"]
   tab.hover(css("h1"))
   expect tab.count(css(".loupe")) == 0
+}
+
+test "the coin under the loupe is ringed in its tray" {
+  tab = open_still_page()
+  bins = example_bins(tab, :last_digit)
+  tab.press_in(canvas(), "right")
+  expect tab.texts(css(".loupe .coin")) == ["372"]
+  ringed = List.filled_by(bins.size, at => at).filter(at => {
+    center = bins[at].center_of(0)
+    color = color_at(tab, Point { ..center, y: center.y - bins[at].coin_size / 2.0 - 2.0 })
+    color.r > 240 and color.g < 140
+  })
+
+  expect ringed == [2]
 }
 
 test "a tapped coin stays under the loupe after the finger lifts" {
