@@ -73,6 +73,7 @@ test "a gauge puts the range and the count on one scale" {
 
   edges = [range.x, range.x + range.width, marker.x]
   expect edges.map(x => ((x - gauge.x) / gauge.width * 53.0).round()) == [8.0, 34.0, 53.0]
+  expect tab.texts(css(".marker")) == ["190", "4", "53"]
 }
 
 test "a habit leads to the sorting that shows it" {
@@ -85,6 +86,7 @@ test "a batch on the edge of its range fools the counter" {
   tab = open_still_page()
   mint_numbers(tab, with_doubles(20))
   expect tab.texts(css(".stamp")) == ["Passed"] and tab.count(css(".habit")) == 0
+  expect tab.has_text(css(".summary"), "You fooled the counter! Every tray is inside its chance")
 }
 
 test "sixty-nine coins get no verdict, and seventy do" {
@@ -103,6 +105,7 @@ test "if the page's own batch tarnishes, that's called a false alarm" {
   while Assay(draw_like(batch, seed)).habits().size != 1 { seed += 1 }
 
   tab = open_still_page()
+  expect tab.is_visible("The page's own batch went through the same assay, and passed.")
   tab.store(:local, "attempts", json.encode(Attempts { all: [Attempt { coins: batch, seed }] }))
   tab.reload()
   expect tab.texts(css(".verdict")) == ["Passed", "False alarm"]

@@ -1,5 +1,5 @@
 import test_tabs { BrowserTab, css }
-import ./visits { choose_sorting, mint_numbers, open_still_page }
+import ./visits { choose_sorting, mint_numbers, open_rolling_page, open_still_page }
 
 with test_tabs
 
@@ -26,6 +26,15 @@ test "the ledger has the example's counts and ranges" {
   choose_sorting(tab, "Steps between neighbors")
   expect column(tab, 1).starts_with("First coin, Step of −4, Step of −3")
   expect column(tab, 4) == "1, 12, 15, ▼5, ▼6, ▼1, ▲53, 18, ▲36, 31, 22"
+}
+
+test "it holds its counts back until the coins have landed, and then marks the flagged ones" {
+  tab = open_rolling_page()
+  choose_sorting(tab, "Repeated digits")
+  expect column(tab, 4) == "…, …, …, …" and column(tab, 5) == "…, …, …, …"
+  expect tab.count(css("tbody .flagged")) == 0
+  tab.click("Skip to the end")
+  expect tab.texts(css("tbody .flagged")) == ["▲190", "▼6", "▼4"]
 }
 
 test "a small batch is counted as it was typed, but not judged" {

@@ -32,6 +32,15 @@ test "the logbook doesn't give the verdict away while the coins roll" {
   expect tab.texts(css(".entry .result strong")) == ["Counterfeit", "Rolling…"]
 }
 
+test "a small try has no verdict or squares in the logbook, and a judged one has 24 squares" {
+  tab = open_still_page()
+  mint_numbers(tab, "777 ".repeat(69))
+  expect tab.texts(css(".entry[aria-current=true] .result > *")) == ["No verdict"]
+  expect tab.count(css(".entry[aria-current=true] .squares span")) == 0
+  mint_numbers(tab, "777 ".repeat(70))
+  expect tab.count(css(".entry[aria-current=true] .squares span")) == 24
+}
+
 test "minting the same numbers twice makes one try, and minting the example makes none" {
   tab = open_still_page()
   tab.click("Edit these numbers")
