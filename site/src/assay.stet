@@ -134,9 +134,6 @@ pub proof fn twins_share_their_ranges(invented: Assay, drawn: Assay, seed: Int, 
   }
 
   prove ours.size == sorting.trays().size and theirs.size == sorting.trays().size
-  prove every at in 0..ours.size {
-    ours[at].pile.tray == sorting.trays()[at] and theirs[at].pile.tray == sorting.trays()[at]
-  }
 
   prove every at in 0..ours.size { identical(ours[at].chance, theirs[at].chance) } by {
     only_lengths_matter(ours[at].pile.tray, invented.coins, drawn.coins)

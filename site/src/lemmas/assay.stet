@@ -24,6 +24,7 @@ proof fn filter_picks_one_sorting(
       :steps => steps
     }
 
+  // The filter keeps one of the three lists whole, and nothing of the other two.
   filter_keeps_all_or_none(endings, :last_digit, sorting)
   filter_keeps_all_or_none(repeats, :repeats, sorting)
   filter_keeps_all_or_none(steps, :steps, sorting)
@@ -33,8 +34,4 @@ proof fn filter_keeps_all_or_none(piles: [Pile], own: Sorting, wanted: Sorting) 
   require piles.map(pile => pile.tray) == own.trays()
   claim piles.filter(pile => pile.tray.sorting() == wanted)
     == if own == wanted { piles } else { [] }
-
-  prove every tray in own.trays() { tray.sorting() == own }
-  prove every at, pile in piles { pile.tray == own.trays()[at] }
-  prove every pile in piles { pile.tray.sorting() == own }
 }

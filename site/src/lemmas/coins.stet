@@ -13,10 +13,7 @@ proof fn plain_stays(text: [u8]) {
   require every byte in text { byte == ' ' or '0' <= byte <= '9' }
   claim with_plain_gaps(text) == text
 
-  if text.size > 0 {
-    plain_stays(text[1..])
-    prove plain_form(text[0]) == [text[0]]
-  }
+  if text.size > 0 { plain_stays(text[1..]) }
 }
 
 proof fn joined_words(coins: [Coin]) {
@@ -24,16 +21,8 @@ proof fn joined_words(coins: [Coin]) {
 
   if coins.size > 1 {
     joined_words(coins[1..])
-    join_from_front(coins)
     first_word(coins[0], coins[1..].join(" "))
   }
-}
-
-proof fn join_from_front(coins: [Coin]) {
-  require coins.size > 1
-  claim coins.join(" ") == coins[0] + " " + coins[1..].join(" ")
-
-  if coins.size > 2 { join_from_front(coins[..coins.size - 1]) }
 }
 
 proof fn first_word(coin: Coin, rest: [u8]) {
