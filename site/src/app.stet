@@ -14,6 +14,9 @@ import ./wording { explanation_of, title_of }
 
 with Lettering = CanvasLettering {}
 
+// Erasing a class's tries can't be undone, so no handler may do it without asking.
+claim before counter.erase_attempts() { dialog.confirm returned true }
+
 view Page() {
   <main class="dark">
     <header class="masthead">
