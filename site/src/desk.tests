@@ -42,3 +42,13 @@ test "a half-typed list outlasts a reload" {
   tab.reload()
   expect tab.value("The class's numbers") == "007 12"
 }
+
+test "trying again asks before it drops the numbers that the trays had no room for" {
+  tab = open_still_page()
+  numbers = "1 ".repeat(1000) + "2 3"
+  mint_numbers(tab, numbers)
+  tab.click("Try to fool it")
+  expect tab.value("The class's numbers") == numbers
+  tab.click("Replace")
+  expect tab.value("The class's numbers") == "" and tab.is_focused("The class's numbers")
+}
