@@ -52,3 +52,18 @@ test "trying again asks before it drops the numbers that the trays had no room f
   tab.click("Replace")
   expect tab.value("The class's numbers") == "" and tab.is_focused("The class's numbers")
 }
+
+test "unless the answer is yes, no button loses a word that the logbook doesn't have" {
+  set_time_limit(2m)
+  batch = "1 ".repeat(1000)
+  text = each("372849517 {batch}", "{batch} seven", "{batch} 2", "2 {batch}", "seven")
+  tab = open_still_page()
+  mint_numbers(tab, batch)
+  paste_numbers(tab, text)
+  tab.click(css(".entry", showing: each("Example class", "Try 1")))
+  button = each("Try to fool it", "Edit these numbers", "Start a new class")
+  tab.click(button)
+  if button == "Start a new class" { tab.click("Erase") }
+  if tab.is_visible("Cancel") { tab.click("Cancel") }
+  expect tab.value("The class's numbers") == text
+}
