@@ -11,11 +11,17 @@ const words_quoted = 5
 // Two hundred numbers take a while to type, so they outlast a reload.
 live draft = storage.slot("draft", "", area: :session)
 live reading = read_numbers(@draft.value)
-live has_unminted_work = not @draft.value.is_blank() and not counter.is_on_record(@reading.coins)
+live is_minted = counter.is_on_record(@reading.coins)
+
+// The logbook only keeps coins, so what was set aside or left over is in the box alone.
+live has_unminted_work = not @draft.value.is_blank()
+  and (not @is_minted or not @reading.set_aside.is_empty() or @reading.left_over > 0)
 
 // Empties the box for the next try, unless that has been started already.
-pub fn begin_next_try() {
-  if not @has_unminted_work { @draft.set("") }
+pub action begin_next_try() {
+  skip if running
+
+  if not @has_unminted_work or (@is_minted and await may_replace()) { @draft.set("") }
   Window.focus("numbers")
 }
 
@@ -33,7 +39,7 @@ pub action edit_numbers(coins: List<Coin>) {
 fn may_replace() -> Bool {
   await dialog.confirm(
     "Replace the numbers in the box?",
-    detail: "They haven't been minted yet.",
+    detail: "Whatever hasn't been minted will be lost.",
     accept: "Replace",
     is_destructive: true,
   )
