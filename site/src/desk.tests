@@ -1,4 +1,4 @@
-import test_tabs { css }
+import test_tabs { BrowserTab, css }
 import ./visits { choose_sorting, mint_numbers, open_rolling_page, open_still_page, paste_numbers }
 
 with test_tabs
@@ -66,4 +66,16 @@ test "unless the answer is yes, no button loses a word that the logbook doesn't 
   if button == "Start a new class" { tab.click("Erase") }
   if tab.is_visible("Cancel") { tab.click("Cancel") }
   expect tab.value("The class's numbers") == text
+}
+
+// A closed tab can't be questioned, but the browser asks in the same way before a reload.
+fn asks_before_leaving(tab: BrowserTab) -> Bool {
+  tab.reload()
+  tab.browser_messages() == ["Leave site?"]
+}
+
+test "the browser asks before a half-typed list goes with its tab" {
+  tab = open_still_page()
+  tab.type("The class's numbers", "007 12")
+  expect asks_before_leaving(tab)
 }
