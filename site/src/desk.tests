@@ -79,3 +79,23 @@ test "the browser asks before a half-typed list goes with its tab" {
   tab.type("The class's numbers", "007 12")
   expect asks_before_leaving(tab)
 }
+
+test "it asks just when the tab has something that the next visit won't" {
+  set_time_limit(2m)
+  text = each("", "007 12", "007 twelve")
+  tab = open_still_page()
+  tab.set_storage_full(each(false, true))
+  tab.type("The class's numbers", text)
+  if text != "" and each(false, true) {
+    tab.click("Mint the coins")
+
+    // That leaves the try in the logbook alone.
+    if text == "007 12" and each(false, true) { tab.type("The class's numbers", "") }
+  }
+
+  was_asked = asks_before_leaving(tab)
+  tab.close()
+  next = open_still_page()
+  if next.is_visible("Add more numbers") { next.click("Add more numbers") }
+  expect was_asked == (next.value("The class's numbers") != text)
+}
