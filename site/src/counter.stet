@@ -13,6 +13,7 @@ pub const example_attempt = Attempt { coins: read_numbers(example.numbers).coins
 
 live saved = storage.slot("attempts", Attempts {})
 pub live attempts = @saved.value
+pub live has_failed_to_save = @saved.has_failed
 
 var shown: Attempt = @attempts.all.last() else example_attempt
 pub var sorting = Sorting.last_digit

@@ -1,5 +1,6 @@
 // The box where a class's numbers are pasted.
 import icons { Icon }
+import router
 import storage
 import widgets/dialog
 import ./assay { min_coins }
@@ -16,6 +17,13 @@ live is_minted = counter.is_on_record(@reading.coins)
 // The logbook only keeps coins, so what was set aside or left over is in the box alone.
 live has_unminted_work = not @draft.value.is_blank()
   and (not @is_minted or not @reading.set_aside.is_empty() or @reading.left_over > 0)
+
+// The box goes with its tab, and so does a try that couldn't be saved.
+task guard_work {
+  run while @has_unminted_work or counter.has_failed_to_save
+
+  await router.ask_before_leaving("Leave, and lose the numbers that aren't saved?")
+}
 
 // Empties the box for the next try, unless that has been started already.
 pub action begin_next_try() {
