@@ -106,3 +106,13 @@ test "the counter still works when its storage is damaged or full" {
   mint_numbers(tab, with_doubles(10))
   expect tab.texts(css(".stamp")) == ["Passed"]
 }
+
+test "redrawing in another tab doesn't bring an erased try back" {
+  (first, second) = (open_still_page(), open_still_page())
+  mint_numbers(second, "4 5")
+  first.click("Start a new class")
+  first.click("Erase")
+  second.click("Redraw the page's batch")
+  expect names(first) == ["Example class"]
+  expect second.texts(css(".subject")) == ["Unsaved try, 2 coins"]
+}
