@@ -1,6 +1,7 @@
 import icons { Icon }
 import widgets/dialog
 import widgets/tabs
+import ./attempts { Attempts }
 import ./card { Card }
 import ./counter
 import ./desk { Desk }
@@ -16,6 +17,9 @@ with Lettering = CanvasLettering {}
 
 // Erasing a class's tries can't be undone, so no handler may do it without asking.
 claim before counter.erase_attempts() { dialog.confirm returned true }
+
+// Only minting records a try, so nothing else brings back one that was erased.
+claim never uses Attempts.record except [counter.mint]
 
 view Page() {
   <main class="dark">
