@@ -28,6 +28,17 @@ pub fn Attempts.record(edit self, attempt: Attempt) {
   }
 }
 
+// Gives a try its new seed, unless another tab has erased it.
+pub fn Attempts.redraw(edit self, attempt: Attempt) {
+  claim @all.has(attempt) == old @all.any(other => other.coins == attempt.coins)
+  claim @all.size == old @all.size
+  claim every at, other in old @all {
+    @all[at] == other or (other.coins == attempt.coins and @all[at] == attempt)
+  }
+
+  if @number_of(attempt.coins) is some(number) { @all[number - 1] = attempt }
+}
+
 // Tries are numbered from 1.
 pub fn Attempts.number_of(self, coins: [Coin]) -> Int? {
   claim (result is none) == every attempt in @all { attempt.coins != coins }

@@ -45,19 +45,19 @@ pub fn is_on_record(coins: [Coin]) -> Bool {
 }
 
 pub fn mint(coins: [Coin]) {
-  @sorting = :last_digit
-  draw_against(coins)
-}
-
-pub fn draw_again() { draw_against(copy @shown.coins) }
-
-pub fn new_seed() -> Int { Random.below(1_000_000_000) }
-
-fn draw_against(coins: [Coin]) {
   attempt = Attempt { coins: coins.list(), seed: new_seed() }
   if coins != example_attempt.coins { @saved.change(it => it.record(attempt)) }
+  @sorting = :last_digit
   show(attempt)
 }
+
+pub fn draw_again() {
+  attempt = Attempt { coins: @shown.coins, seed: new_seed() }
+  if @attempts.number_of(attempt.coins) is not none { @saved.change(it => it.redraw(attempt)) }
+  show(attempt)
+}
+
+pub fn new_seed() -> Int { Random.below(1_000_000_000) }
 
 pub fn erase_attempts() {
   @saved.set(Attempts {})
