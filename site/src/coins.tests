@@ -7,6 +7,13 @@ test "numbers can come from a spreadsheet, a sentence or a chat" {
   expect reading == Reading { coins: ["1", "2", "3", "4", "5", "6", "7", "8", "9"] }
 }
 
+test "a mark that takes no room doesn't cut a word in two, but a blank that shows does" {
+  expect read_numbers("00\u{2060}7 1\u{ad}23 4\u{200b}56")
+    == Reading { coins: ["007", "123", "456"] }
+  expect read_numbers("-\u{200e}5 1234\u{200b}567") == Reading { set_aside: ["-5", "1234567"] }
+  expect read_numbers("1\u{3164}2\u{ffa0}3").coins == ["1", "2", "3"]
+}
+
 test "a word that isn't plain digits is set aside whole, and never guessed at" {
   reading = read_numbers("Ann: 12 -5 3.14 1e3 4x 1234567 123456 ٣")
   expect reading.coins == ["12", "123456"]
