@@ -60,6 +60,26 @@ pub proof fn coins_read_back(coins: [Coin], text: Str) {
   filter_all(typed_words(text), word => is_one_to_six_digits(word))
 }
 
+// Unicode calls the Hangul fillers ignorable too, but they show as blanks.
+spec fn takes_no_room(char: Char) -> Bool {
+  unicode.is_default_ignorable(char)
+    and char is not '\u{115f}' | '\u{1160}' | '\u{3164}' | '\u{ffa0}'
+}
+
+// A mark that nobody can see makes no difference to what's read, wherever it is.
+pub proof fn unseen_marks_change_nothing(
+  start: Str,
+  mark: Char,
+  end: Str,
+  marked: Str,
+  plain: Str,
+) {
+  require takes_no_room(mark)
+  require marked.bytes == start.bytes + utf8_of(Int(mark)) + end.bytes
+  require plain.bytes == start.bytes + end.bytes
+  claim read_numbers(marked) == read_numbers(plain)
+}
+
 fn mint(words: [Text]) -> Reading {
   // The coins are the numbers, exactly as they were typed and in the same order.
   claim result.coins == words.filter(word => is_number(word)).first_items(max_coins)
