@@ -29,7 +29,7 @@ pub fn read_numbers(text: Str) -> Reading {
   mint(words_in(text))
 }
 
-// The runs of characters between the gaps in a text.
+// The runs of characters between the gaps in a text, as someone would see them.
 spec fn typed_words(text: Str) -> List<List<u8>> { with_plain_gaps(text).word_list() }
 
 spec fn with_plain_gaps(text: [u8]) -> List<u8> {
@@ -38,7 +38,14 @@ spec fn with_plain_gaps(text: [u8]) -> List<u8> {
 
 spec fn plain_form(code: Int) -> List<u8> {
   char = Char.of(code) else return []
+  if takes_no_room(char) { return [] }
   if is_gap(char) { [' '] } else { utf8_of(code) }
+}
+
+// Unicode calls the Hangul fillers ignorable too, but they show as blanks.
+spec fn takes_no_room(char: Char) -> Bool {
+  unicode.is_default_ignorable(char)
+    and char is not '\u{115f}' | '\u{1160}' | '\u{3164}' | '\u{ffa0}'
 }
 
 spec fn is_gap(char: Char) -> Bool {
@@ -60,12 +67,6 @@ pub proof fn coins_read_back(coins: [Coin], text: Str) {
   filter_all(typed_words(text), word => is_one_to_six_digits(word))
 }
 
-// Unicode calls the Hangul fillers ignorable too, but they show as blanks.
-spec fn takes_no_room(char: Char) -> Bool {
-  unicode.is_default_ignorable(char)
-    and char is not '\u{115f}' | '\u{1160}' | '\u{3164}' | '\u{ffa0}'
-}
-
 // A mark that nobody can see makes no difference to what's read, wherever it is.
 pub proof fn unseen_marks_change_nothing(
   start: Str,
@@ -78,6 +79,11 @@ pub proof fn unseen_marks_change_nothing(
   require marked.bytes == start.bytes + utf8_of(Int(mark)) + end.bytes
   require plain.bytes == start.bytes + end.bytes
   claim read_numbers(marked) == read_numbers(plain)
+
+  utf8_chars_join(start, end)
+  utf8_chars_join(start, utf8_of(Int(mark)) + end.bytes)
+  utf8_chars_join(utf8_of(Int(mark)), end)
+  prove with_plain_gaps(marked) == with_plain_gaps(plain)
 }
 
 fn mint(words: [Text]) -> Reading {
@@ -105,13 +111,22 @@ fn words_in(text: Str) -> List<Text> {
   for char in text.chars {
     invariant spaced.bytes + with_plain_gaps(_rest) == with_plain_gaps(text)
 
+    if is_hidden_mark(char) { continue }
     spaced.push_char(if is_separator(char) { ' ' } else { char })
   }
 
   spaced.words().list().map(word => "{word}")
 }
 
-// Text from a chat or a document often has unusual spaces and invisible marks between its numbers.
+// Text from a chat or a document can have marks that don't show, even inside a number.
+fn is_hidden_mark(char: Char) -> Bool {
+  claim result == takes_no_room(char)
+
+  is_filler = char is '\u{115f}'..='\u{1160}' | '\u{3164}' | '\u{ffa0}'
+  unicode.is_default_ignorable(char) and not is_filler
+}
+
+// Such text often has unusual spaces and blank fillers between its numbers too.
 fn is_separator(char: Char) -> Bool {
   claim result == is_gap(char)
 
