@@ -64,7 +64,10 @@ view Entry(attempt: Attempt) {
 }
 
 view Outcome(attempt: Attempt) {
-  live assay = Assay(attempt.coins)
+  // Each save gives every row a fresh attempt, so this keeps unchanged coins from being assayed
+  // again.
+  live coins = copy attempt.coins
+  live assay = Assay(@coins)
 
   <span class="squares" aria-hidden="true">
     for tally in @assay.tallies key tally.pile.tray {
