@@ -45,3 +45,9 @@ test "every digit is drawn about equally often in each place, even a leading zer
   (place, digit) = (each(0, 1), each(0..10))
   expect 70 <= drawn.count(coin => Int(coin[place] - '0') == digit) <= 130
 }
+
+test "none of a class's digits leak into the page's batch" (values: List<u16>, seed: u32) {
+  coins = read_numbers(values.map(value => "{value}").join(" ")).coins
+  zeros = read_numbers(coins.map(coin => "0".repeat(coin.size)).join(" ")).coins
+  expect draw_like(coins, seed) == draw_like(zeros, seed)
+}
