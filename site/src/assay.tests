@@ -27,6 +27,13 @@ test "the rarest habit comes first, even when the odds are too small to tell apa
   expect habits.first_items(3).map(habit => habit.tray) == [:repeat(:triple), :ending(7), :step(0)]
 }
 
+// In exact fractions, the last three have odds of about 1 in 10^578, 10^577 and 10^553.
+test "a rarer habit comes before one that's further from its range, however rare both are" {
+  habits = assay_of("777 ".repeat(790) + "110 111 112 113 114 115 116 ".repeat(30)).habits()
+  expect habits.first_items(4).map(habit => habit.tray)
+    == [:repeat(:triple), :ending(7), :step(0), :repeat(:no_repeat)]
+}
+
 test "counting upward is caught by its steps alone" {
   habits = assay_of(List.filled_by(100, n => n.zero_pad(2)).join(" ")).habits()
   expect habits[0] is Habit { tray: :step(1), lean: :too_many, count: 99, low: 2, high: 20, .. }
