@@ -36,30 +36,42 @@ fn count_in(tray: Tray, numbers: [Text]) -> Int {
   }
 }
 
+// All the odds here are natural logarithms, so that the smallest don't round to 0.
+fn total_of(odds: [F64]) -> F64 {
+  var top = -F64.infinity()
+  for log in odds { top = max(top, log) }
+
+  if top.is_finite() { top + odds.sum(log => (log - top).exp()).ln() } else { top }
+}
+
+fn power(share: F64, times: Int) -> F64 {
+  if times == 0 { 0.0 } else { F64(times) * share.ln() }
+}
+
 fn binomial(tries: Int, share: F64) -> List<F64> {
-  var odds = List<F64>(), ways = 1.0
+  var odds = List<F64>(), ways = 0.0
   for hits in 0..=tries {
-    odds.push(ways * share.powi(hits) * (1.0 - share).powi(tries - hits))
-    ways *= F64(tries - hits) / F64(hits + 1)
+    odds.push(ways + power(share, hits) + power(1.0 - share, tries - hits))
+    ways += (F64(tries - hits) / F64(hits + 1)).ln()
   }
 
   odds
 }
 
 fn odds_of_sum(first: [F64], second: [F64]) -> List<F64> {
-  var odds = List.filled(first.size + second.size - 1, 0.0)
-  for count, probability in first {
-    for more, other in second { odds[count + more] += probability * other }
+  var ways = List.filled(first.size + second.size - 1, List<F64>())
+  for count, log in first {
+    for more, other in second { ways[count + more].push(log + other) }
   }
 
-  odds
+  ways.map(odds => total_of(odds))
 }
 
 fn odds_in(tray: Tray, numbers: [Text]) -> List<F64> {
   if tray == :first_coin { return binomial(1, 1.0) }
   if tray is :step(_) { return binomial(numbers.size - 1, 0.1) }
   :repeat(kind) = tray else return binomial(numbers.size, 0.1)
-  var odds: List<F64> = [1.0]
+  var odds: List<F64> = [0.0]
   for at, row in repeats_by_length {
     tries = numbers.count(number => number.size == at + 1)
     odds = odds_of_sum(odds, binomial(tries, F64(row[Int(kind)]) / F64(row.sum())))
@@ -68,10 +80,12 @@ fn odds_in(tray: Tray, numbers: [Text]) -> List<F64> {
   odds
 }
 
-fn rarity_of(count: Int, odds: [F64]) -> F64 { min(odds[..count + 1].sum(), odds[count..].sum()) }
+fn rarity_of(count: Int, odds: [F64]) -> F64 {
+  min(total_of(odds[..count + 1]), total_of(odds[count..]))
+}
 
 fn allowed_counts(odds: [F64]) -> List<Int> {
-  List.filled_by(odds.size, count => count).filter(count => rarity_of(count, odds) > 0.001)
+  List.filled_by(odds.size, count => count).filter(count => rarity_of(count, odds).exp() > 0.001)
 }
 
 // A class of 70 to 250 numbers, which may have a favorite digit and may like to count.
@@ -108,26 +122,41 @@ test "every tray's count and range agree with the plain assay" (seed: u32) {
     odds = odds_in(tally.pile.tray, numbers)
     allowed = allowed_counts(odds)
     expect allowed.first() == chance.low and allowed.last() == chance.high
-    mean = List.filled_by(odds.size, count => F64(count) * odds[count]).sum()
+    mean = List.filled_by(odds.size, count => F64(count) * odds[count].exp()).sum()
     expect chance.expected.is_near(mean, 1e-6)
   }
 }
 
-test "the habits are the plain assay's, with its odds and the rarest first" (seed: u32) {
-  numbers = invent(seed)
+fn expect_plain_habits(numbers: [Text]) {
   assay = Assay(read_numbers(numbers.join(" ")).coins)
   rarities = Map.of(
     assay.tallies.map(tally => tally.pile.tray),
     tray => (tray, rarity_of(count_in(tray, numbers), odds_in(tray, numbers))),
   )
-  rarest_first = rarities.values().filter(rarity => rarity <= 0.001).sorted_by(rarity => rarity)
+  rarest_first =
+    rarities.values().filter(rarity => rarity.exp() <= 0.001).sorted_by(rarity => rarity)
   expect assay.verdict() == if rarest_first.is_empty() { :passed } else { :flagged }
   expect assay.habits().size == rarest_first.size
   for at, habit in assay.habits() {
     own_rarity = rarities.get(habit.tray) else panic("there's no such tray")
-    expect (own_rarity / rarest_first[at]).is_near(1.0, 1e-9)
-    expect (habit.rarity / own_rarity).is_near(1.0, 1e-9)
+    expect own_rarity.is_near(rarest_first[at], 1e-9)
+    expect habit.rarity.ln().is_near(own_rarity, 1e-9)
   }
+}
+
+test "the habits are the plain assay's, with its odds and the rarest first" (seed: u32) {
+  expect_plain_habits(invent(seed))
+}
+
+test "so are those of a class that writes almost nothing but fours" {
+  expect_plain_habits(invent(1_750_705_607))
+}
+
+test "so are those of a class that pads its list with one number, up to a full batch" {
+  set_time_limit(2m)
+  seed = each(0..30)
+  numbers = invent(seed)
+  expect_plain_habits(numbers + List.filled(1000 - 20 * seed - numbers.size, numbers[0]))
 }
 
 test "the invented classes include some that pass and some with several habits" {
