@@ -52,8 +52,8 @@ fn tally_up(sorting: Sorting, coins: [Coin]) -> List<Tally> {
   })
 }
 
-// A flagged tray. `rarity` is the probability that chance would lean as far.
-pub data Habit { tray: Tray, lean: Lean, count: Int, low: Int, high: Int, rarity: F64 }
+// A flagged tray. `log_rarity` is the logarithm of the probability that chance would lean as far.
+pub data Habit { tray: Tray, lean: Lean, count: Int, low: Int, high: Int, log_rarity: F64 }
 
 fn Tally.habit(self) -> Habit? {
   claim (result is not none) == @is_beyond_range()
@@ -61,7 +61,7 @@ fn Tally.habit(self) -> Habit? {
     (habit.tray, habit.count, habit.low, habit.high)
         == (@pile.tray, @pile.places.size, chance.low, chance.high)
       and habit.lean == (if habit.count < habit.low { :too_few } else { :too_many })
-      and identical(habit.rarity, chance.rarity(habit.count))
+      and identical(habit.log_rarity, chance.log_rarity(habit.count))
   }
 
   lean = try @lean()
@@ -73,7 +73,7 @@ fn Tally.habit(self) -> Habit? {
     count,
     low: chance.low,
     high: chance.high,
-    rarity: chance.rarity(count),
+    log_rarity: chance.log_rarity(count),
   }
 }
 
@@ -81,8 +81,9 @@ fn Habit.overshoot(self) -> Int { max(@low - @count, @count - @high) }
 
 // A rarer habit is stronger. Of two that are as rare, so is the one that's further from its range.
 spec fn Habit.is_stronger_than(self, other: Habit) -> Bool {
-  @rarity < other.rarity
-    or (identical(@rarity, other.rarity) and @coins_beyond_range() > other.coins_beyond_range())
+  @log_rarity < other.log_rarity
+    or (identical(@log_rarity, other.log_rarity)
+      and @coins_beyond_range() > other.coins_beyond_range())
 }
 
 spec fn Habit.coins_beyond_range(self) -> Int {
@@ -140,7 +141,7 @@ pub proof fn twins_share_their_ranges(invented: Assay, drawn: Assay, seed: Int, 
   }
 }
 
-// The strongest come first. The most extreme have odds that round to 0, so their counts break ties.
+// The strongest come first.
 pub fn Assay.habits(self) -> List<Habit> {
   claim is_permutation(result, @tallies.filter_map(tally => tally.habit()))
   claim if @coins.size < 70 { result.is_empty() }
@@ -160,7 +161,7 @@ pub fn Assay.habits(self) -> List<Habit> {
 
   @tallies
     .filter_map(tally => tally.habit())
-    .sorted_by(habit => (habit.rarity.ordered_bits(), -habit.overshoot()))
+    .sorted_by(habit => (habit.log_rarity.ordered_bits(), -habit.overshoot()))
 }
 
 pub fn Assay.verdict(self) -> Verdict? {

@@ -22,7 +22,7 @@ test "a small batch gets no verdict, however blatant it is" {
   expect assay_of("777 ".repeat(70)).verdict() == :flagged
 }
 
-test "the rarest habit comes first, even when the odds are too small to tell apart" {
+test "the rarest habit comes first, even when the odds are too small for a float" {
   habits = assay_of("777 ".repeat(each(70, 1000))).habits()
   expect habits.first_items(3).map(habit => habit.tray) == [:repeat(:triple), :ending(7), :step(0)]
 }

@@ -74,13 +74,14 @@ fn show_trays(habit: Habit) {
 }
 
 view StrongHabit(habit: Habit) {
+  odds = how_often(habit.log_rarity.exp())
   extreme = if habit.lean == :too_many { "high" } else { "low" }
 
   <li class="habit">
     <h3>{name_of_habit(habit)}</h3>
     <Gauge habit={habit}/>
     <p>
-      "{evidence_for(habit)} By chance, a count this {extreme} comes up {how_often(habit.rarity)}. "
+      "{evidence_for(habit)} By chance, a count this {extreme} comes up {odds}. "
       <button class="link" on.click={show_trays(habit)}>"See the trays"</button>
     </p>
   </li>

@@ -6,16 +6,20 @@ import ./sortings { Repeat, Tray }
 // of 24 trays that adds up to 4.8%, so a random batch is accused less than 1 time in 20.
 const tail = 0.001
 
-// `odds[n]` is the probability that the tray gets exactly n coins. The chance range runs from `low`
-// to `high`, and includes both.
-pub data Chance { low: Int, high: Int, expected: F64, odds: List<F64> } where 0 <= low <= high
+// Not far below this, a float begins to lose digits, and then rounds to 0.
+const smallest_precise = 1e-290
+
+// `shares` has each coin's probability of landing in the tray, and `odds[n]` is the probability
+// that exactly n do. The chance range runs from `low` to `high`, and includes both.
+pub data Chance { low: Int, high: Int, expected: F64, shares: List<F64>, odds: List<F64> }
+  where 0 <= low <= high
 
 pub fn chance_for(tray: Tray, coins: [Coin]) -> Chance {
   shares = List.filled_by(coins.size, place => share_of(tray, place, coins[place].size))
   odds = odds_of_counts(shares)
   low = counts_in_tail(odds)
   high = coins.size - counts_in_tail(odds.reversed())
-  Chance { low, high, expected: shares.sum(), odds }
+  Chance { low, high, expected: shares.sum(), shares, odds }
 }
 
 // A range goes by the coins' lengths alone, so a class can't move it by its choice of digits.
@@ -27,9 +31,37 @@ pub proof fn only_lengths_matter(tray: Tray, coins: [Coin], twins: [Coin]) {
   }
 }
 
-// The probability of a count that's at least this far out, on the same side.
-pub fn Chance.rarity(self, count: Int) -> F64 {
-  if F64(count) < @expected { @odds[..count + 1].sum() } else { @odds[count..].sum() }
+// The logarithm of the probability of a count that's at least this far out, on the same side.
+pub fn Chance.log_rarity(self, count: Int) -> F64 {
+  is_low = F64(count) < @expected
+  rarity = if is_low { @odds[..count + 1].sum() } else { @odds[count..].sum() }
+  if rarity >= smallest_precise { return rarity.ln() }
+  if is_low { return log_odds_of_at_most(count, @shares) }
+
+  // The tray gets at least `count` coins when no more than the rest miss it.
+  log_odds_of_at_most(@shares.size - count, @shares.map(share => 1.0 - share))
+}
+
+// This is much slower than odds_of_counts, but its answer never rounds to 0.
+fn log_odds_of_at_most(most: Int, shares: [F64]) -> F64 {
+  // `logs[n]` is for at most n of the coins so far.
+  var logs = List.filled(most + 1, 0.0)
+  for share in shares {
+    (hit, miss) = (share.ln(), (1.0 - share).ln())
+    for count in reverse 1..=most {
+      logs[count] = log_of_sum(logs[count] + miss, logs[count - 1] + hit)
+    }
+
+    logs[0] += miss
+  }
+
+  logs[most]
+}
+
+// Adds two probabilities that are given as logarithms, where 0 is minus infinity.
+fn log_of_sum(first: F64, second: F64) -> F64 {
+  (less, more) = (min(first, second), max(first, second))
+  if less.is_finite() { more + (1.0 + (less - more).exp()).ln() } else { more }
 }
 
 // The probability that a random coin of `length` digits, at this place, lands in the tray.

@@ -35,8 +35,8 @@ test "a hundred coins take ninety-nine steps" {
 
 test "rarity adds up the counts that are as far out or further" {
   chance = chance_for(:ending(7), read_numbers("1 ".repeat(200)).coins)
-  expect chance.rarity(40).is_near(1.7007333e-5, 1e-11)
-  expect chance.rarity(5).is_near(3.8711932e-5, 1e-11)
+  expect chance.log_rarity(40).exp().is_near(1.7007333e-5, 1e-11)
+  expect chance.log_rarity(5).exp().is_near(3.8711932e-5, 1e-11)
 }
 
 test "the sums for repeats agree with sorting every number of that length" {

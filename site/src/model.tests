@@ -140,7 +140,7 @@ fn expect_plain_habits(numbers: [Text]) {
   for at, habit in assay.habits() {
     own_rarity = rarities.get(habit.tray) else panic("there's no such tray")
     expect own_rarity.is_near(rarest_first[at], 1e-9)
-    expect habit.rarity.ln().is_near(own_rarity, 1e-9)
+    expect habit.log_rarity.is_near(own_rarity, 1e-9)
   }
 }
 

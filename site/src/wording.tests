@@ -48,7 +48,7 @@ test "every habit that there can be has the right name" {
   expect habit_names.map(row => row.0) == all_trays().filter(tray => tray != :first_coin)
   (lean, verb, count) = each((Lean.too_many, "Favors", 40), (Lean.too_few, "Avoids", 2))
   for (tray, name) in habit_names {
-    habit = Habit { tray, lean, count, low: 8, high: 34, rarity: 1e-5 }
+    habit = Habit { tray, lean, count, low: 8, high: 34, log_rarity: -11.5 }
     expect name_of_habit(habit) == "{verb} {name}"
   }
 }
