@@ -30,3 +30,54 @@ test "a damaged try is left out and reported, and the others are kept" {
   tab.reload()
   expect tries(tab) == ["Try 1", "3 coins", "Try 2", "2 coins", "Try 3", "2 coins"]
 }
+
+const whole_tries: List<Text> = [`{"coins":["1","2","3"],"seed":11}`, `{"coins":["007"],"seed":22}`]
+
+const damaged_tries: List<Text> = [
+  `{"coins":["654321","x"],"seed":5}`,
+  `{"coins":["654321","1234567"],"seed":5}`,
+  `{"coins":[654321],"seed":5}`,
+  `{"coins":["654321"],"seed":"five"}`,
+  `{"coins":["654321"]}`,
+  `"654321"`,
+  `null`,
+  `{"coins":["654321],"seed":5}`,
+  `{"coins":["654321"],"seed":5`,
+]
+
+fn logbook_of(saved_tries: [Text]) -> Text { `{"all":[` + saved_tries.join(",") + "]}" }
+
+test "whatever is wrong with a try, and wherever it is, the others keep their coins and seeds" {
+  set_time_limit(2m)
+  tab = open_still_page(width: 320)
+  place = each(0..=whole_tries.size)
+  tab.type("The class's numbers", "9 9")
+  for damaged in damaged_tries {
+    tab.store(
+      :local,
+      "attempts",
+      logbook_of(whole_tries[..place] + [damaged] + whole_tries[place..]),
+    )
+    expect tries(tab) == ["Try 1", "3 coins", "Try 2", "1 coin"]
+    expect notices(tab) == ["1 try couldn't be read."]
+    tab.click("Mint the coins")
+    saved = tab.stored(:local, "attempts") else panic("nothing was saved")
+    expect saved.starts_with(`{"all":[` + whole_tries.join(",") + `,{"coins":["9","9"]`)
+  }
+}
+
+test "the logbook counts the tries that it couldn't read, and says nothing if there are none" {
+  tab = open_logbook(logbook_of(whole_tries + damaged_tries[..3]))
+  expect notices(tab) == ["3 tries couldn't be read."]
+  tab.store(:local, "attempts", logbook_of(whole_tries))
+  expect notices(tab).is_empty()
+}
+
+test "a logbook that's cut short keeps the tries before the cut, and says that it's damaged" {
+  (kept, notice): (Str, Text) = each(
+    (`,{"coins":["007"],"seed":2`, "1 try couldn't be read."),
+    (",", "Part of the logbook couldn't be read."),
+  )
+  tab = open_logbook(`{"all":[` + whole_tries[0] + kept)
+  expect tries(tab) == ["Try 1", "3 coins"] and notices(tab) == [notice]
+}
