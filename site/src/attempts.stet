@@ -6,8 +6,57 @@ import ./coins { Coin }
 pub data Attempt { coins: List<Coin>, seed: Int }
 pub Attempt is Json
 
-pub data Attempts { all: List<Attempt> = [] }
-pub Attempts is Json
+// What couldn't be read: a number of tries, a part whose tries can't be counted, or all of it.
+pub type Damage = tries(count: Int) | some_part | everything
+
+// `damage` is what was found as the record was read, so it isn't saved.
+pub data Attempts { all: List<Attempt> = [], damage: Damage? = none }
+pub Attempts is Json { skip damage }
+
+// Reads a saved record, and keeps every try in it that's whole.
+pub fn read_attempts(text: Str) -> Attempts {
+  // A list whose name is damaged decodes as an empty one, though its numbers are still there.
+  if json.try_decode<Attempts>(text) is some(intact)
+      and not (intact.all.is_empty() and text.bytes.any(byte => byte.is_digit())) {
+    return intact
+  }
+
+  if listed_tries(text) is some(listed) { return read_each(listed) }
+
+  found = read_each(braced_tries(text))
+  if found.all.is_empty() { return Attempts { damage: :everything } }
+  Attempts { ..found, damage: found.damage else :some_part }
+}
+
+fn read_each(tries: [Text]) -> Attempts {
+  // No try goes missing without being counted, and there's no notice unless one has.
+  claim match result.damage {
+    some(:tries(count)) => count > 0 and result.all.size + count == tries.size
+    else => result.damage is none and result.all.size == tries.size
+  }
+
+  all = tries.filter_map(text => json.try_decode<Attempt>(text))
+  unread = tries.size - all.size
+  Attempts { all, damage: if unread > 0 { :tries(unread) } else { none } }
+}
+
+fn listed_tries(text: Str) -> List<Text>? {
+  saved = json.parse(text) catch _ { return none }
+  (try saved.at("all").as_list()).map(item => item.json())
+}
+
+// A try has no braces inside it, so it can be found even where the JSON round it is broken.
+fn braced_tries(text: Str) -> List<Text> {
+  var pieces = List<Text>(), piece = ""
+  for char in text.chars {
+    if char == '{' { pieces.push(replace(edit piece, "")) }
+    piece.push_char(char)
+    if char == '}' { pieces.push(replace(edit piece, "")) }
+  }
+
+  pieces.push(piece)
+  pieces.filter(found => found.contains(`"coins"`))
+}
 
 // Minting the same numbers a second time isn't a new try.
 pub fn Attempts.record(edit self, attempt: Attempt) {

@@ -1,7 +1,7 @@
 // What's on the counter now: two batches, and the sorting that they're in.
 import storage
 import ./assay { Assay }
-import ./attempts { Attempt, Attempts }
+import ./attempts { Attempt, Attempts, read_attempts }
 import ./coins { Coin, draw_like, read_numbers }
 import ./example
 import ./rolling { Run }
@@ -11,7 +11,7 @@ pub type Side = invented | drawn
 
 pub const example_attempt = Attempt { coins: read_numbers(example.numbers).coins, seed: 1 }
 
-live saved = storage.slot("attempts", Attempts {})
+live saved = storage.slot("attempts", Attempts {}, from_text: text => read_attempts(text))
 pub live attempts = @saved.value
 pub live has_failed_to_save = @saved.has_failed
 

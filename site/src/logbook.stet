@@ -1,7 +1,7 @@
 // The list of tries, which shows whether the class is getting better at it.
 import widgets/dialog
 import ./assay { Assay }
-import ./attempts { Attempt }
+import ./attempts { Attempt, Damage }
 import ./counter
 import ./desk
 import ./wording { stamp_for }
@@ -21,6 +21,14 @@ action start_new_class() {
   }
 }
 
+fn notice_of(damage: Damage) -> Text {
+  match damage {
+    :tries(count) => "{count.with_noun("try", "tries")} couldn't be read."
+    :some_part => "Part of the logbook couldn't be read."
+    :everything => "The logbook couldn't be read."
+  }
+}
+
 pub view Logbook() {
   <section class="panel" aria-label="Logbook">
     <header>
@@ -29,6 +37,9 @@ pub view Logbook() {
         <button class="small ghost" on.click={start_new_class()}>"Start a new class"</button>
       }
     </header>
+    if counter.attempts.damage is some(damage) {
+      <p class="warning" role="status">{notice_of(damage)}</p>
+    }
     <ol>
       <Entry attempt={counter.example_attempt}/>
       for at, attempt in counter.attempts.all key at { <Entry attempt={attempt}/> }

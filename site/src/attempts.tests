@@ -1,0 +1,62 @@
+import ./coins { read_numbers }
+
+fn attempts_of(drawn: [(List<u16>, u32)]) -> List<Attempt> {
+  drawn.first_items(4).map(((values, seed)) => {
+    numbers = values.first_items(4).map(value => Int(value).zero_pad(3))
+    Attempt { coins: read_numbers(numbers.join(" ")).coins, seed }
+  })
+}
+
+// Where each try begins and ends in the saved text.
+fn spans_of(all: [Attempt]) -> List<(Int, Int)> {
+  var spans = List<(Int, Int)>(), start = `{"all":[`.size
+  for attempt in all {
+    end = start + json.encode(attempt).size
+    spans.push((start, end))
+    start = end + 1
+  }
+
+  spans
+}
+
+test "an undamaged record reads back as it was saved" (drawn: List<(List<u16>, u32)>) {
+  saved = Attempts { all: attempts_of(drawn) }
+  expect read_attempts(json.encode(saved)) == saved
+}
+
+expect json.encode(Attempts { damage: :everything }) == `{"all":[]}`
+
+test "wherever it's cut short, just the tries before the cut are kept" (
+  drawn: List<(List<u16>, u32)>,
+) {
+  all = attempts_of(drawn)
+  (text, spans) = (json.encode(Attempts { all }), spans_of(all))
+  for cut in 0..text.size {
+    found = read_attempts(text.first_bytes(cut))
+    expect found.all == all[..spans.count(((_, end)) => end <= cut)]
+    expect found.damage is not none and (found.damage == :everything) == found.all.is_empty()
+  }
+}
+
+test "a spoiled character costs just the try that it's in, and is reported" (
+  drawn: List<(List<u16>, u32)>,
+) {
+  all = attempts_of(drawn)
+  (text, spans) = (json.encode(Attempts { all }), spans_of(all))
+  for at in 0..text.size {
+    var others = copy all
+    if spans.find_where(((start, end)) => start <= at < end) is some(hit) { _ = others.remove(hit) }
+    found = read_attempts("{text[..at]}x{text[at + 1..]}")
+    expect found.all == others
+
+    // An empty record has no try to lose.
+    expect found.damage is not none or all.is_empty()
+  }
+}
+
+test "a text that isn't a record can't be read at all" {
+  text = each("", "null", "[1]", "654321", `{"all":7}`, "[".repeat(10_000))
+  expect read_attempts(text) == Attempts { damage: :everything }
+}
+
+expect read_attempts(`{"all":[{"coins":["x"],"seed":1},7]}`) == Attempts { damage: :tries(2) }
