@@ -1,5 +1,5 @@
 // These tests look at the browser's storage, and at what the logbook makes of it.
-import test_tabs { BrowserTab, css }
+import test_tabs { BrowserTab, TabStorageArea, css }
 import ./visits { mint_numbers, open_still_page }
 
 with test_tabs
@@ -80,4 +80,26 @@ test "a logbook that's cut short keeps the tries before the cut, and says that i
   )
   tab = open_logbook(`{"all":[` + whole_tries[0] + kept)
   expect tries(tab) == ["Try 1", "3 coins"] and notices(tab) == [notice]
+}
+
+fn erase(tab: BrowserTab) {
+  tab.click("Start a new class")
+  tab.click("Erase")
+}
+
+// Whether the text is anywhere in the storage that outlasts the tab.
+fn is_stored(tab: BrowserTab, text: Str) -> Bool {
+  lasting: List<TabStorageArea> = [:local, :device, :unsent]
+  lasting.any(
+    area => tab.stored_keys(area).any(key => tab.stored(area, key)?.contains(text) == true)
+  )
+}
+
+test "an erase leaves nothing of a logbook that was damaged" {
+  tab = open_logbook(one_damaged)
+  mint_numbers(tab, "9 9")
+  expect is_stored(tab, "007")
+  erase(tab)
+  expect tries(tab).is_empty() and notices(tab).is_empty()
+  expect not is_stored(tab, "007")
 }
