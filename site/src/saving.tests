@@ -103,3 +103,76 @@ test "an erase leaves nothing of a logbook that was damaged" {
   expect tries(tab).is_empty() and notices(tab).is_empty()
   expect not is_stored(tab, "007")
 }
+
+const cut_short = `{"all":[{"coins":["654321"`
+
+test "a logbook that can't be read at all says so, and stays until it's erased" {
+  tab = open_logbook(cut_short)
+  expect tries(tab).is_empty() and notices(tab) == ["The logbook couldn't be read."]
+  tab.click("Start a new class")
+  tab.click("Cancel")
+  expect notices(tab).size == 1 and tab.stored(:local, "attempts") == cut_short
+  erase(tab)
+  tab.reload()
+  expect notices(tab).is_empty() and not is_stored(tab, "654321")
+}
+
+test "while any try is stored, however it got there, an erase is offered and removes it" {
+  set_time_limit(2m)
+  (key, text): (Str, Str) = each(
+    ("attempts", `{"all":[{"coins":["654321"],"seed":1}]}`),
+    ("attempts", `{"all":[{"coins":["654321"],"seed":1,"from_a_later_page":true}]}`),
+    ("attempts", `{"all":[{"coins":["654321","x"],"seed":1}]}`),
+    ("attempts", cut_short),
+    ("attempts.unread", cut_short),
+    ("attempts.replaced", cut_short),
+  )
+  tab = open_still_page(width: 320)
+  tab.store(:local, "another page's", "kept")
+  for (mints_first, is_full) in [(false, false), (true, false), (false, true), (true, true)] {
+    tab.store(:local, key, text)
+    tab.reload()
+    tab.set_storage_full(is_full)
+    if mints_first { mint_numbers(tab, "987654") }
+    erase(tab)
+    expect not is_stored(tab, "654321") and not is_stored(tab, "987654") and is_stored(tab, "kept")
+    expect tries(tab).is_empty() and notices(tab).is_empty()
+    expect not tab.is_visible("Start a new class")
+    tab.set_storage_full(false)
+  }
+}
+
+test "the offer to erase follows what another tab leaves and removes" {
+  (first, second) = (open_still_page(width: 320), open_still_page(width: 320))
+  first.store(:local, "attempts.unread", cut_short)
+  expect first.is_visible("Start a new class")
+  second.reload()
+  erase(second)
+  expect not first.is_visible("Start a new class")
+}
+
+test "a try that couldn't be saved is erased too, and no later save brings any back" {
+  set_time_limit(2m)
+  (first, second) = (open_still_page(width: 320), open_still_page(width: 320))
+  if each(false, true) { mint_numbers(first, "654321") }
+  first.set_storage_full(true)
+  mint_numbers(first, "987654")
+  mint_numbers(second, "3 4")
+  erase(first)
+  expect tries(first).is_empty()
+  first.set_storage_full(false)
+  mint_numbers(second, "5 6")
+  mint_numbers(first, "1 2")
+  expect not is_stored(first, `"654321"`) and not is_stored(first, `"987654"`)
+}
+
+test "after an erase there's nothing unsaved to ask about, even if storage is full" {
+  tab = open_still_page(width: 320)
+  if each(false, true) { mint_numbers(tab, "654321") }
+  tab.set_storage_full(true)
+  mint_numbers(tab, "987654")
+  tab.set_storage_full(each(false, true))
+  erase(tab)
+  tab.reload()
+  expect tab.browser_messages().is_empty()
+}
