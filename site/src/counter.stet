@@ -11,9 +11,24 @@ pub type Side = invented | drawn
 
 pub const example_attempt = Attempt { coins: read_numbers(example.numbers).coins, seed: 1 }
 
-live saved = storage.slot("attempts", Attempts {}, from_text: text => read_attempts(text))
+const saved_key = "attempts"
+
+live saved = storage.slot(saved_key, Attempts {}, from_text: text => read_attempts(text))
 pub live attempts = @saved.value
-pub live has_failed_to_save = @saved.has_failed
+pub live has_failed_to_save = @saved.has_failed and not @attempts.all.is_empty()
+
+// When a save replaces text that wasn't fully read, the slot keeps a copy of it, under a key such as
+// "attempts.unread".
+fn keys_of_copies() -> List<Text> {
+  Storage.keys(:local).filter(key => key.starts_with("{saved_key}."))
+}
+
+var has_copies = not keys_of_copies().is_empty()
+live other_tabs = storage.watch(saved_key, on.outside_change: look_for_copies())
+
+fn look_for_copies() { @has_copies = not keys_of_copies().is_empty() }
+
+pub live has_something_to_erase = @attempts != Attempts {} or @has_copies
 
 var shown: Attempt = @attempts.all.last() else example_attempt
 pub var sorting = Sorting.last_digit
@@ -60,7 +75,12 @@ pub fn draw_again() {
 pub fn new_seed() -> Int { Random.below(1_000_000_000) }
 
 pub fn erase_attempts() {
-  @saved.set(Attempts {})
+  // Full storage may refuse an empty logbook, but it never refuses to remove one.
+  for key in keys_of_copies() + [saved_key] { _ = Storage.set(:local, key, none) }
+
+  // The slot holds on to what it failed to save, until it's given something else.
+  if @saved.has_failed { @saved.set(Attempts {}) }
+  look_for_copies()
   show(example_attempt)
 }
 

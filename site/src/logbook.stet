@@ -33,7 +33,7 @@ pub view Logbook() {
   <section class="panel" aria-label="Logbook">
     <header>
       <h2>"Logbook"</h2>
-      if not counter.attempts.all.is_empty() {
+      if counter.has_something_to_erase {
         <button class="small ghost" on.click={start_new_class()}>"Start a new class"</button>
       }
     </header>
