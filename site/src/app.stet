@@ -16,7 +16,16 @@ import ./wording { explanation_of, title_of }
 with Lettering = CanvasLettering {}
 
 // Erasing a class's tries can't be undone, so no handler may do it without asking.
-claim before counter.erase_attempts() { dialog.confirm returned true }
+claim before counter.erase_attempts() { dialog.confirm(accept: "Erase") returned true }
+
+// Nor may one lose a try in some other way. The logbook's only other writes are a record and a
+// redraw, which are proved to keep every try.
+claim never uses Storage.set except [
+  counter.erase_attempts,
+  counter.save_attempt,
+  counter.save_redraw,
+  desk.set_draft,
+]
 
 // Only minting records a try, so nothing else brings back one that was erased.
 claim never uses Attempts.record except [counter.mint]

@@ -61,16 +61,20 @@ pub fn is_on_record(coins: [Coin]) -> Bool {
 
 pub fn mint(coins: [Coin]) {
   attempt = Attempt { coins: coins.list(), seed: new_seed() }
-  if coins != example_attempt.coins { @saved.change(it => it.record(attempt)) }
+  if coins != example_attempt.coins { save_attempt(attempt) }
   @sorting = :last_digit
   show(attempt)
 }
 
 pub fn draw_again() {
   attempt = Attempt { coins: @shown.coins, seed: new_seed() }
-  if @attempts.number_of(attempt.coins) is not none { @saved.change(it => it.redraw(attempt)) }
+  if @attempts.number_of(attempt.coins) is not none { save_redraw(attempt) }
   show(attempt)
 }
+
+// app.stet lets these two write to storage, so they should do nothing else.
+fn save_attempt(attempt: Attempt) { @saved.change(it => it.record(attempt)) }
+fn save_redraw(attempt: Attempt) { @saved.change(it => it.redraw(attempt)) }
 
 pub fn new_seed() -> Int { Random.below(1_000_000_000) }
 

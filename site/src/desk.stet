@@ -25,11 +25,13 @@ task guard_work {
   await router.ask_before_leaving("Leave, and lose the numbers that aren't saved?")
 }
 
+fn set_draft(text: Str) { @draft.set(text) }
+
 // Empties the box for the next try, unless that has been started already.
 pub action begin_next_try() {
   skip if running
 
-  if not @has_unminted_work or (@is_minted and await may_replace()) { @draft.set("") }
+  if not @has_unminted_work or (@is_minted and await may_replace()) { set_draft("") }
   Window.focus("numbers")
 }
 
@@ -38,7 +40,7 @@ pub action edit_numbers(coins: List<Coin>) {
 
   if @reading.coins != coins {
     if @has_unminted_work and not await may_replace() { return }
-    @draft.set(coins.join(" "))
+    set_draft(coins.join(" "))
   }
 
   Window.focus("numbers")
@@ -86,7 +88,7 @@ pub view Desk() {
       placeholder="Paste or type the class's numbers in the order they were invented, with spaces, commas or new lines between them: 372, 849, 007…"
       spellcheck="false"
       value={@draft.value}
-      on.input={@draft.set(value)}
+      on.input={set_draft(value)}
     ></textarea>
     <div class="actions">
       <p id="progress">{progress(@reading.coins.size)}</p>

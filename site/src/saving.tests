@@ -1,6 +1,6 @@
 // These tests look at the browser's storage, and at what the logbook makes of it.
-import test_tabs { BrowserTab, TabStorageArea, css }
-import ./visits { mint_numbers, open_still_page }
+import test_tabs { BrowserTab, TabStorageArea, css, wait }
+import ./visits { mint_numbers, open_rolling_page, open_still_page }
 
 with test_tabs
 
@@ -175,4 +175,15 @@ test "after an erase there's nothing unsaved to ask about, even if storage is fu
   erase(tab)
   tab.reload()
   expect tab.browser_messages().is_empty()
+}
+
+test "rolling again and redrawing keep every try" {
+  set_time_limit(2m)
+  tab = open_rolling_page()
+  mint_numbers(tab, "1 2 3")
+  mint_numbers(tab, "4 5")
+  wait(4s)
+  tab.click(each("Roll again", "Redraw the page's batch"))
+  tab.reload()
+  expect tries(tab) == ["Try 1", "3 coins", "Try 2", "2 coins"]
 }
