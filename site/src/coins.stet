@@ -119,7 +119,7 @@ fn words_in(text: Str) -> List<Text> {
 }
 
 // Text from a chat or a document can have marks that don't show, even inside a number.
-fn is_hidden_mark(char: Char) -> Bool {
+pub fn is_hidden_mark(char: Char) -> Bool {
   claim result == takes_no_room(char)
 
   is_filler = char is '\u{115f}'..='\u{1160}' | '\u{3164}' | '\u{ffa0}'
@@ -127,13 +127,16 @@ fn is_hidden_mark(char: Char) -> Bool {
 }
 
 // Such text often has unusual spaces and blank fillers between its numbers too.
-fn is_separator(char: Char) -> Bool {
+pub fn is_separator(char: Char) -> Bool {
   claim result == is_gap(char)
 
-  char is ',' | ';' | '，' | '、'
+  is_comma(char)
+    or char == ';'
     or unicode.trim("{char}").is_empty()
     or unicode.is_default_ignorable(char)
 }
+
+pub fn is_comma(char: Char) -> Bool { char is ',' | '，' | '、' }
 
 // Draws a batch of random digits. Each coin is as long as its twin in `coins`, so that chance
 // predicts the same for both batches.

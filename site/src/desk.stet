@@ -5,6 +5,7 @@ import storage
 import widgets/dialog
 import ./assay { min_coins }
 import ./coins { Coin, max_coins, max_digits, read_numbers }
+import ./commas { first_suspect }
 import ./counter
 
 const words_quoted = 5
@@ -96,6 +97,11 @@ pub view Desk() {
         <Icon name={icons.coins}/>"Mint the coins"
       </button>
     </div>
+    if first_suspect(@draft.value) is some(suspect) {
+      <p class="warning" role="status">
+        "“{suspect.stretch}” is read as {suspect.left} and {suspect.right}. Remove the comma if one number was meant."
+      </p>
+    }
     if not @reading.set_aside.is_empty() {
       <p class="warning" role="status">
         "Set aside: {quote(@reading.set_aside)}. A number is 1 to {max_digits} digits and nothing else."

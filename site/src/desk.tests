@@ -99,3 +99,25 @@ test "it asks just when the tab has something that the next visit won't" {
   if next.is_visible("Add more numbers") { next.click("Add more numbers") }
   expect was_asked == (next.value("The class's numbers") != text)
 }
+
+test "it warns of a thousands comma for as long as there is one, beside any other warning" {
+  tab = open_still_page()
+  paste_numbers(tab, "17 1,000 x 372,849")
+  expect tab.texts(css("form .warning")) == [
+    "“1,000” is read as 1 and 000. Remove the comma if one number was meant.",
+    "Set aside: “x”. A number is 1 to 6 digits and nothing else.",
+  ]
+  tab.type("The class's numbers", "17 1000 372, 849")
+  expect tab.count(css("form .warning")) == 0
+}
+
+test "that warning doesn't change the coins, or make the box unminted work" {
+  tab = open_still_page()
+  mint_numbers(tab, "4,721, 3,318")
+  expect tab.is_visible("4 numbers. A verdict needs 66 more.")
+  expect tab.has_text(css("form .warning"), "“4,721” is read as 4 and 721.")
+  expect not asks_before_leaving(tab)
+  tab.type("The class's numbers", "")
+  tab.click("Add more numbers")
+  expect tab.value("The class's numbers") == "4 721 3 318"
+}
