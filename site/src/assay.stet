@@ -145,9 +145,7 @@ pub proof fn twins_share_their_ranges(invented: Assay, drawn: Assay, seed: Int, 
 pub fn Assay.habits(self) -> List<Habit> {
   claim is_permutation(result, @tallies.filter_map(tally => tally.habit()))
   claim if @coins.size < 70 { result.is_empty() }
-  claim every later in 0..result.size {
-    every earlier in 0..later { not result[later].is_stronger_than(result[earlier]) }
-  }
+  claim is_strongest_first(result)
 
   // An accused class is always given a reason, and no reason is a count that chance allows.
   claim (@verdict() == :flagged) == not result.is_empty()
@@ -162,6 +160,57 @@ pub fn Assay.habits(self) -> List<Habit> {
   @tallies
     .filter_map(tally => tally.habit())
     .sorted_by(habit => (habit.log_rarity.ordered_bits(), -habit.overshoot()))
+}
+
+// The card's two lists of habits.
+pub data HabitLists { in_full: List<Habit>, folded: List<Habit> }
+
+// One liking can tarnish several of a sorting's trays, so only the strongest is shown in full.
+pub fn Assay.habit_lists(self) -> HabitLists {
+  // Every tarnished tray's habit is on the card exactly once.
+  claim is_permutation(result.in_full + result.folded, @tallies.filter_map(tally => tally.habit()))
+  claim is_strongest_first(result.in_full) and is_strongest_first(result.folded)
+  claim has_one_of_each_sorting_at_most(result.in_full) and result.in_full.size <= 3
+  claim every habit in result.folded { habit.is_outranked_in(result.in_full) }
+
+  fold_habits(@habits())
+}
+
+fn fold_habits(habits: [Habit]) -> HabitLists {
+  proved require is_strongest_first(habits)
+  claim is_permutation(result.in_full + result.folded, habits)
+  claim is_strongest_first(result.in_full) and is_strongest_first(result.folded)
+  claim has_one_of_each_sorting_at_most(result.in_full) and result.in_full.size <= 3
+  claim every habit in result.folded { habit.is_outranked_in(result.in_full) }
+
+  var in_full = List<Habit>(), folded = List<Habit>()
+  for habit in habits {
+    if in_full.any(shown => shown.tray.sorting() == habit.tray.sorting()) {
+      folded.push(habit)
+    } else {
+      in_full.push(habit)
+    }
+  }
+
+  proof three_sortings_allow_three(in_full)
+  HabitLists { in_full, folded }
+}
+
+spec fn is_strongest_first(habits: [Habit]) -> Bool {
+  every later in 0..habits.size {
+    every earlier in 0..later { not habits[later].is_stronger_than(habits[earlier]) }
+  }
+}
+
+spec fn has_one_of_each_sorting_at_most(habits: [Habit]) -> Bool {
+  every later in 0..habits.size {
+    every earlier in 0..later { habits[later].tray.sorting() != habits[earlier].tray.sorting() }
+  }
+}
+
+// One of `others` is from the same sorting, and is at least as strong.
+spec fn Habit.is_outranked_in(self, others: [Habit]) -> Bool {
+  any other in others { other.tray.sorting() == @tray.sorting() and not @is_stronger_than(other) }
 }
 
 pub fn Assay.verdict(self) -> Verdict? {

@@ -4,8 +4,6 @@ import ./counter
 import ./desk
 import ./wording { how_often, name_of_habit, stamp_for }
 
-const habits_in_full = 3
-
 pub view Card() {
   coins = counter.invented.coins
 
@@ -32,7 +30,8 @@ pub view Card() {
 }
 
 view Findings(assay: Assay) {
-  live habits = assay.habits()
+  live habits = assay.habit_lists()
+  live tarnished = @habits.in_full.size + @habits.folded.size
 
   <p class="summary">
     match assay.verdict() {
@@ -40,22 +39,25 @@ view Findings(assay: Assay) {
       some(
         :passed
       ) => "You fooled the counter! Every tray is inside its chance range. That doesn't prove that the numbers are random, only that these three sortings found no habit."
-      some(:flagged) if @habits.size == 1 => "One tray tarnished. This habit gave the class away."
-      some(:flagged) => "{@habits.size} trays tarnished. These are the class's strongest habits."
+      some(:flagged) if @tarnished == 1 => "One tray tarnished. This habit gave the class away."
+      some(:flagged)
+        if @habits.in_full.size
+          == 1 => "{@tarnished} trays tarnished. This is the class's strongest habit."
+      some(:flagged) => "{@tarnished} trays tarnished. These are the class's strongest habits."
     }
   </p>
-  if not @habits.is_empty() {
+  if not @habits.in_full.is_empty() {
     <ol>
-      for habit in @habits.first_items(habits_in_full) key habit.tray {
+      for habit in @habits.in_full key habit.tray {
         <StrongHabit habit={habit}/>
       }
     </ol>
   }
-  if @habits.size > habits_in_full {
+  if not @habits.folded.is_empty() {
     <details>
-      <summary>{(@habits.size - habits_in_full).with_noun("more habit", "more habits")}</summary>
+      <summary>{@habits.folded.size.with_noun("more habit", "more habits")}</summary>
       <ul>
-        for habit in @habits[habits_in_full..] key habit.tray {
+        for habit in @habits.folded key habit.tray {
           <li>"{name_of_habit(habit)}: {evidence_for(habit)}"</li>
         }
       </ul>

@@ -15,14 +15,14 @@ test "the card keeps its verdict until the coins have landed" {
   expect tab.texts(css("[role=tab] .badge")) == ["3 tarnished", "3 tarnished", "5 tarnished"]
 }
 
-test "it names the example's three strongest habits, and then the rest" {
+test "it names the example's strongest habit in each sorting, and then the rest" {
   tab = open_still_page()
   expect tab.is_visible("11 trays tarnished. These are the class's strongest habits.")
   expect tab.texts(css(".habit h3"))
-    == ["Favors all-different digits", "Avoids doubled digits, like 44", "Favors stepping up by 1"]
+    == ["Favors all-different digits", "Favors stepping up by 1", "Favors ending on 7"]
   tab.click("8 more habits")
   expect tab.texts(css("#card details li")) == [
-    "Favors ending on 7: 49 coins, against a chance range of 8 to 34.",
+    "Avoids doubled digits, like 44: 4 coins, against a chance range of 20 to 54.",
     "Avoids ending on 0: 1 coin, against a chance range of 8 to 34.",
     "Avoids the same ending twice in a row: 1 coin, against a chance range of 8 to 34.",
     "Avoids stepping down by 2: 5 coins, against a chance range of 8 to 34.",
@@ -43,42 +43,59 @@ test "it names a liking for triples" {
   mint_numbers(tab, numbers.join(" "))
   expect tab.texts(css(".summary")) == ["One tray tarnished. This habit gave the class away."]
   expect tab.texts(css(".habit h3")) == ["Favors triples, like 444"]
+  expect tab.count(css("#card details")) == 0
 }
 
 test "it names a liking for steps of 5" {
   tab = open_still_page()
   mint_numbers(tab, "2 7 ".repeat(50))
-  expect tab.texts(css(".habit h3"))
-    == ["Favors stepping by 5", "Favors ending on 2", "Favors ending on 7"]
+  expect tab.texts(css(".habit h3")) == ["Favors stepping by 5", "Favors ending on 2"]
+  expect tab.is_visible("20 trays tarnished. These are the class's strongest habits.")
+  tab.click("18 more habits")
+  expect tab.texts(css("#card details li"))[0].starts_with("Favors ending on 7")
+}
+
+test "two trays of one sorting make one habit in full, and one that's folded" {
+  tab = open_still_page()
+  mint_numbers(tab, with_doubles(0))
+  expect tab.texts(css(".summary")) == ["2 trays tarnished. This is the class's strongest habit."]
+  expect tab.texts(css(".habit h3")) == ["Favors all-different digits"]
+  tab.click("1 more habit")
+  expect tab.texts(css("#card details li"))
+    == ["Avoids doubled digits, like 44: 0 coins, against a chance range of 2 to 20."]
 }
 
 test "a habit comes with its count, its range and its odds" {
   tab = open_still_page()
+  expect tab.texts(css(".habit p"))[0]
+    == "190 coins, against a chance range of 124 to 163. By chance, a count this high comes up less than 1 time in a million. See the trays"
   mint_numbers(tab, with_doubles(22))
-  expect tab.texts(css(".habit p")).sorted() == [
-    "22 coins, against a chance range of 2 to 20. By chance, a count this high comes up about 1 time in 3,200. See the trays",
+  expect tab.texts(css(".habit p")) == [
     "78 coins, against a chance range of 80 to 98. By chance, a count this low comes up about 1 time in 3,200. See the trays",
   ]
+  tab.click("1 more habit")
+  expect tab.texts(css("#card details li"))
+    == ["Favors doubled digits, like 44: 22 coins, against a chance range of 2 to 20."]
 }
 
 test "a gauge puts the range and the count on one scale" {
   tab = open_still_page()
 
-  // The third habit has 53 coins, against 8 to 34.
+  // The second habit has 53 coins, against 8 to 34.
   [gauge, range, marker] = tab.bounding_boxes(
-    css(".habit:nth-child(3) :is(.gauge, .range, .marker)")
+    css(".habit:nth-child(2) :is(.gauge, .range, .marker)")
   ) else {
     panic("the gauge has other parts")
   }
 
   edges = [range.x, range.x + range.width, marker.x]
   expect edges.map(x => ((x - gauge.x) / gauge.width * 53.0).round()) == [8.0, 34.0, 53.0]
-  expect tab.texts(css(".marker")) == ["190", "4", "53"]
+  expect tab.texts(css(".marker")) == ["190", "53", "49"]
 }
 
 test "a habit leads to the sorting that shows it" {
   tab = open_still_page()
-  tab.click(css(".habit:nth-child(3) button"))
+  tab.click(css(".habit:nth-child(2) button"))
   expect tab.has_text(css("[role=tab][aria-selected=true]"), "Steps between neighbors")
 }
 

@@ -1,4 +1,4 @@
-// Lemmas for picking one sorting's tallies out of an assay.
+// Lemmas for picking one sorting's tallies out of an assay, and one habit from each sorting.
 part of assay
 
 proof fn filter_goes_by_piles(tallies: [Tally], sorting: Sorting) {
@@ -34,4 +34,14 @@ proof fn filter_keeps_all_or_none(piles: [Pile], own: Sorting, wanted: Sorting) 
   require piles.map(pile => pile.tray) == own.trays()
   claim piles.filter(pile => pile.tray.sorting() == wanted)
     == if own == wanted { piles } else { [] }
+}
+
+proof fn three_sortings_allow_three(habits: [Habit]) {
+  require has_one_of_each_sorting_at_most(habits)
+  claim habits.size <= 3
+
+  if habits.size > 3 {
+    fourth = habits[3].tray.sorting()
+    prove fourth == habits[0].tray.sorting() or fourth == habits[1].tray.sorting() or fourth == habits[2].tray.sorting()
+  }
 }
