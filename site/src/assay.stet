@@ -204,13 +204,17 @@ spec fn is_strongest_first(habits: [Habit]) -> Bool {
 
 spec fn has_one_of_each_sorting_at_most(habits: [Habit]) -> Bool {
   every later in 0..habits.size {
-    every earlier in 0..later { habits[later].tray.sorting() != habits[earlier].tray.sorting() }
+    every earlier in 0..later {
+      habits[later].tray.sorting() != habits[earlier].tray.sorting()
+    }
   }
 }
 
 // One of `others` is from the same sorting, and is at least as strong.
 spec fn Habit.is_outranked_in(self, others: [Habit]) -> Bool {
-  any other in others { other.tray.sorting() == @tray.sorting() and not @is_stronger_than(other) }
+  any other in others {
+    other.tray.sorting() == @tray.sorting() and not @is_stronger_than(other)
+  }
 }
 
 pub fn Assay.verdict(self) -> Verdict? {

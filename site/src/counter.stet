@@ -17,8 +17,8 @@ live saved = storage.slot(saved_key, Attempts {}, from_text: text => read_attemp
 pub live attempts = @saved.value
 pub live has_failed_to_save = @saved.has_failed and not @attempts.all.is_empty()
 
-// When a save replaces text that wasn't fully read, the slot keeps a copy of it, under a key such as
-// "attempts.unread".
+// When a save replaces text that wasn't fully read, the slot keeps a copy of it, under a key such
+// as "attempts.unread".
 fn keys_of_copies() -> List<Text> {
   Storage.keys(:local).filter(key => key.starts_with("{saved_key}."))
 }

@@ -42,6 +42,8 @@ proof fn three_sortings_allow_three(habits: [Habit]) {
 
   if habits.size > 3 {
     fourth = habits[3].tray.sorting()
-    prove fourth == habits[0].tray.sorting() or fourth == habits[1].tray.sorting() or fourth == habits[2].tray.sorting()
+    prove fourth == habits[0].tray.sorting()
+      or fourth == habits[1].tray.sorting()
+      or fourth == habits[2].tray.sorting()
   }
 }
