@@ -22,3 +22,8 @@ pub fn with_doubles(doubles: Int) -> Text {
 
   numbers.join(" ")
 }
+
+// These have 30 with no repeat, 45 splits, 16 doubles and 9 triples.
+pub fn six_digit_numbers() -> Text {
+  "123456 ".repeat(30) + "121345 ".repeat(45) + "112345 ".repeat(16) + "111234 ".repeat(9)
+}

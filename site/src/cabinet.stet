@@ -1,5 +1,7 @@
 // Where the trays, and the coins in them, are in the picture.
 import ./assay { Tally }
+import ./chance { expects_most_without_repeat }
+import ./coins { Coin }
 import ./sortings { Tray }
 
 // The picture is this many units high. It's as wide as its canvas up to `widest`, and a larger
@@ -54,16 +56,16 @@ fn Bin.holds(self, count: Int) -> Bool {
 }
 
 // Lays out one sorting's trays with the largest coins that fit. Both batches get the same layout,
-// so that their piles can be compared by eye.
-pub fn lay_out(width: F64, tallies: [Tally], twins: [Tally]) -> List<Bin> {
+// so that their piles can be compared by eye. `coins` may be either batch, as only lengths count.
+pub fn lay_out(width: F64, coins: [Coin], tallies: [Tally], twins: [Tally]) -> List<Bin> {
   require width >= narrowest and tallies.size == twins.size
 
   needs = List.filled_by(tallies.size, at => max(room_for(tallies[at]), room_for(twins[at])))
-  trays = tallies.map(tally => tally.pile.tray)
+  spans = tallies.map(tally => span_of(tally.pile.tray, coins))
   var coin_size = largest_coin
-  while not all_hold(bins_for(trays, width, coin_size), needs) { coin_size *= 0.98 }
+  while not all_hold(bins_for(spans, width, coin_size), needs) { coin_size *= 0.98 }
 
-  bins_for(trays, width, coin_size)
+  bins_for(spans, width, coin_size)
 }
 
 fn room_for(tally: Tally) -> Int { max(tally.count(), tally.chance?.high else 0) }
@@ -76,16 +78,16 @@ fn all_hold(bins: [Bin], needs: [Int]) -> Bool {
   true
 }
 
-// Most coins have no repeat, so that tray is wider.
-fn span_of(tray: Tray) -> F64 {
-  if tray == :repeat(:no_repeat) { 3.0 } else { 1.0 }
+// A wide tray makes its pile look small, so it's only for one that should get most of the coins.
+fn span_of(tray: Tray, coins: [Coin]) -> F64 {
+  if tray == :repeat(:no_repeat) and expects_most_without_repeat(coins) { 3.0 } else { 1.0 }
 }
 
-fn bins_for(trays: [Tray], width: F64, coin_size: F64) -> List<Bin> {
-  unit = (width - 2.0 * margin) / trays.sum(span_of)
+fn bins_for(spans: [F64], width: F64, coin_size: F64) -> List<Bin> {
+  unit = (width - 2.0 * margin) / spans.sum()
   var bins = List<Bin>(), edge = margin
-  for tray in trays {
-    inside = unit * span_of(tray) - wall
+  for span in spans {
+    inside = unit * span - wall
     columns = (inside / coin_size).floor().to_int_clamped()
     bins.push(Bin { left: edge + wall / 2.0, width: inside, columns, coin_size })
     edge += inside + wall

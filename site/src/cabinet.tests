@@ -29,11 +29,12 @@ test "a level has just that many coins under it" {
 
 test "every coin fits in its tray, even if a thousand land in one on a small phone" {
   (width, count, sorting) = (each(narrowest, 358.0, widest), each(1, 200, 1000), each(Sorting.all))
-  batch = read_numbers("777 ".repeat(count)).coins
+  batch = read_numbers(each("777 ", "123456 ").repeat(count)).coins
+  drawn = draw_like(batch, 1)
   tallies = Assay(batch).tallies_for(sorting)
-  twins = Assay(draw_like(batch, 1)).tallies_for(sorting)
-  bins = lay_out(width, tallies, twins)
-  expect bins == lay_out(width, twins, tallies)
+  twins = Assay(drawn).tallies_for(sorting)
+  bins = lay_out(width, batch, tallies, twins)
+  expect bins == lay_out(width, drawn, twins, tallies)
 
   for at, bin in bins {
     expect bin.left > 0.0 and bin.left + bin.width < (bins.get(at + 1)?.left else width)
@@ -43,4 +44,23 @@ test "every coin fits in its tray, even if a thousand land in one on a small pho
       expect rim < center.y < floor and bin.left < center.x < bin.left + bin.width
     }
   }
+}
+
+// Chance expects 1 + 2 × 0.9 + 2 × 0.72 + 0.504 + 5 × 0.1512 of these 11 to have no repeat.
+const exactly_half = "1 11 11 111 111 1111 111111 111111 111111 111111 111111 "
+
+test "No repeat is wide just when chance expects over half of the coins there, in any size of batch" {
+  (numbers, is_wide): (Text, Bool) = each(
+    ("1 ", true),
+    ("777 ", true),
+    ("7777 ", true),
+    ("12345 ", false),
+    ("123456 ", false),
+    (exactly_half, false),
+    ("{exactly_half} 1111 ", true),
+  )
+  batch = read_numbers(numbers.repeat(each(1, 80))).coins
+  tallies = Assay(batch).tallies_for(:repeats)
+  widths = lay_out(widest, batch, tallies, tallies).map(bin => bin.width)
+  expect widths == if is_wide { [278.0, 90.0, 90.0, 90.0] } else { [137.0, 137.0, 137.0, 137.0] }
 }

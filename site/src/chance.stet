@@ -1,5 +1,5 @@
 // What chance predicts for each tray, if every digit were a roll of a fair ten-sided die.
-import ./coins { Coin }
+import ./coins { Coin, max_digits }
 import ./sortings { Repeat, Tray }
 
 // Chance leaves a tray below its range at most this often, and likewise above it. Over both sides
@@ -72,6 +72,13 @@ fn share_of(tray: Tray, place: Int, length: Int) -> F64 {
     :step(_) => if place == 0 { 0.0 } else { 0.1 }
     :first_coin => if place == 0 { 1.0 } else { 0.0 }
   }
+}
+
+// Whether chance expects over half of the coins to have no repeat. This works in whole numbers, so
+// that exactly half can't be rounded up.
+pub fn expects_most_without_repeat(coins: [Coin]) -> Bool {
+  parts = coins.sum(coin => numbers_with(:no_repeat, coin.size) * 10.pow(max_digits - coin.size))
+  2 * parts > coins.size * 10.pow(max_digits)
 }
 
 // Counts the strings of `length` digits that have this kind of repeat.

@@ -2,6 +2,7 @@
 // trip from the browser, so they paint few frames. Their figures were made apart from the page.
 import browser
 import test_tabs { BrowserTab, css, wait }
+import ./batches { six_digit_numbers }
 import ./cabinet { Point, floor }
 import ./counter { Side }
 import ./paint/pen { Lettering, Pen }
@@ -122,4 +123,22 @@ test "each frame has every struck coin once, and a plate counts its coins as the
 
   // There are five frames a second. The coins land 0.15 seconds apart, from 1.4 seconds on.
   expect landed == [0, 0, 0, 0, 0, 0, 0, 1, 2, 3, 4]
+}
+
+// A plate's name is in the middle of its tray.
+fn middles_of_trays(side: Side) -> List<F64> {
+  last_frame(side).plates.chunks(3).map(lines => lines[0].center.x)
+}
+
+test "both canvases have a wide No repeat tray for the example, and four equal ones for six digits" {
+  set_time_limit(3m)
+  tab = open_still_page()
+  choose_sorting(tab, "Repeated digits")
+  for side in Side.all {
+    expect middles_of_trays(side) == [149.0, 337.0, 431.0, 525.0]
+  }
+
+  mint_numbers(tab, six_digit_numbers())
+  choose_sorting(tab, "Repeated digits")
+  for side in Side.all { expect middles_of_trays(side) == [78.5, 219.5, 360.5, 501.5] }
 }

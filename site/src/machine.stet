@@ -27,7 +27,7 @@ pub view Machine(side: Side, assay: Assay, twin: Assay) {
   live scene = {
     width = @canvas_width.clamp(cabinet.narrowest, cabinet.widest)
     tallies = assay.tallies_for(counter.sorting)
-    bins = cabinet.lay_out(width, tallies, twin.tallies_for(counter.sorting))
+    bins = cabinet.lay_out(width, assay.coins, tallies, twin.tallies_for(counter.sorting))
     Scene {
       width,
       coins: assay.coins,

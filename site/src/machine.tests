@@ -1,7 +1,10 @@
 // These tests read the canvas back. The example's counts were made apart from the page.
+import json
 import test_tabs { BrowserTab, TestColor, css, wait }
+import ./attempts { Attempt, Attempts }
+import ./batches { six_digit_numbers }
 import ./cabinet { Bin, Point }
-import ./coins { draw_like, read_numbers }
+import ./coins { Coin, draw_like, read_numbers }
 import ./example
 import ./paint/coin { Metal }
 import ./sortings { Sorting }
@@ -12,10 +15,15 @@ with test_tabs
 fn canvas() -> Text { css(".invented canvas") }
 
 fn example_bins(tab: BrowserTab, sorting: Sorting) -> List<Bin> {
-  batch = read_numbers(example.numbers).coins
+  bins_of(read_numbers(example.numbers).coins, tab, sorting)
+}
+
+// The trays of a batch whose twin was drawn from seed 1, as the example's is.
+fn bins_of(batch: [Coin], tab: BrowserTab, sorting: Sorting) -> List<Bin> {
   width = min(tab.bounding_box(canvas()).width, cabinet.widest)
   cabinet.lay_out(
     width,
+    batch,
     Assay(batch).tallies_for(sorting),
     Assay(draw_like(batch, 1)).tallies_for(sorting),
   )
@@ -71,6 +79,18 @@ test "each sorting draws its piles, and tarnishes just the trays beyond their ra
   expect green_plates(tab, bins) == tarnished
 }
 
+test "with six-digit numbers, 30 coins with no repeat stand higher than 9 triples" {
+  set_time_limit(120s)
+  batch = read_numbers(six_digit_numbers()).coins
+  tab = open_still_page()
+  tab.store(:local, "attempts", json.encode(Attempts { all: [Attempt { coins: batch, seed: 1 }] }))
+  tab.reload()
+  choose_sorting(tab, "Repeated digits")
+  bins = bins_of(batch, tab, :repeats)
+  expect_piles(tab, bins, [30, 45, 16, 9])
+  expect bins[0].center_of(29).y < bins[3].center_of(8).y
+}
+
 test "the band covers the room for the 9th coin to the 34th" {
   tab = open_still_page()
   bin = example_bins(tab, :last_digit)[0]
@@ -98,8 +118,9 @@ test "a range's two limits are drawn over a pile that hides its band" {
 test "a coin bears its own digits" {
   tab = open_still_page()
   mint_numbers(tab, "1 888888")
-  tallies = Assay(read_numbers("1 888888").coins).tallies_for(:last_digit)
-  bins = cabinet.lay_out(cabinet.widest, tallies, tallies)
+  batch = read_numbers("1 888888").coins
+  tallies = Assay(batch).tallies_for(:last_digit)
+  bins = cabinet.lay_out(cabinet.widest, batch, tallies, tallies)
 
   // Only the long number has ink near the edge of its coin.
   has_ink = [bins[1], bins[8]].map(bin => {
