@@ -19,6 +19,15 @@ li { margin: 0; }
 .result { grid-column: 3; text-align: end; }
 small { color: var(--muted-foreground); }
 
-.squares { display: flex; flex-wrap: wrap; gap: 3px; }
-.squares span { width: 9px; height: 9px; border: 1px solid #8a6c35; border-radius: 2px; }
-.squares .green { border-color: var(--tarnish); background: var(--tarnish); }
+.warning { margin: 0; }
+
+.squares { display: flex; flex-wrap: wrap; gap: 3px; max-width: calc(12 * 16px); }
+.squares > span { width: 13px; height: 13px; border: 1px solid #8a6c35; border-radius: 2px; }
+.squares .crossed { display: grid; place-content: center; border: 0; color: #ff9c8a; font-size: 20px; }
+.crossed svg { max-width: none; stroke-width: 3; }
+
+@media (max-width: 30rem) {
+  .entry { grid-template-columns: 1fr 0 auto; }
+  .squares { grid-area: 2 / 1 / auto / -1; }
+  .squares:empty { display: none; }
+}

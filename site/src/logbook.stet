@@ -1,4 +1,5 @@
 // The list of tries, which shows whether the class is getting better at it.
+import icons { Icon }
 import widgets/dialog
 import ./assay { Assay }
 import ./attempts { Attempt, Damage }
@@ -45,7 +46,7 @@ pub view Logbook() {
       for at, attempt in counter.attempts.all key at { <Entry attempt={attempt}/> }
     </ol>
     <p class="note">
-      "Each try is kept here, in this browser. A square stands for a tray, and the aim is to leave none of them green."
+      "Each try is kept here, in this browser. A square stands for a tray, and is crossed out if that tray tarnished."
     </p>
   </section>
 }
@@ -82,7 +83,11 @@ view Outcome(attempt: Attempt) {
 
   <span class="squares" aria-hidden="true">
     for tally in @assay.tallies key tally.pile.tray {
-      if tally.chance is not none { <span class.green={tally.lean() is not none}></span> }
+      if tally.lean() is not none {
+        <span class="crossed"><Icon name={icons.x}/></span>
+      } else if tally.chance is not none {
+        <span></span>
+      }
     }
   </span>
   <span class="result">

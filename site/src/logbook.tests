@@ -17,7 +17,7 @@ test "a class tries again, and the logbook keeps every try through a reload" {
   expect names(tab) == ["Example class", "Try 1", "Try 2"]
   expect tab.texts(css(".entry .result > *"))
     == ["Counterfeit", "11 tarnished", "Counterfeit", "2 tarnished", "Passed", "0 tarnished"]
-  expect tab.count(css(".squares .green")) == 13
+  expect tab.count(css(".squares .crossed")) == 13
 
   tab.click(css(".entry", showing: "Try 1"))
   expect tab.texts(css(".subject, .stamp")) == ["Try 1, 100 coins", "Counterfeit"]
@@ -39,6 +39,15 @@ test "a small try has no verdict or squares in the logbook, and a judged one has
   expect tab.count(css(".entry[aria-current=true] .squares span")) == 0
   mint_numbers(tab, "777 ".repeat(70))
   expect tab.count(css(".entry[aria-current=true] .squares span")) == 24
+}
+
+test "just the tarnished trays' squares have a cross drawn in them" {
+  tab = open_still_page()
+  crossed = List
+    .filled_by(24, at => at + 1)
+    .filter(place => { tab.count(css(".squares > :nth-child({place}) svg")) == 1 })
+
+  expect crossed == [1, 6, 8, 11, 12, 13, 17, 18, 19, 20, 22]
 }
 
 test "minting the same numbers twice makes one try, and minting the example makes none" {
