@@ -1,4 +1,9 @@
 // Batches for tests, whose counts are easy to work out by hand.
+import ./ranges { Range, read_range }
+
+pub fn range_of(from: Str, to: Str) -> Range {
+  read_range(from, to).range() else panic("that isn't a range")
+}
 
 // A hundred one-digit numbers that use each digit ten times, and each step nine or ten times.
 pub fn even_digits() -> List<Text> {

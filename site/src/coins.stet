@@ -15,6 +15,8 @@ pub fn is_number(word: Str) -> Bool {
   1 <= word.size <= max_digits and word.bytes.all(byte => byte is '0'..='9')
 }
 
+pub fn value_of(coin: Coin) -> Int { coin.to_int() else panic("a coin is nothing but digits") }
+
 // `left_over` counts the numbers that came after the batch was full.
 pub data Reading { coins: List<Coin> = [], set_aside: List<Text> = [], left_over: Int = 0 }
 
