@@ -1,6 +1,7 @@
 // Turns what a class typed into coins, and draws the page's own batch.
 import random
 import unicode
+import ./ranges { Range }
 
 part lemmas/coins
 
@@ -17,18 +18,36 @@ pub fn is_number(word: Str) -> Bool {
 
 pub fn value_of(coin: Coin) -> Int { coin.to_int() else panic("a coin is nothing but digits") }
 
-// `left_over` counts the numbers that came after the batch was full.
-pub data Reading { coins: List<Coin> = [], set_aside: List<Text> = [], left_over: Int = 0 }
+// With no range, any coin will do.
+pub fn is_inside(coin: Coin, range: Range?) -> Bool { range?.has(coin) else true }
 
-pub fn read_numbers(text: Str) -> Reading {
+// `set_aside` has the words that aren't numbers, and `outside` the numbers that aren't in the
+// range. `left_over` counts the other numbers that came after the batch was full.
+pub data Reading {
+  coins: List<Coin> = [],
+  set_aside: List<Text> = [],
+  outside: List<Text> = [],
+  left_over: Int = 0,
+}
+
+pub fn read_numbers(text: Str, range: Range? = none) -> Reading {
   spec numbers = typed_words(text).filter(word => is_one_to_six_digits(word))
+  spec wanted = numbers.filter(number => was_asked_for(number, range))
 
-  // The coins are the text's numbers, byte for byte and in order, and all the rest is reported.
-  claim result.coins == numbers[..min(numbers.size, 1000)]
-  claim result.left_over == max(numbers.size - 1000, 0)
+  // The coins are the text's numbers that are in the range, byte for byte and in order, and all the
+  // rest is reported.
+  claim result.coins == wanted[..min(wanted.size, 1000)]
+  claim result.left_over == max(wanted.size - 1000, 0)
+  claim result.outside == numbers.filter(number => not was_asked_for(number, range))
   claim result.set_aside == typed_words(text).filter(word => not is_one_to_six_digits(word))
 
-  mint(words_in(text))
+  mint(words_in(text), range)
+}
+
+spec fn was_asked_for(number: [u8], range: Range?) -> Bool {
+  if range is some(asked) {
+    parsed_int(number) is some(value) and asked.from <= value <= asked.to
+  }
 }
 
 // The runs of characters between the gaps in a text, as someone would see them.
@@ -59,10 +78,13 @@ spec fn is_one_to_six_digits(word: [u8]) -> Bool {
 }
 
 // Numbers that go back in the box to be edited come out as the same coins, and none is refused.
-pub proof fn coins_read_back(coins: [Coin], text: Str) {
+pub proof fn coins_read_back(coins: [Coin], range: Range?, text: Str) {
   require coins.size <= 1000, text == coins.join(" ")
-  claim read_numbers(text).coins == coins
-  claim read_numbers(text).set_aside.is_empty() and read_numbers(text).left_over == 0
+  require every coin in coins { is_inside(coin, range) }
+
+  spec reading = read_numbers(text, range: range)
+  claim reading.coins == coins
+  claim reading.set_aside.is_empty() and reading.outside.is_empty() and reading.left_over == 0
 
   joined_is_plain(coins)
   joined_words(coins)
@@ -76,11 +98,12 @@ pub proof fn unseen_marks_change_nothing(
   end: Str,
   marked: Str,
   plain: Str,
+  range: Range?,
 ) {
   require takes_no_room(mark)
   require marked.bytes == start.bytes + utf8_of(Int(mark)) + end.bytes
   require plain.bytes == start.bytes + end.bytes
-  claim read_numbers(marked) == read_numbers(plain)
+  claim read_numbers(marked, range: range) == read_numbers(plain, range: range)
 
   utf8_chars_join(start, end)
   utf8_chars_join(start, utf8_of(Int(mark)) + end.bytes)
@@ -88,22 +111,33 @@ pub proof fn unseen_marks_change_nothing(
   prove with_plain_gaps(marked) == with_plain_gaps(plain)
 }
 
-fn mint(words: [Text]) -> Reading {
-  // The coins are the numbers, exactly as they were typed and in the same order.
-  claim result.coins == words.filter(word => is_number(word)).first_items(max_coins)
+fn mint(words: [Text], range: Range?) -> Reading {
+  spec numbers = words.filter(word => is_number(word))
+
+  // The coins are the range's numbers, exactly as they were typed and in the same order.
+  claim result.coins
+    == numbers.filter(number => was_asked_for(number, range)).first_items(max_coins)
+  claim result.outside == numbers.filter(number => not was_asked_for(number, range))
   claim result.set_aside == words.filter(word => not is_number(word))
 
   // Nothing goes missing without being reported.
-  claim result.coins.size + result.set_aside.size + result.left_over == words.size
+  claim result.coins.size + result.set_aside.size + result.outside.size + result.left_over
+    == words.size
 
-  var coins = List<Coin>(), set_aside = List<Text>()
+  var coins = List<Coin>(), set_aside = List<Text>(), outside = List<Text>()
   for word in words {
-    if is_number(word) { coins.push(word) } else { set_aside.push(word) }
+    if not is_number(word) {
+      set_aside.push(word)
+    } else if is_inside(word, range) {
+      coins.push(word)
+    } else {
+      outside.push(word)
+    }
   }
 
   left_over = max(coins.size - max_coins, 0)
   coins.truncate(coins.size - left_over)
-  Reading { coins, set_aside, left_over }
+  Reading { coins, set_aside, outside, left_over }
 }
 
 fn words_in(text: Str) -> List<Text> {

@@ -1,3 +1,5 @@
+import ./batches { range_of }
+
 test "leading zeros are kept" {
   expect read_numbers("7 07 007 000").coins == ["7", "07", "007", "000"]
 }
@@ -50,4 +52,15 @@ test "none of a class's digits leak into the page's batch" (values: List<u16>, s
   coins = read_numbers(values.map(value => "{value}").join(" ")).coins
   zeros = read_numbers(coins.map(coin => "0".repeat(coin.size)).join(" ")).coins
   expect draw_like(coins, seed) == draw_like(zeros, seed)
+}
+
+test "a number outside the range is set aside by its value, and the others are minted as typed" {
+  expect read_numbers("007 000 38 121 x 120 0099", range: range_of("001", "120"))
+    == Reading { coins: ["007", "38", "120", "0099"], set_aside: ["x"], outside: ["000", "121"] }
+}
+
+test "a number outside the range doesn't count toward the thousand, and is never left over" {
+  reading = read_numbers("7 " + "1 ".repeat(999) + "2 3 8", range: range_of("1", "6"))
+  expect reading.coins.size == 1000 and reading.coins.last() == "2"
+  expect reading.outside == ["7", "8"] and reading.left_over == 1
 }
