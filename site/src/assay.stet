@@ -1,6 +1,6 @@
 // Holds each tray's count against chance, and gives a batch its verdict.
-import ./chance { Chance, chance_for, only_lengths_matter }
-import ./coins { Coin, draw_like }
+import ./chance { Chance, chance_for, digits_dont_matter }
+import ./coins { Batch, draw_like }
 import ./sortings { Pile, Sorting, Tray, lands_once }
 
 part lemmas/assay
@@ -34,21 +34,21 @@ spec fn Tally.is_beyond_range(self) -> Bool {
 
 // The tally has its own tray's coins from this batch, and the range for that tray and this batch.
 // From 70 coins on, only the first coin's tray goes without a range.
-spec fn Tally.is_right_for(self, coins: [Coin]) -> Bool {
-  @pile.is_right_for(coins)
-    and (@chance is none) == (coins.size < 70 or @pile.tray == :first_coin)
+spec fn Tally.is_right_for(self, batch: Batch) -> Bool {
+  @pile.is_right_for(batch)
+    and (@chance is none) == (batch.coins.size < 70 or @pile.tray == :first_coin)
     and if @chance is some(chance) {
-      chance_for(@pile.tray, coins) returns _ and identical(chance, chance_for(@pile.tray, coins))
+      chance_for(@pile.tray, batch) returns _ and identical(chance, chance_for(@pile.tray, batch))
     }
 }
 
-fn tally_up(sorting: Sorting, coins: [Coin]) -> List<Tally> {
-  claim result.map(tally => tally.pile) == sorting.sort(coins)
-  claim every tally in result { tally.is_right_for(coins) }
+fn tally_up(sorting: Sorting, batch: Batch) -> List<Tally> {
+  claim result.map(tally => tally.pile) == sorting.sort(batch)
+  claim every tally in result { tally.is_right_for(batch) }
 
-  sorting.sort(coins).map(pile => {
-    is_judged = coins.size >= min_coins and pile.tray != :first_coin
-    Tally { pile, chance: if is_judged { chance_for(pile.tray, coins) } else { none } }
+  sorting.sort(batch).map(pile => {
+    is_judged = batch.coins.size >= min_coins and pile.tray != :first_coin
+    Tally { pile, chance: if is_judged { chance_for(pile.tray, batch) } else { none } }
   })
 }
 
@@ -91,33 +91,33 @@ spec fn Habit.coins_beyond_range(self) -> Int {
 }
 
 // A batch, and its tallies for all three sortings.
-pub type Assay { pub readonly coins: List<Coin>, pub readonly tallies: List<Tally> }
+pub type Assay { pub readonly batch: Batch, pub readonly tallies: List<Tally> }
   claim @tallies.map(tally => tally.pile)
-    == Sorting.last_digit.sort(@coins) + Sorting.repeats.sort(@coins) + Sorting.steps.sort(@coins)
-  claim every tally in @tallies { tally.is_right_for(@coins) }
-  claim if @coins.size < 70 {
+    == Sorting.last_digit.sort(@batch) + Sorting.repeats.sort(@batch) + Sorting.steps.sort(@batch)
+  claim every tally in @tallies { tally.is_right_for(@batch) }
+  claim if @batch.coins.size < 70 {
     every tally in @tallies { tally.chance is none }
   }
 
-pub fn Assay.new(coins: [Coin]) -> Assay {
-  claim result.coins == coins
+pub fn Assay.new(batch: Batch) -> Assay {
+  claim result.batch == batch
 
   Assay {
-    coins: coins.list(),
-    tallies: tally_up(:last_digit, coins) + tally_up(:repeats, coins) + tally_up(:steps, coins),
+    batch,
+    tallies: tally_up(:last_digit, batch) + tally_up(:repeats, batch) + tally_up(:steps, batch),
   }
 }
 
 pub fn Assay.tallies_for(self, sorting: Sorting) -> List<Tally> {
-  claim result.map(tally => tally.pile) == sorting.sort(@coins)
-  claim lands_once(result.map(tally => tally.pile), @coins.size)
-  claim every tally in result { tally.is_right_for(@coins) }
+  claim result.map(tally => tally.pile) == sorting.sort(@batch)
+  claim lands_once(result.map(tally => tally.pile), @batch.coins.size)
+  claim every tally in result { tally.is_right_for(@batch) }
 
   proof filter_goes_by_piles(@tallies, sorting)
   proof filter_picks_one_sorting(
-    Sorting.last_digit.sort(@coins),
-    Sorting.repeats.sort(@coins),
-    Sorting.steps.sort(@coins),
+    Sorting.last_digit.sort(@batch),
+    Sorting.repeats.sort(@batch),
+    Sorting.steps.sort(@batch),
     sorting,
   )
   @tallies.filter(tally => tally.pile.tray.sorting() == sorting)
@@ -126,7 +126,7 @@ pub fn Assay.tallies_for(self, sorting: Sorting) -> List<Tally> {
 // The ledger and the cabinet pair the two batches' tallies by position, and the ledger displays one
 // range for both.
 pub proof fn twins_share_their_ranges(invented: Assay, drawn: Assay, seed: Int, sorting: Sorting) {
-  require drawn.coins == draw_like(invented.coins, seed)
+  require drawn.batch == draw_like(invented.batch, seed)
 
   spec ours = invented.tallies_for(sorting)
   spec theirs = drawn.tallies_for(sorting)
@@ -137,14 +137,14 @@ pub proof fn twins_share_their_ranges(invented: Assay, drawn: Assay, seed: Int, 
   prove ours.size == sorting.trays().size and theirs.size == sorting.trays().size
 
   prove every at in 0..ours.size { identical(ours[at].chance, theirs[at].chance) } by {
-    only_lengths_matter(ours[at].pile.tray, invented.coins, drawn.coins)
+    digits_dont_matter(ours[at].pile.tray, invented.batch, drawn.batch)
   }
 }
 
 // The strongest come first.
 pub fn Assay.habits(self) -> List<Habit> {
   claim is_permutation(result, @tallies.filter_map(tally => tally.habit()))
-  claim if @coins.size < 70 { result.is_empty() }
+  claim if @batch.coins.size < 70 { result.is_empty() }
   claim is_strongest_first(result)
 
   // An accused class is always given a reason, and no reason is a count that chance allows.
@@ -218,11 +218,11 @@ spec fn Habit.is_outranked_in(self, others: [Habit]) -> Bool {
 }
 
 pub fn Assay.verdict(self) -> Verdict? {
-  claim (result is none) == (@coins.size < 70)
+  claim (result is none) == (@batch.coins.size < 70)
 
   // Nobody is accused unless one of their trays is outside its range.
   claim (result == :flagged) == any tally in @tallies { tally.is_beyond_range() }
 
-  if @coins.size < min_coins { return none }
+  if @batch.coins.size < min_coins { return none }
   if @tallies.any(tally => tally.lean() is not none) { :flagged } else { :passed }
 }

@@ -1,8 +1,8 @@
 import random
-import ./batches { with_doubles }
-import ./coins { draw_like, read_numbers }
+import ./batches { batch_of, with_doubles }
+import ./coins { draw_like }
 
-fn assay_of(text: Str) -> Assay { Assay(read_numbers(text).coins) }
+fn assay_of(text: Str) -> Assay { Assay(batch_of(text)) }
 
 fn lean_of_doubles(count: Int) -> Lean? {
   assay_of(with_doubles(count)).tallies_for(:repeats)[2].lean()
@@ -41,7 +41,7 @@ test "counting upward is caught by its steps alone" {
 }
 
 test "the page's own batches are accused less than 1 time in 20" {
-  batch = read_numbers("123 ".repeat(200)).coins
+  batch = batch_of("123 ".repeat(200))
   verdicts = List.filled_by(1000, seed => Assay(draw_like(batch, seed)).verdict())
   expect 10 < verdicts.count(verdict => verdict == :flagged) < 50
 }

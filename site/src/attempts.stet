@@ -1,10 +1,12 @@
 // The record of a class's tries at fooling the counter.
 import json { Json }
-import ./coins { Coin }
+import ./coins { Batch, Coin }
 
 // `seed` is the one that the page's batch was drawn from.
 pub data Attempt { coins: List<Coin>, seed: Int }
 pub Attempt is Json
+
+pub fn Attempt.batch(self) -> Batch { Batch { coins: @coins } }
 
 // What couldn't be read: a number of tries, a part whose tries can't be counted, or all of it.
 pub type Damage = tries(count: Int) | some_part | everything

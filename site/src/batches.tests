@@ -1,8 +1,13 @@
 // Batches for tests, whose counts are easy to work out by hand.
+import ./coins { Batch, read_numbers }
 import ./ranges { Range, read_range }
 
 pub fn range_of(from: Str, to: Str) -> Range {
   read_range(from, to).range() else panic("that isn't a range")
+}
+
+pub fn batch_of(text: Str, range: Range? = none) -> Batch {
+  Batch { coins: read_numbers(text).coins, range }
 }
 
 // A hundred one-digit numbers that use each digit ten times, and each step nine or ten times.

@@ -1,7 +1,7 @@
 // Where the trays, and the coins in them, are in the picture.
 import ./assay { Tally }
 import ./chance { expects_most_without_repeat }
-import ./coins { Coin }
+import ./coins { Batch }
 import ./sortings { Tray }
 
 // The picture is this many units high. It's as wide as its canvas up to `widest`, and a larger
@@ -56,12 +56,12 @@ fn Bin.holds(self, count: Int) -> Bool {
 }
 
 // Lays out one sorting's trays with the largest coins that fit. Both batches get the same layout,
-// so that their piles can be compared by eye. `coins` may be either batch, as only lengths count.
-pub fn lay_out(width: F64, coins: [Coin], tallies: [Tally], twins: [Tally]) -> List<Bin> {
+// so that their piles can be compared by eye. `batch` may be either, as its digits don't count.
+pub fn lay_out(width: F64, batch: Batch, tallies: [Tally], twins: [Tally]) -> List<Bin> {
   require width >= narrowest and tallies.size == twins.size
 
   needs = List.filled_by(tallies.size, at => max(room_for(tallies[at]), room_for(twins[at])))
-  spans = tallies.map(tally => span_of(tally.pile.tray, coins))
+  spans = tallies.map(tally => span_of(tally.pile.tray, batch))
   var coin_size = largest_coin
   while not all_hold(bins_for(spans, width, coin_size), needs) { coin_size *= 0.98 }
 
@@ -79,8 +79,8 @@ fn all_hold(bins: [Bin], needs: [Int]) -> Bool {
 }
 
 // A wide tray makes its pile look small, so it's only for one that should get most of the coins.
-fn span_of(tray: Tray, coins: [Coin]) -> F64 {
-  if tray == :repeat(:no_repeat) and expects_most_without_repeat(coins) { 3.0 } else { 1.0 }
+fn span_of(tray: Tray, batch: Batch) -> F64 {
+  if tray == :repeat(:no_repeat) and expects_most_without_repeat(batch) { 3.0 } else { 1.0 }
 }
 
 fn bins_for(spans: [F64], width: F64, coin_size: F64) -> List<Bin> {

@@ -1,5 +1,6 @@
 import ./assay { Assay }
-import ./coins { draw_like, read_numbers }
+import ./batches { batch_of }
+import ./coins { draw_like }
 import ./sortings { Sorting }
 
 const three_wide = Bin { left: 10.0, width: 60.0, columns: 3, coin_size: 18.0 }
@@ -29,7 +30,7 @@ test "a level has just that many coins under it" {
 
 test "every coin fits in its tray, even if a thousand land in one on a small phone" {
   (width, count, sorting) = (each(narrowest, 358.0, widest), each(1, 200, 1000), each(Sorting.all))
-  batch = read_numbers(each("777 ", "123456 ").repeat(count)).coins
+  batch = batch_of(each("777 ", "123456 ").repeat(count))
   drawn = draw_like(batch, 1)
   tallies = Assay(batch).tallies_for(sorting)
   twins = Assay(drawn).tallies_for(sorting)
@@ -59,7 +60,7 @@ test "No repeat is wide just when chance expects over half of the coins there, i
     (exactly_half, false),
     ("{exactly_half} 1111 ", true),
   )
-  batch = read_numbers(numbers.repeat(each(1, 80))).coins
+  batch = batch_of(numbers.repeat(each(1, 80)))
   tallies = Assay(batch).tallies_for(:repeats)
   widths = lay_out(widest, batch, tallies, tallies).map(bin => bin.width)
   expect widths == if is_wide { [278.0, 90.0, 90.0, 90.0] } else { [137.0, 137.0, 137.0, 137.0] }

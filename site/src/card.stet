@@ -5,7 +5,7 @@ import ./desk
 import ./wording { how_often, name_of_habit, stamp_for }
 
 pub view Card() {
-  coins = counter.invented.coins
+  coins = counter.invented.batch.coins
 
   <section id="card" class="light" aria-label="Assay card">
     <header aria-live="polite">
@@ -35,7 +35,7 @@ view Findings(assay: Assay) {
 
   <p class="summary">
     match assay.verdict() {
-      none => "This batch is too small to tell a habit from luck. A verdict needs {min_coins} coins, so add {min_coins - assay.coins.size} more."
+      none => "This batch is too small to tell a habit from luck. A verdict needs {min_coins} coins, so add {min_coins - assay.batch.coins.size} more."
       some(
         :passed
       ) => "You fooled the counter! Every tray is inside its chance range. That doesn't prove that the numbers are random, only that these three sortings found no habit."
@@ -127,9 +127,11 @@ view NextSteps(assay: Assay) {
       <button class="primary" on.click={desk.begin_next_try()}>
         if verdict == :passed { "Fool it again" } else { "Try to fool it" }
       </button>
-      <button on.click={desk.edit_numbers(assay.coins)}>"Edit these numbers"</button>
+      <button on.click={desk.edit_numbers(assay.batch.coins)}>"Edit these numbers"</button>
     } else {
-      <button class="primary" on.click={desk.edit_numbers(assay.coins)}>"Add more numbers"</button>
+      <button class="primary" on.click={desk.edit_numbers(assay.batch.coins)}>
+        "Add more numbers"
+      </button>
     }
   </footer>
 }

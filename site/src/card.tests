@@ -1,8 +1,8 @@
 import json
 import test_tabs { css }
 import ./attempts { Attempt, Attempts }
-import ./batches { even_digits, with_doubles }
-import ./coins { draw_like, read_numbers }
+import ./batches { batch_of, even_digits, with_doubles }
+import ./coins { draw_like }
 import ./visits { mint_numbers, open_rolling_page, open_still_page }
 
 with test_tabs
@@ -117,13 +117,16 @@ test "sixty-nine coins get no verdict, and seventy do" {
 }
 
 test "if the page's own batch tarnishes, that's called a false alarm" {
-  batch = read_numbers(with_doubles(10)).coins
+  batch = batch_of(with_doubles(10))
   var seed = 0
   while Assay(draw_like(batch, seed)).habits().size != 1 { seed += 1 }
 
   tab = open_still_page()
   expect tab.is_visible("The page's own batch went through the same assay, and passed.")
-  tab.store(:local, "attempts", json.encode(Attempts { all: [Attempt { coins: batch, seed }] }))
+  tab.store(:local, "attempts", json.encode(Attempts {
+    all: [Attempt { coins: batch.coins, seed }],
+  }))
+
   tab.reload()
   expect tab.texts(css(".verdict")) == ["Passed", "False alarm"]
   expect tab.has_text(css(".comparison"), "tarnished 1 tray. That's a false alarm")

@@ -1,5 +1,5 @@
 // What chance predicts for each tray, if every digit were a roll of a fair ten-sided die.
-import ./coins { Coin, max_digits }
+import ./coins { Batch, max_digits }
 import ./sortings { Repeat, Tray }
 
 // Chance leaves a tray below its range at most this often, and likewise above it. Over both sides
@@ -14,7 +14,8 @@ const smallest_precise = 1e-290
 pub data Chance { low: Int, high: Int, expected: F64, shares: List<F64>, odds: List<F64> }
   where 0 <= low <= high
 
-pub fn chance_for(tray: Tray, coins: [Coin]) -> Chance {
+pub fn chance_for(tray: Tray, batch: Batch) -> Chance {
+  coins = batch.coins
   shares = List.filled_by(coins.size, place => share_of(tray, place, coins[place].size))
   odds = odds_of_counts(shares)
   low = counts_in_tail(odds)
@@ -22,11 +23,10 @@ pub fn chance_for(tray: Tray, coins: [Coin]) -> Chance {
   Chance { low, high, expected: shares.sum(), shares, odds }
 }
 
-// A range goes by the coins' lengths alone, so a class can't move it by its choice of digits.
-pub proof fn only_lengths_matter(tray: Tray, coins: [Coin], twins: [Coin]) {
-  require twins.size == coins.size
-  require every at in 0..coins.size { twins[at].size == coins[at].size }
-  claim if chance_for(tray, coins) returns chance and chance_for(tray, twins) returns twin {
+// A class can't move a chance range by its choice of digits.
+pub proof fn digits_dont_matter(tray: Tray, batch: Batch, twins: Batch) {
+  require twins.is_twin_of(batch)
+  claim if chance_for(tray, batch) returns chance and chance_for(tray, twins) returns twin {
     identical(chance, twin)
   }
 }
@@ -76,7 +76,8 @@ fn share_of(tray: Tray, place: Int, length: Int) -> F64 {
 
 // Whether chance expects over half of the coins to have no repeat. This works in whole numbers, so
 // that exactly half can't be rounded up.
-pub fn expects_most_without_repeat(coins: [Coin]) -> Bool {
+pub fn expects_most_without_repeat(batch: Batch) -> Bool {
+  coins = batch.coins
   parts = coins.sum(coin => numbers_with(:no_repeat, coin.size) * 10.pow(max_digits - coin.size))
   2 * parts > coins.size * 10.pow(max_digits)
 }

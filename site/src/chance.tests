@@ -1,8 +1,9 @@
-import ./coins { read_numbers }
+import ./batches { batch_of }
+import ./coins { Coin }
 import ./sortings { Sorting }
 
 fn range_for(tray: Tray, text: Str) -> (Int, Int) {
-  chance = chance_for(tray, read_numbers(text).coins)
+  chance = chance_for(tray, batch_of(text))
   (chance.low, chance.high)
 }
 
@@ -30,11 +31,11 @@ test "the ranges for repeats follow the lengths that were typed" {
 }
 
 test "a hundred coins take ninety-nine steps" {
-  expect chance_for(:step(1), read_numbers("1 ".repeat(100)).coins).expected.is_near(9.9, 1e-9)
+  expect chance_for(:step(1), batch_of("1 ".repeat(100))).expected.is_near(9.9, 1e-9)
 }
 
 test "rarity adds up the counts that are as far out or further" {
-  chance = chance_for(:ending(7), read_numbers("1 ".repeat(200)).coins)
+  chance = chance_for(:ending(7), batch_of("1 ".repeat(200)))
   expect chance.log_rarity(40).exp().is_near(1.7007333e-5, 1e-11)
   expect chance.log_rarity(5).exp().is_near(3.8711932e-5, 1e-11)
 }
@@ -45,7 +46,7 @@ test "the sums for repeats agree with sorting every number of that length" {
   var counts = Map<Tray, Int>()
   for value in 0..10.pow(length) {
     coin = Coin.of(value.zero_pad(length)) else panic("that isn't a coin")
-    counts.get_or_insert(Sorting.repeats.tray_for([coin], 0), 0) += 1
+    counts.get_or_insert(Sorting.repeats.tray_for(Batch { coins: [coin] }, 0), 0) += 1
   }
 
   for kind in Repeat.all {
@@ -56,7 +57,7 @@ test "the sums for repeats agree with sorting every number of that length" {
 test "over all the trays, chance falls outside the ranges less than 1 time in 20" (
   lengths: List<u8>,
 ) {
-  batch = read_numbers(lengths.map(length => "1".repeat(1 + length % 6)).join(" ")).coins
+  batch = batch_of(lengths.map(length => "1".repeat(1 + length % 6)).join(" "))
   var outside = 0.0
   for tray in Sorting.all.flat_map(sorting => sorting.trays()) {
     chance = chance_for(tray, batch)

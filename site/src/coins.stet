@@ -19,7 +19,14 @@ pub fn is_number(word: Str) -> Bool {
 pub fn value_of(coin: Coin) -> Int { coin.to_int() else panic("a coin is nothing but digits") }
 
 // With no range, any coin will do.
-pub fn is_inside(coin: Coin, range: Range?) -> Bool { range?.has(coin) else true }
+fn is_inside(coin: Coin, range: Range?) -> Bool { range?.has(coin) else true }
+
+// Coins, and the range that they were asked for in, if one was stated.
+pub data Batch { coins: List<Coin>, range: Range? = none } where are_inside(coins, range)
+
+pub fn are_inside(coins: [Coin], range: Range?) -> Bool {
+  coins.all(coin => is_inside(coin, range))
+}
 
 // `set_aside` has the words that aren't numbers, and `outside` the numbers that aren't in the
 // range. `left_over` counts the other numbers that came after the batch was full.
@@ -174,9 +181,43 @@ pub fn is_separator(char: Char) -> Bool {
 
 pub fn is_comma(char: Char) -> Bool { char is ',' | '，' | '、' }
 
-// Draws a batch of random digits. Each coin is as long as its twin in `coins`, so that chance
-// predicts the same for both batches.
-pub fn draw_like(coins: [Coin], seed: Int) -> List<Coin> {
+// Draws a batch for which chance predicts the same as for this one.
+pub fn draw_like(batch: Batch, seed: Int) -> Batch {
+  claim result.is_twin_of(batch)
+
+  coins = match batch.range {
+    some(range) => draw_from(range, batch.coins.size, seed)
+    none => draw_digits(batch.coins, seed)
+  }
+
+  Batch { coins, range: batch.range }
+}
+
+// Twins have as many coins, and the same range. If they have none, their coins' lengths match.
+pub spec fn Batch.is_twin_of(self, other: Batch) -> Bool {
+  @range == other.range
+    and @coins.size == other.coins.size
+    and if @range is none {
+      every at in 0..@coins.size { @coins[at].size == other.coins[at].size }
+    }
+}
+
+pub fn draw_from(range: Range, count: Size, seed: Int) -> List<Coin> {
+  claim result.size == count
+  claim every coin in result {
+    range.from <= value_of(coin) <= range.to and coin == value_of(coin).zero_pad(range.width)
+  }
+
+  var rng = random.new(seed), drawn = List<Coin>()
+  for _ in 0..count {
+    drawn.push(range.write(range.from + rng.below(range.size())))
+  }
+
+  drawn
+}
+
+// Each coin is random digits, and as long as its twin in `coins`.
+fn draw_digits(coins: [Coin], seed: Int) -> List<Coin> {
   claim result.size == coins.size
   claim every at in 0..coins.size { result[at].size == coins[at].size }
 

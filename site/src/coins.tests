@@ -1,4 +1,4 @@
-import ./batches { range_of }
+import ./batches { batch_of, range_of }
 
 test "leading zeros are kept" {
   expect read_numbers("7 07 007 000").coins == ["7", "07", "007", "000"]
@@ -37,21 +37,21 @@ test "any numbers read back as they were written" (numbers: List<(u16, u8)>) {
 }
 
 test "a seed always draws the same batch, and another seed draws another" {
-  coins = read_numbers("1 22 333 4444 55555 666666").coins
-  expect draw_like(coins, 1) == draw_like(coins, 1)
-  expect draw_like(coins, 1) != draw_like(coins, 2)
+  batch = batch_of("1 22 333 4444 55555 666666")
+  expect draw_like(batch, 1) == draw_like(batch, 1)
+  expect draw_like(batch, 1) != draw_like(batch, 2)
 }
 
 test "every digit is drawn about equally often in each place, even a leading zero" {
-  drawn = draw_like(read_numbers("11 ".repeat(1000)).coins, 5)
+  drawn = draw_like(batch_of("11 ".repeat(1000)), 5)
   (place, digit) = (each(0, 1), each(0..10))
-  expect 70 <= drawn.count(coin => Int(coin[place] - '0') == digit) <= 130
+  expect 70 <= drawn.coins.count(coin => Int(coin[place] - '0') == digit) <= 130
 }
 
 test "none of a class's digits leak into the page's batch" (values: List<u16>, seed: u32) {
-  coins = read_numbers(values.map(value => "{value}").join(" ")).coins
-  zeros = read_numbers(coins.map(coin => "0".repeat(coin.size)).join(" ")).coins
-  expect draw_like(coins, seed) == draw_like(zeros, seed)
+  batch = batch_of(values.map(value => "{value}").join(" "))
+  zeros = batch_of(batch.coins.map(coin => "0".repeat(coin.size)).join(" "))
+  expect draw_like(batch, seed) == draw_like(zeros, seed)
 }
 
 test "a number outside the range is set aside by its value, and the others are minted as typed" {
@@ -63,4 +63,19 @@ test "a number outside the range doesn't count toward the thousand, and is never
   reading = read_numbers("7 " + "1 ".repeat(999) + "2 3 8", range: range_of("1", "6"))
   expect reading.coins.size == 1000 and reading.coins.last() == "2"
   expect reading.outside == ["7", "8"] and reading.left_over == 1
+}
+
+// A try only saves its seed. These were drawn by the page before it had ranges.
+test "without a range, a seed draws the batch that it always has" {
+  expect draw_like(batch_of("1 2 3"), 1) == batch_of("7 5 5")
+  expect draw_like(batch_of("1 22 333 4444 55555 666666"), 987_654_321)
+    == batch_of("9 86 393 0330 04526 461398")
+}
+
+test "with a range, each of its numbers is drawn about equally often, and written its way" {
+  drawn = draw_like(batch_of("0009 ".repeat(1000), range: range_of("08", "11")), 5).coins
+  expect drawn.size == 1000 and Set.of(drawn).size == 4
+  for number in ["08", "09", "10", "11"] {
+    expect 205 <= drawn.count(coin => coin == number) <= 295
+  }
 }

@@ -33,8 +33,8 @@ pub live has_something_to_erase = @attempts != Attempts {} or @has_copies
 var shown: Attempt = @attempts.all.last() else example_attempt
 pub var sorting = Sorting.last_digit
 
-pub live invented = Assay(@shown.coins)
-pub live drawn = Assay(draw_like(@shown.coins, @shown.seed))
+pub live invented = Assay(@shown.batch())
+pub live drawn = Assay(draw_like(@shown.batch(), @shown.seed))
 
 // The coins roll the first time that each sorting is chosen. After that it shows at once.
 var watched = Set<Sorting>()
@@ -46,7 +46,7 @@ pub var is_revealed = false
 pub live is_rolling = not @watched.has(@sorting)
 
 pub live run = Run {
-  count: @invented.coins.size,
+  count: @invented.batch.coins.size,
   time: if @is_rolling { @seconds_rolled } else { F64.infinity() },
 }
 

@@ -22,7 +22,7 @@ live rows = {
   List.filled_by(invented.size, at => row_for(invented[at], drawn[at]))
 }
 
-// The two batches have coins of the same lengths, so one range serves for both.
+// The two batches are twins, so one chance range serves for both.
 fn row_for(invented: Tally, drawn: Tally) -> Row {
   Row {
     tray: name_of_tray(invented.pile.tray),

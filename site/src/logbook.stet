@@ -58,7 +58,7 @@ view Entry(attempt: Attempt) {
     Window.scroll_into_view("bench")
   }
 
-  is_shown = attempt.coins == counter.invented.coins
+  is_shown = attempt.coins == counter.invented.batch.coins
 
   <li>
     <button class="plain entry" aria-current={is_shown} on.click={open()}>
@@ -78,8 +78,8 @@ view Entry(attempt: Attempt) {
 view Outcome(attempt: Attempt) {
   // Each save gives every row a fresh attempt, so this keeps unchanged coins from being assayed
   // again.
-  live coins = copy attempt.coins
-  live assay = Assay(@coins)
+  live batch = attempt.batch()
+  live assay = Assay(@batch)
 
   <span class="squares" aria-hidden="true">
     for tally in @assay.tallies key tally.pile.tray {

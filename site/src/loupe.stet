@@ -1,11 +1,12 @@
 // A close look at one coin, and where it lands in each sorting.
-import ./coins { Coin }
+import ./coins { Batch }
 import ./sortings { Sorting }
 import ./wording { name_of_tray }
 
-pub view Loupe(coins: [Coin], place: Int) {
+pub view Loupe(batch: Batch, place: Int) {
+  coins = batch.coins
   coin = coins.get(place) else return
-  trays = Sorting.all.map(sorting => name_of_tray(sorting.tray_for(coins, place)))
+  trays = Sorting.all.map(sorting => name_of_tray(sorting.tray_for(batch, place)))
 
   <div class="loupe">
     <span class="coin" class.long={coin.size > 4}>{coin}</span>

@@ -10,7 +10,7 @@ import ./wording { stamp_for }
 
 fn heading_of(side: Side) -> Str {
   match side {
-    :invented if counter.invented.coins == counter.example_attempt.coins => "An invented example"
+    :invented if counter.invented.batch == counter.example_attempt.batch() => "An invented example"
     :invented => "Invented by the class"
     :drawn => "Drawn by the page"
   }
@@ -27,10 +27,10 @@ pub view Machine(side: Side, assay: Assay, twin: Assay) {
   live scene = {
     width = @canvas_width.clamp(cabinet.narrowest, cabinet.widest)
     tallies = assay.tallies_for(counter.sorting)
-    bins = cabinet.lay_out(width, assay.coins, tallies, twin.tallies_for(counter.sorting))
+    bins = cabinet.lay_out(width, assay.batch, tallies, twin.tallies_for(counter.sorting))
     Scene {
       width,
-      coins: assay.coins,
+      coins: assay.batch.coins,
       metal: if side == :invented { :gold } else { :silver },
       tallies,
       bins,
@@ -54,11 +54,11 @@ pub view Machine(side: Side, assay: Assay, twin: Assay) {
 
   fn examine_next(by: Int) {
     next = @examined.map(place => place + by) else 0
-    if 0 <= next < assay.coins.size { @examined = next }
+    if 0 <= next < assay.batch.coins.size { @examined = next }
   }
 
   task put_loupe_away {
-    restart on assay.coins
+    restart on assay.batch
 
     @examined = none
   }
@@ -71,7 +71,9 @@ pub view Machine(side: Side, assay: Assay, twin: Assay) {
 
   <section class="machine {side.name}" aria-label={heading_of(side)}>
     <header>
-      <h2>"{heading_of(side)} "<small>{assay.coins.size.with_noun("coin", "coins")}</small></h2>
+      <h2>
+        "{heading_of(side)} "<small>{assay.batch.coins.size.with_noun("coin", "coins")}</small>
+      </h2>
       if counter.is_revealed { <VerdictLink side={side} verdict={assay.verdict()}/> }
     </header>
     <canvas
@@ -87,7 +89,7 @@ pub view Machine(side: Side, assay: Assay, twin: Assay) {
       on.keydown.right.prevent={examine_next(1)}
     ></canvas>
     <div aria-live="polite">
-      if @examined is some(place) { <Loupe coins={assay.coins} place={place}/> }
+      if @examined is some(place) { <Loupe batch={assay.batch} place={place}/> }
     </div>
   </section>
 }

@@ -2,9 +2,9 @@
 import json
 import test_tabs { BrowserTab, TestColor, css, wait }
 import ./attempts { Attempt, Attempts }
-import ./batches { six_digit_numbers }
+import ./batches { batch_of, six_digit_numbers }
 import ./cabinet { Bin, Point }
-import ./coins { Coin, draw_like, read_numbers }
+import ./coins { Batch, draw_like }
 import ./example
 import ./paint/coin { Metal }
 import ./sortings { Sorting }
@@ -15,11 +15,11 @@ with test_tabs
 fn canvas() -> Text { css(".invented canvas") }
 
 fn example_bins(tab: BrowserTab, sorting: Sorting) -> List<Bin> {
-  bins_of(read_numbers(example.numbers).coins, tab, sorting)
+  bins_of(batch_of(example.numbers), tab, sorting)
 }
 
 // The trays of a batch whose twin was drawn from seed 1, as the example's is.
-fn bins_of(batch: [Coin], tab: BrowserTab, sorting: Sorting) -> List<Bin> {
+fn bins_of(batch: Batch, tab: BrowserTab, sorting: Sorting) -> List<Bin> {
   width = min(tab.bounding_box(canvas()).width, cabinet.widest)
   cabinet.lay_out(
     width,
@@ -81,9 +81,12 @@ test "each sorting draws its piles, and tarnishes just the trays beyond their ra
 
 test "with six-digit numbers, 30 coins with no repeat stand higher than 9 triples" {
   set_time_limit(120s)
-  batch = read_numbers(six_digit_numbers()).coins
+  batch = batch_of(six_digit_numbers())
   tab = open_still_page()
-  tab.store(:local, "attempts", json.encode(Attempts { all: [Attempt { coins: batch, seed: 1 }] }))
+  tab.store(:local, "attempts", json.encode(Attempts {
+    all: [Attempt { coins: batch.coins, seed: 1 }],
+  }))
+
   tab.reload()
   choose_sorting(tab, "Repeated digits")
   bins = bins_of(batch, tab, :repeats)
@@ -118,7 +121,7 @@ test "a range's two limits are drawn over a pile that hides its band" {
 test "a coin bears its own digits" {
   tab = open_still_page()
   mint_numbers(tab, "1 888888")
-  batch = read_numbers("1 888888").coins
+  batch = batch_of("1 888888")
   tallies = Assay(batch).tallies_for(:last_digit)
   bins = cabinet.lay_out(cabinet.widest, batch, tallies, tallies)
 

@@ -41,7 +41,7 @@ view Trial() {
 
     @verdicts.clear()
     for _ in 0..trial_batches {
-      batch = draw_like(counter.example_attempt.coins, counter.new_seed())
+      batch = draw_like(counter.example_attempt.batch(), counter.new_seed())
       if Assay(batch).verdict() is some(verdict) { @verdicts.push(verdict) }
       await sleep(20ms)
     }

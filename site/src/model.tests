@@ -1,7 +1,7 @@
 // A slow, plain assay that's written from README.md, and shares no code with the real one.
 import random
 import ./assay { Assay }
-import ./coins { read_numbers }
+import ./batches { batch_of }
 import ./sortings { Repeat, Tray }
 
 // Of all the numbers with 1 to 6 digits, how many have no repeat, a split, a double and a triple.
@@ -114,7 +114,7 @@ fn invent(seed: Int) -> List<Text> {
 
 test "every tray's count and range agree with the plain assay" (seed: u32) {
   numbers = invent(seed)
-  tallies = Assay(read_numbers(numbers.join(" ")).coins).tallies
+  tallies = Assay(batch_of(numbers.join(" "))).tallies
   expect tallies.size == 25 and tallies.count(tally => tally.chance is not none) == 24
   for tally in tallies {
     expect tally.count() == count_in(tally.pile.tray, numbers)
@@ -128,7 +128,7 @@ test "every tray's count and range agree with the plain assay" (seed: u32) {
 }
 
 fn expect_plain_habits(numbers: [Text]) {
-  assay = Assay(read_numbers(numbers.join(" ")).coins)
+  assay = Assay(batch_of(numbers.join(" ")))
   rarities = Map.of(
     assay.tallies.map(tally => tally.pile.tray),
     tray => (tray, rarity_of(count_in(tray, numbers), odds_in(tray, numbers))),
@@ -160,7 +160,6 @@ test "so are those of a class that pads its list with one number, up to a full b
 }
 
 test "the invented classes include some that pass and some with several habits" {
-  habits =
-    List.filled_by(60, seed => Assay(read_numbers(invent(seed).join(" ")).coins).habits().size)
+  habits = List.filled_by(60, seed => Assay(batch_of(invent(seed).join(" "))).habits().size)
   expect habits.count(size => size == 0) >= 10 and habits.count(size => size >= 3) >= 10
 }

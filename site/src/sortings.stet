@@ -1,5 +1,5 @@
 // The three ways to sort a batch, and the tray that each coin belongs in.
-import ./coins { Coin }
+import ./coins { Batch, Coin }
 
 pub type Digit = Int where 0 <= it <= 9
 
@@ -34,9 +34,10 @@ pub table Tray.sorting(self) -> Sorting {
 
 // What each tray is for, in terms of the digits that were typed. A coin's place is its position in
 // the batch, counted from 0.
-pub spec fn Tray.is_for(self, coins: [Coin], place: Int) -> Bool {
-  require 0 <= place < coins.size
+pub spec fn Tray.is_for(self, batch: Batch, place: Int) -> Bool {
+  require 0 <= place < batch.coins.size
 
+  coins = batch.coins
   coin = coins[place]
   match self {
     :ending(digit) => ending_of(coin) == digit
@@ -65,16 +66,17 @@ spec fn has_triple(coin: Coin) -> Bool {
   any at in 2..coin.size { coin[at - 2] == coin[at - 1] and coin[at - 1] == coin[at] }
 }
 
-pub fn Sorting.tray_for(self, coins: [Coin], place: Int) -> Tray {
-  require 0 <= place < coins.size
+pub fn Sorting.tray_for(self, batch: Batch, place: Int) -> Tray {
+  require 0 <= place < batch.coins.size
   claim result.sorting() == self
 
   // It's the right tray for the coin, and no other in this sorting is.
-  claim result.is_for(coins, place)
+  claim result.is_for(batch, place)
   claim every other: Tray {
-    if other.sorting() == self and other.is_for(coins, place) { other == result }
+    if other.sorting() == self and other.is_for(batch, place) { other == result }
   }
 
+  coins = batch.coins
   match self {
     :last_digit => :ending(last_digit(coins[place]))
     :repeats => :repeat(repeat_in(coins[place]))
@@ -118,30 +120,30 @@ fn repeat_in(coin: Coin) -> Repeat {
 pub data Pile { tray: Tray, places: List<Int> }
 
 // The pile has every coin that its tray is for, once each, and nothing else.
-pub spec fn Pile.is_right_for(self, coins: [Coin]) -> Bool {
-  are_distinct_places(@places, coins.size)
-    and (every place in 0..coins.size { @places.has(place) == @tray.is_for(coins, place) })
+pub spec fn Pile.is_right_for(self, batch: Batch) -> Bool {
+  are_distinct_places(@places, batch.coins.size)
+    and (every place in 0..batch.coins.size { @places.has(place) == @tray.is_for(batch, place) })
 }
 
-pub fn Sorting.sort(self, coins: [Coin]) -> List<Pile> {
+pub fn Sorting.sort(self, batch: Batch) -> List<Pile> {
   claim result.map(pile => pile.tray) == @trays()
-  claim lands_once(result, coins.size)
-  claim every pile in result { pile.is_right_for(coins) }
+  claim lands_once(result, batch.coins.size)
+  claim every pile in result { pile.is_right_for(batch) }
   claim every pile in result {
-    every place in 0..coins.size {
-      pile.places.has(place) == (@tray_for(coins, place) == pile.tray)
+    every place in 0..batch.coins.size {
+      pile.places.has(place) == (@tray_for(batch, place) == pile.tray)
     }
   }
 
   trays = @trays()
   var piles = List<Pile>()
   for at, tray in trays {
-    invariant every place in 0..coins.size {
+    invariant every place in 0..batch.coins.size {
       piles.count(pile => pile.places.has(place))
-        == trays[..at].count(done => done == @tray_for(coins, place))
+        == trays[..at].count(done => done == @tray_for(batch, place))
     }
 
-    piles.push(Pile { tray, places: @places_in(tray, coins) })
+    piles.push(Pile { tray, places: @places_in(tray, batch) })
   }
 
   piles
@@ -158,13 +160,15 @@ spec fn are_distinct_places(places: [Int], count: Int) -> Bool {
     and (every at in 1..places.size { places[at - 1] < places[at] })
 }
 
-fn Sorting.places_in(self, tray: Tray, coins: [Coin]) -> List<Int> {
-  claim are_distinct_places(result, coins.size)
-  claim every place in 0..coins.size { result.has(place) == (@tray_for(coins, place) == tray) }
+fn Sorting.places_in(self, tray: Tray, batch: Batch) -> List<Int> {
+  claim are_distinct_places(result, batch.coins.size)
+  claim every place in 0..batch.coins.size {
+    result.has(place) == (@tray_for(batch, place) == tray)
+  }
 
   var places = List<Int>()
-  for place in 0..coins.size {
-    if @tray_for(coins, place) == tray { places.push(place) }
+  for place in 0..batch.coins.size {
+    if @tray_for(batch, place) == tray { places.push(place) }
   }
 
   places

@@ -1,8 +1,8 @@
-import ./coins { read_numbers }
+import ./batches { batch_of }
 
 fn trays_for(sorting: Sorting, text: Str) -> List<Tray> {
-  batch = read_numbers(text).coins
-  List.filled_by(batch.size, place => sorting.tray_for(batch, place))
+  batch = batch_of(text)
+  List.filled_by(batch.coins.size, place => sorting.tray_for(batch, place))
 }
 
 test "the last digit is the last one typed" {
@@ -26,12 +26,13 @@ test "a step goes the shorter way round the dial, from one last digit to the nex
 }
 
 test "equal numbers are separate coins" {
-  piles = Sorting.last_digit.sort(read_numbers("17 2 17").coins)
+  piles = Sorting.last_digit.sort(batch_of("17 2 17"))
   expect piles[7] == Pile { tray: :ending(7), places: [0, 2] }
   expect piles.sum(pile => pile.places.size) == 3
 }
 
 test "an empty batch leaves every tray empty" {
-  expect Sorting.all.map(sorting => sorting.sort([]).count(pile => pile.places.is_empty()))
-    == [10, 4, 11]
+  expect Sorting.all.map(
+    sorting => sorting.sort(batch_of("")).count(pile => pile.places.is_empty())
+  ) == [10, 4, 11]
 }
