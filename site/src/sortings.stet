@@ -96,7 +96,7 @@ fn step_between(from: Digit, to: Digit) -> Step {
   (to - from + 14) % 10 - 4
 }
 
-fn repeat_in(coin: Coin) -> Repeat {
+pub fn repeat_in(coin: Coin) -> Repeat {
   claim (result == :no_repeat) == not has_repeat(coin)
   claim (result is :double | :triple) == has_double(coin)
   claim (result == :triple) == has_triple(coin)
