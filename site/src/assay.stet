@@ -1,6 +1,7 @@
 // Holds each tray's count against chance, and gives a batch its verdict.
-import ./chance { Chance, chance_for, digits_dont_matter }
+import ./chance { Chance, certainty_of, chance_for, digits_dont_matter }
 import ./coins { Batch, draw_like }
+import ./ranges { Range }
 import ./sortings { Pile, Sorting, Tray, lands_once }
 
 part lemmas/assay
@@ -33,13 +34,21 @@ spec fn Tally.is_beyond_range(self) -> Bool {
 }
 
 // The tally has its own tray's coins from this batch, and the range for that tray and this batch.
-// From 70 coins on, only the first coin's tray goes without a range.
+// From 70 coins on, only the first coin's tray and those that chance has no say in go without one.
 spec fn Tally.is_right_for(self, batch: Batch) -> Bool {
   @pile.is_right_for(batch)
-    and (@chance is none) == (batch.coins.size < 70 or @pile.tray == :first_coin)
+    and (@chance is none)
+      == (batch.coins.size < 70
+        or @pile.tray == :first_coin
+        or certainty_of(@pile.tray, batch.range) is not none)
     and if @chance is some(chance) {
       chance_for(@pile.tray, batch) returns _ and identical(chance, chance_for(@pile.tray, batch))
     }
+}
+
+// Whether the tray is judged, given enough coins.
+pub fn can_be_judged(tray: Tray, range: Range?) -> Bool {
+  tray != :first_coin and certainty_of(tray, range) is none
 }
 
 fn tally_up(sorting: Sorting, batch: Batch) -> List<Tally> {
@@ -47,7 +56,7 @@ fn tally_up(sorting: Sorting, batch: Batch) -> List<Tally> {
   claim every tally in result { tally.is_right_for(batch) }
 
   sorting.sort(batch).map(pile => {
-    is_judged = batch.coins.size >= min_coins and pile.tray != :first_coin
+    is_judged = batch.coins.size >= min_coins and can_be_judged(pile.tray, batch.range)
     Tally { pile, chance: if is_judged { chance_for(pile.tray, batch) } else { none } }
   })
 }

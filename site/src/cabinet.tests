@@ -1,5 +1,5 @@
 import ./assay { Assay }
-import ./batches { batch_of }
+import ./batches { batch_of, range_of }
 import ./coins { draw_like }
 import ./sortings { Sorting }
 
@@ -64,4 +64,11 @@ test "No repeat is wide just when chance expects over half of the coins there, i
   tallies = Assay(batch).tallies_for(:repeats)
   widths = lay_out(widest, batch, tallies, tallies).map(bin => bin.width)
   expect widths == if is_wide { [278.0, 90.0, 90.0, 90.0] } else { [137.0, 137.0, 137.0, 137.0] }
+}
+
+test "with a range, that goes by the range's numbers, and not by how the class wrote its own" {
+  (from, to, is_wide) = each(("10", "12", true), ("10", "11", false), ("0", "999999", false))
+  batch = batch_of(each("10", "000010"), range: range_of(from, to))
+  tallies = Assay(batch).tallies_for(:repeats)
+  expect lay_out(widest, batch, tallies, tallies)[0].width == if is_wide { 278.0 } else { 137.0 }
 }

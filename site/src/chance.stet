@@ -1,26 +1,89 @@
-// What chance predicts for each tray, if every digit were a roll of a fair ten-sided die.
+// What chance predicts for each tray, if each of the batch's range's numbers were equally likely.
+// Without a range, every digit is taken for a roll of a fair ten-sided die.
+import ./census { count_endings, count_repeats }
 import ./coins { Batch, max_digits }
-import ./sortings { Repeat, Tray }
-
-// Chance leaves a tray below its range at most this often, and likewise above it. Over both sides
-// of 24 trays that adds up to 4.8%, so a random batch is accused less than 1 time in 20.
-const tail = 0.001
+import ./neighbors { Pairing }
+import ./ranges { Range }
+import ./sortings { Repeat, Tray, step_between }
 
 // Not far below this, a float begins to lose digits, and then rounds to 0.
 const smallest_precise = 1e-290
 
-// `shares` has each coin's probability of landing in the tray, and `odds[n]` is the probability
-// that exactly n do. The chance range runs from `low` to `high`, and includes both.
-pub data Chance { low: Int, high: Int, expected: F64, shares: List<F64>, odds: List<F64> }
-  where 0 <= low <= high
+// Chance leaves a tray below its chance range at most 1 time in this many, and likewise above it.
+// Over both sides of 24 trays that adds up to 4.8%, and with a range's 44 at most, to 4.4%. So a
+// random batch is accused less than 1 time in 20.
+pub fn tail_odds(range: Range?) -> Int {
+  if range is none { 1000 } else { 2000 }
+}
+
+// Where each coin lands by itself, `shares` has its probability of landing in the tray, and
+// `odds[n]` is the probability that exactly n do.
+pub type Landing =
+  | singly(shares: List<F64>, odds: List<F64>)
+  | in_pairs(pairing: Pairing, coins: Int)
+
+// The chance range runs from `low` to `high`, and includes both.
+pub data Chance { low: Int, high: Int, expected: F64, landing: Landing } where 0 <= low <= high
 
 pub fn chance_for(tray: Tray, batch: Batch) -> Chance {
-  coins = batch.coins
-  shares = List.filled_by(coins.size, place => share_of(tray, place, coins[place].size))
+  (coins, tail) = (batch.coins.size, 1.0 / F64(tail_odds(batch.range)))
+  if batch.range is some(range) and tray != :first_coin {
+    return match ways_into(tray, range) {
+      :numbers(count) => chance_of_singles(List.filled(coins, F64(count) / F64(range.size())), tail)
+      :pairs(pairing) => chance_of_pairs(pairing, coins, tail)
+    }
+  }
+
+  chance_of_singles(
+    List.filled_by(coins, place => share_of(tray, place, batch.coins[place].size)),
+    tail,
+  )
+}
+
+fn chance_of_singles(take shares: List<F64>, tail: F64) -> Chance {
   odds = odds_of_counts(shares)
-  low = counts_in_tail(odds)
-  high = coins.size - counts_in_tail(odds.reversed())
-  Chance { low, high, expected: shares.sum(), shares, odds }
+  (low, high) = between_tails(odds, tail)
+  Chance { low, high, expected: shares.sum(), landing: :singly(shares, odds) }
+}
+
+fn chance_of_pairs(take pairing: Pairing, coins: Int, tail: F64) -> Chance {
+  pairs = F64(max(coins - 1, 0))
+  expected = pairs * pairing.share()
+
+  // Every other pair is independent, so by Hoeffding's inequality, the odds of going t or more over
+  // what's expected are at most e^(−t² ÷ pairs). All the counts from `most` up are therefore in the
+  // tail, and only their total is needed.
+  most = (expected + (-pairs * tail.ln()).sqrt()).ceil().to_int() else panic("that isn't a count")
+  (low, high) = between_tails(pairing.log_odds_up_to(most, coins).map(log => log.exp()), tail)
+  Chance { low, high, expected, landing: :in_pairs(pairing, coins) }
+}
+
+// Which of a range's numbers land in a tray, or which pairs of them do.
+type Ways = numbers(count: Int) | pairs(Pairing)
+
+fn ways_into(tray: Tray, range: Range) -> Ways {
+  match tray {
+    :ending(digit) => :numbers(count_endings(digit, range))
+    :repeat(kind) => :numbers(count_repeats(kind, range))
+    :step(step) => :pairs(
+      Pairing(digit => count_endings(digit, range), (from, to) => step_between(from, to) == step)
+    )
+    :first_coin => panic("the first coin's tray goes by place, and not by number")
+  }
+}
+
+// Why chance has no say in a tray's count: none of the range's numbers land there, or all do.
+pub type Certainty = no_number | every_number
+
+pub fn certainty_of(tray: Tray, range: Range?) -> Certainty? {
+  asked = try range
+  if tray == :first_coin { return none }
+  (ways, all) = match ways_into(tray, asked) {
+    :numbers(count) => (count, asked.size())
+    :pairs(pairing) => (pairing.ways(), asked.size() * asked.size())
+  }
+
+  if ways == 0 { :no_number } else if ways == all { :every_number } else { none }
 }
 
 // A class can't move a chance range by its choice of digits.
@@ -34,12 +97,29 @@ pub proof fn digits_dont_matter(tray: Tray, batch: Batch, twins: Batch) {
 // The logarithm of the probability of a count that's at least this far out, on the same side.
 pub fn Chance.log_rarity(self, count: Int) -> F64 {
   is_low = F64(count) < @expected
-  rarity = if is_low { @odds[..count + 1].sum() } else { @odds[count..].sum() }
+  match @landing {
+    :singly(shares, odds) => log_rarity_of_singles(count, is_low, shares, odds)
+    :in_pairs(pairing, coins) => log_rarity_of_pairs(count, is_low, pairing, coins)
+  }
+}
+
+fn log_rarity_of_pairs(count: Int, is_low: Bool, pairing: Pairing, coins: Int) -> F64 {
+  if not is_low { return pairing.log_odds_up_to(count, coins)[count] }
+  var total = -F64.infinity()
+  for log in pairing.log_odds_up_to(count + 1, coins)[..count + 1] {
+    total = log_of_sum(total, log)
+  }
+
+  total
+}
+
+fn log_rarity_of_singles(count: Int, is_low: Bool, shares: [F64], odds: [F64]) -> F64 {
+  rarity = if is_low { odds[..count + 1].sum() } else { odds[count..].sum() }
   if rarity >= smallest_precise { return rarity.ln() }
-  if is_low { return log_odds_of_at_most(count, @shares) }
+  if is_low { return log_odds_of_at_most(count, shares) }
 
   // The tray gets at least `count` coins when no more than the rest miss it.
-  log_odds_of_at_most(@shares.size - count, @shares.map(share => 1.0 - share))
+  log_odds_of_at_most(shares.size - count, shares.map(share => 1.0 - share))
 }
 
 // This is much slower than odds_of_counts, but its answer never rounds to 0.
@@ -77,6 +157,7 @@ fn share_of(tray: Tray, place: Int, length: Int) -> F64 {
 // Whether chance expects over half of the coins to have no repeat. This works in whole numbers, so
 // that exactly half can't be rounded up.
 pub fn expects_most_without_repeat(batch: Batch) -> Bool {
+  if batch.range is some(range) { return 2 * count_repeats(:no_repeat, range) > range.size() }
   coins = batch.coins
   parts = coins.sum(coin => numbers_with(:no_repeat, coin.size) * 10.pow(max_digits - coin.size))
   2 * parts > coins.size * 10.pow(max_digits)
@@ -104,7 +185,8 @@ fn numbers_with(kind: Repeat, length: Int) -> Int {
 }
 
 // Works out the odds of each count, one coin at a time. That needs the coins to land independently,
-// which holds for steps too: from any digit, each step round the dial is as likely as any other.
+// which holds for steps too if there's no range: from any digit, each step round the dial is then
+// as likely as any other.
 fn odds_of_counts(shares: [F64]) -> List<F64> {
   var odds = List.filled(shares.size + 1, 0.0)
   odds[0] = 1.0
@@ -119,8 +201,12 @@ fn odds_of_counts(shares: [F64]) -> List<F64> {
   odds
 }
 
+fn between_tails(odds: [F64], tail: F64) -> (Int, Int) {
+  (counts_in_tail(odds, tail), odds.size - 1 - counts_in_tail(odds.reversed(), tail))
+}
+
 // How many counts can be cut from the front of `odds` while they add up to no more than `tail`.
-fn counts_in_tail(odds: [F64]) -> Int {
+fn counts_in_tail(odds: [F64], tail: F64) -> Int {
   var total = 0.0
   for count, probability in odds {
     total += probability

@@ -1,6 +1,6 @@
-import ./batches { batch_of }
+import ./batches { batch_of, range_of }
 import ./coins { Coin }
-import ./sortings { Sorting }
+import ./sortings { Sorting, Step }
 
 fn range_for(tray: Tray, text: Str) -> (Int, Int) {
   chance = chance_for(tray, batch_of(text))
@@ -61,8 +61,31 @@ test "over all the trays, chance falls outside the ranges less than 1 time in 20
   var outside = 0.0
   for tray in Sorting.all.flat_map(sorting => sorting.trays()) {
     chance = chance_for(tray, batch)
-    outside += 1.0 - chance.odds[chance.low..chance.high + 1].sum()
+    :singly(_, odds) = chance.landing else panic("without a range, each coin lands by itself")
+    outside += 1.0 - odds[chance.low..chance.high + 1].sum()
   }
 
   expect outside < 0.05
+}
+
+test "with a range, a step's chance range allows for consecutive steps sharing a coin" {
+  (from, to, step, coins, low, high, expected): (Str, Str, Step, Int, Int, Int, F64) = each(
+    ("1", "6", 5, 72, 0, 13, 71.0 / 18.0),
+    ("1", "6", 5, 1000, 31, 84, 55.5),
+    ("1", "6", 1, 1000, 104, 176, 138.75),
+    ("0", "1", 1, 1000, 224, 276, 249.75),
+    ("0", "1", 0, 1000, 448, 551, 499.5),
+  )
+  chance = chance_for(:step(step), batch_of("1 ".repeat(coins), range: range_of(from, to)))
+  expect (chance.low, chance.high) == (low, high) and chance.expected.is_near(expected, 1e-9)
+}
+
+test "chance has no say in a tray that gets none of the range's numbers, or all of them" {
+  expect certainty_of(:ending(7), range_of("1", "6")) == :no_number
+  expect certainty_of(:step(5), range_of("1", "5")) == :no_number
+  expect certainty_of(:step(5), range_of("1", "6")) is none
+  expect certainty_of(:repeat(:no_repeat), range_of("1", "10")) == :every_number
+  expect certainty_of(:repeat(:no_repeat), range_of("1", "11")) is none
+  expect certainty_of(:repeat(:double), range_of("001", "9")) == :every_number
+  expect certainty_of(:repeat(:triple), none) is none
 }

@@ -25,6 +25,8 @@ pub fn Pairing.ways(self) -> Int {
   ways
 }
 
+pub fn Pairing.share(self) -> F64 { F64(@ways()) / F64(@sizes.sum().pow(2)) }
+
 // The odds of one count so far, split by the latest coin's group. The true odds are the weights
 // times e to the `log_scale`, which may be far too small for a float. `scale_below` is the scale of
 // the next lower count, as a multiple of this one's.

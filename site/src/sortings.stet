@@ -88,9 +88,9 @@ pub fn Sorting.tray_for(self, batch: Batch, place: Int) -> Tray {
 fn last_digit(coin: Coin) -> Digit { Int(coin[coin.size - 1] - '0') }
 
 // Steps go by last digits, because those are equally likely whether the class was asked for 1 to 50
-// or for 100 to 999. The gap between whole numbers would depend on a range that the page can't
-// know.
-fn step_between(from: Digit, to: Digit) -> Step {
+// or for 100 to 999. The gap between whole numbers would depend on a range, which a batch may not
+// have.
+pub fn step_between(from: Digit, to: Digit) -> Step {
   claim (from + result + 10) % 10 == to
 
   (to - from + 14) % 10 - 4
