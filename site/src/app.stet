@@ -10,7 +10,7 @@ import ./logbook { Logbook }
 import ./machine { Machine }
 import ./method { Method }
 import ./paint/pen { CanvasLettering, Lettering }
-import ./sortings { Sorting }
+import ./sortings { Sorting, sortings_for }
 import ./wording { explanation_of, title_of }
 
 with Lettering = CanvasLettering {}
@@ -59,7 +59,7 @@ view Bench() {
     <tabs.Tabs
       id="sortings"
       aria-label="Sortings"
-      items={Sorting.all}
+      items={sortings_for(counter.range)}
       selected={counter.sorting}
       on.select={counter.sort_by(value)}
     >

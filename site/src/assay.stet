@@ -34,12 +34,12 @@ spec fn Tally.is_beyond_range(self) -> Bool {
 }
 
 // The tally has its own tray's coins from this batch, and the range for that tray and this batch.
-// From 70 coins on, only the first coin's tray and those that chance has no say in go without one.
+// From 70 coins on, only the first coin's trays and those that chance has no say in go without one.
 spec fn Tally.is_right_for(self, batch: Batch) -> Bool {
   @pile.is_right_for(batch)
     and (@chance is none)
       == (batch.coins.size < 70
-        or @pile.tray == :first_coin
+        or @pile.tray is :first_coin | :before_jumps
         or certainty_of(@pile.tray, batch.range) is not none)
     and if @chance is some(chance) {
       chance_for(@pile.tray, batch) returns _ and identical(chance, chance_for(@pile.tray, batch))
@@ -48,13 +48,18 @@ spec fn Tally.is_right_for(self, batch: Batch) -> Bool {
 
 // Whether the tray is judged, given enough coins.
 pub fn can_be_judged(tray: Tray, range: Range?) -> Bool {
-  tray != :first_coin and certainty_of(tray, range) is none
+  not tray.is_for_first_coin() and certainty_of(tray, range) is none
+}
+
+spec fn piles_in(sorting: Sorting, batch: Batch) -> List<Pile> {
+  if sorting.applies_to(batch.range) { sorting.sort(batch) } else { [] }
 }
 
 fn tally_up(sorting: Sorting, batch: Batch) -> List<Tally> {
-  claim result.map(tally => tally.pile) == sorting.sort(batch)
+  claim result.map(tally => tally.pile) == piles_in(sorting, batch)
   claim every tally in result { tally.is_right_for(batch) }
 
+  if not sorting.applies_to(batch.range) { return [] }
   sorting.sort(batch).map(pile => {
     is_judged = batch.coins.size >= min_coins and can_be_judged(pile.tray, batch.range)
     Tally { pile, chance: if is_judged { chance_for(pile.tray, batch) } else { none } }
@@ -99,10 +104,14 @@ spec fn Habit.coins_beyond_range(self) -> Int {
   if @lean == :too_many { @count - @high } else { @low - @count }
 }
 
-// A batch, and its tallies for all three sortings.
+// A batch, and its tallies for each sorting that it has.
 pub type Assay { pub readonly batch: Batch, pub readonly tallies: List<Tally> }
   claim @tallies.map(tally => tally.pile)
-    == Sorting.last_digit.sort(@batch) + Sorting.repeats.sort(@batch) + Sorting.steps.sort(@batch)
+    == piles_in(:last_digit, @batch)
+      + piles_in(:repeats, @batch)
+      + piles_in(:steps, @batch)
+      + piles_in(:size, @batch)
+      + piles_in(:jumps, @batch)
   claim every tally in @tallies { tally.is_right_for(@batch) }
   claim if @batch.coins.size < 70 {
     every tally in @tallies { tally.chance is none }
@@ -113,29 +122,29 @@ pub fn Assay.new(batch: Batch) -> Assay {
 
   Assay {
     batch,
-    tallies: tally_up(:last_digit, batch) + tally_up(:repeats, batch) + tally_up(:steps, batch),
+    tallies: tally_up(:last_digit, batch)
+      + tally_up(:repeats, batch)
+      + tally_up(:steps, batch)
+      + tally_up(:size, batch)
+      + tally_up(:jumps, batch),
   }
 }
 
 pub fn Assay.tallies_for(self, sorting: Sorting) -> List<Tally> {
+  require sorting.applies_to(@batch.range)
   claim result.map(tally => tally.pile) == sorting.sort(@batch)
   claim lands_once(result.map(tally => tally.pile), @batch.coins.size)
   claim every tally in result { tally.is_right_for(@batch) }
 
   proof filter_goes_by_piles(@tallies, sorting)
-  proof filter_picks_one_sorting(
-    Sorting.last_digit.sort(@batch),
-    Sorting.repeats.sort(@batch),
-    Sorting.steps.sort(@batch),
-    sorting,
-  )
+  proof filter_picks_one_sorting(@batch, sorting)
   @tallies.filter(tally => tally.pile.tray.sorting() == sorting)
 }
 
 // The ledger and the cabinet pair the two batches' tallies by position, and the ledger displays one
 // range for both.
 pub proof fn twins_share_their_ranges(invented: Assay, drawn: Assay, seed: Int, sorting: Sorting) {
-  require drawn.batch == draw_like(invented.batch, seed)
+  require drawn.batch == draw_like(invented.batch, seed), sorting.applies_to(invented.batch.range)
 
   spec ours = invented.tallies_for(sorting)
   spec theirs = drawn.tallies_for(sorting)
@@ -163,8 +172,8 @@ pub fn Assay.habits(self) -> List<Habit> {
       and if habit.lean == :too_many { habit.count > habit.high } else { habit.count < habit.low }
   }
 
-  // The card has no name for this tray.
-  claim every habit in result { habit.tray != :first_coin }
+  // The card has no name for these trays.
+  claim every habit in result { habit.tray is not :first_coin | :before_jumps }
 
   @tallies
     .filter_map(tally => tally.habit())
@@ -179,7 +188,7 @@ pub fn Assay.habit_lists(self) -> HabitLists {
   // Every tarnished tray's habit is on the card exactly once.
   claim is_permutation(result.in_full + result.folded, @tallies.filter_map(tally => tally.habit()))
   claim is_strongest_first(result.in_full) and is_strongest_first(result.folded)
-  claim has_one_of_each_sorting_at_most(result.in_full) and result.in_full.size <= 3
+  claim has_one_of_each_sorting_at_most(result.in_full) and result.in_full.size <= 5
   claim every habit in result.folded { habit.is_outranked_in(result.in_full) }
 
   fold_habits(@habits())
@@ -189,7 +198,7 @@ fn fold_habits(habits: [Habit]) -> HabitLists {
   proved require is_strongest_first(habits)
   claim is_permutation(result.in_full + result.folded, habits)
   claim is_strongest_first(result.in_full) and is_strongest_first(result.folded)
-  claim has_one_of_each_sorting_at_most(result.in_full) and result.in_full.size <= 3
+  claim has_one_of_each_sorting_at_most(result.in_full) and result.in_full.size <= 5
   claim every habit in result.folded { habit.is_outranked_in(result.in_full) }
 
   var in_full = List<Habit>(), folded = List<Habit>()
@@ -201,7 +210,7 @@ fn fold_habits(habits: [Habit]) -> HabitLists {
     }
   }
 
-  proof three_sortings_allow_three(in_full)
+  proof five_sortings_allow_five(in_full)
   HabitLists { in_full, folded }
 }
 

@@ -1,6 +1,7 @@
 import ./assay { Assay }
 import ./batches { batch_of, range_of }
 import ./coins { draw_like }
+import ./ranges { Range }
 import ./sortings { Sorting }
 
 const three_wide = Bin { left: 10.0, width: 60.0, columns: 3, coin_size: 18.0 }
@@ -30,7 +31,8 @@ test "a level has just that many coins under it" {
 
 test "every coin fits in its tray, even if a thousand land in one on a small phone" {
   (width, count, sorting) = (each(narrowest, 358.0, widest), each(1, 200, 1000), each(Sorting.all))
-  batch = batch_of(each("777 ", "123456 ").repeat(count))
+  range: Range? = if sorting.applies_to(none) { none } else { range_of("0", "999999") }
+  batch = batch_of(each("777 ", "123456 ").repeat(count), range: range)
   drawn = draw_like(batch, 1)
   tallies = Assay(batch).tallies_for(sorting)
   twins = Assay(drawn).tallies_for(sorting)

@@ -58,7 +58,7 @@ view Findings(assay: Assay) {
       <summary>{@habits.folded.size.with_noun("more habit", "more habits")}</summary>
       <ul>
         for habit in @habits.folded key habit.tray {
-          <li>"{name_of_habit(habit)}: {evidence_for(habit)}"</li>
+          <li>"{name_of_habit(habit, counter.range)}: {evidence_for(habit)}"</li>
         }
       </ul>
     </details>
@@ -80,7 +80,7 @@ view StrongHabit(habit: Habit) {
   extreme = if habit.lean == :too_many { "high" } else { "low" }
 
   <li class="habit">
-    <h3>{name_of_habit(habit)}</h3>
+    <h3>{name_of_habit(habit, counter.range)}</h3>
     <Gauge habit={habit}/>
     <p>
       "{evidence_for(habit)} By chance, a count this {extreme} comes up {odds}. "

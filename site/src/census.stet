@@ -2,10 +2,15 @@
 // many to sort one by one.
 import ./coins { Coin }
 import ./ranges { Range }
-import ./sortings { Digit, Repeat, repeat_in }
+import ./sortings { Digit, Repeat, ends_of_size, repeat_in }
 
 pub fn count_endings(digit: Digit, range: Range) -> Int {
   (range.to + 10 - digit) / 10 - (range.from + 9 - digit) / 10
+}
+
+pub fn count_sizes(size: Digit, range: Range) -> Int {
+  (first, last) = ends_of_size(size, range)
+  last - first + 1
 }
 
 // This takes the range in blocks such as 4700 to 4799, which is every way to add two digits to 47.

@@ -1,10 +1,10 @@
 // What chance predicts for each tray, if each of the batch's range's numbers were equally likely.
 // Without a range, every digit is taken for a roll of a fair ten-sided die.
-import ./census { count_endings, count_repeats }
+import ./census { count_endings, count_repeats, count_sizes }
 import ./coins { Batch, max_digits }
 import ./neighbors { Pairing }
 import ./ranges { Range }
-import ./sortings { Repeat, Tray, step_between }
+import ./sortings { Repeat, Tray, jump_between, step_between }
 
 // Not far below this, a float begins to lose digits, and then rounds to 0.
 const smallest_precise = 1e-290
@@ -27,7 +27,7 @@ pub data Chance { low: Int, high: Int, expected: F64, landing: Landing } where 0
 
 pub fn chance_for(tray: Tray, batch: Batch) -> Chance {
   (coins, tail) = (batch.coins.size, 1.0 / F64(tail_odds(batch.range)))
-  if batch.range is some(range) and tray != :first_coin {
+  if batch.range is some(range) and not tray.is_for_first_coin() {
     return match ways_into(tray, range) {
       :numbers(count) => chance_of_singles(List.filled(coins, F64(count) / F64(range.size())), tail)
       :pairs(pairing) => chance_of_pairs(pairing, coins, tail)
@@ -68,7 +68,11 @@ fn ways_into(tray: Tray, range: Range) -> Ways {
     :step(step) => :pairs(
       Pairing(digit => count_endings(digit, range), (from, to) => step_between(from, to) == step)
     )
-    :first_coin => panic("the first coin's tray goes by place, and not by number")
+    :size(size) => :numbers(count_sizes(size, range))
+    :jump(trays) => :pairs(
+      Pairing(size => count_sizes(size, range), (from, to) => jump_between(from, to) == trays)
+    )
+    :first_coin | :before_jumps => panic("the first coin's tray goes by place, and not by number")
   }
 }
 
@@ -77,7 +81,7 @@ pub type Certainty = no_number | every_number
 
 pub fn certainty_of(tray: Tray, range: Range?) -> Certainty? {
   asked = try range
-  if tray == :first_coin { return none }
+  if tray.is_for_first_coin() { return none }
   (ways, all) = match ways_into(tray, asked) {
     :numbers(count) => (count, asked.size())
     :pairs(pairing) => (pairing.ways(), asked.size() * asked.size())
@@ -150,7 +154,8 @@ fn share_of(tray: Tray, place: Int, length: Int) -> F64 {
     :ending(_) => 0.1
     :repeat(kind) => F64(numbers_with(kind, length)) / F64(10.pow(length))
     :step(_) => if place == 0 { 0.0 } else { 0.1 }
-    :first_coin => if place == 0 { 1.0 } else { 0.0 }
+    :first_coin | :before_jumps => if place == 0 { 1.0 } else { 0.0 }
+    :size(_) | :jump(_) => panic("only a range has sizes")
   }
 }
 

@@ -1,6 +1,6 @@
 import ./batches { batch_of, range_of }
 import ./coins { Coin }
-import ./sortings { Sorting, Step }
+import ./sortings { Digit, Sorting, Step, sortings_for }
 
 fn range_for(tray: Tray, text: Str) -> (Int, Int) {
   chance = chance_for(tray, batch_of(text))
@@ -59,7 +59,7 @@ test "over all the trays, chance falls outside the ranges less than 1 time in 20
 ) {
   batch = batch_of(lengths.map(length => "1".repeat(1 + length % 6)).join(" "))
   var outside = 0.0
-  for tray in Sorting.all.flat_map(sorting => sorting.trays()) {
+  for tray in sortings_for(none).flat_map(sorting => sorting.trays()) {
     chance = chance_for(tray, batch)
     :singly(_, odds) = chance.landing else panic("without a range, each coin lands by itself")
     outside += 1.0 - odds[chance.low..chance.high + 1].sum()
@@ -78,6 +78,21 @@ test "with a range, a step's chance range allows for consecutive steps sharing a
   )
   chance = chance_for(:step(step), batch_of("1 ".repeat(coins), range: range_of(from, to)))
   expect (chance.low, chance.high) == (low, high) and chance.expected.is_near(expected, 1e-9)
+}
+
+test "so does a jump's, and its odds hold however rare the count is" {
+  (from, to, trays, coins, low, high, count, log_odds): (Str, Str, Digit, Int, Int, Int, Int, F64) =
+    each(
+      ("000", "999", 1, 200, 19, 55, 7, -21.20119091717561),
+      ("0", "10", 0, 1000, 76, 141, 700, -863.6762524872893),
+      ("0", "10", 0, 1000, 76, 141, 999, -1704.7480922384252),
+      ("0", "10", 9, 1000, 15, 56, 999, -2050.628535337838),
+      ("1", "999999", 4, 1000, 87, 155, 0, -125.43626799082267),
+      ("1", "999999", 4, 1000, 87, 155, 998, -1946.5335250059525),
+    )
+  chance = chance_for(:jump(trays), batch_of("1 ".repeat(coins), range: range_of(from, to)))
+  expect (chance.low, chance.high) == (low, high)
+    and chance.log_rarity(count).is_near(log_odds, 1e-9)
 }
 
 test "chance has no say in a tray that gets none of the range's numbers, or all of them" {

@@ -34,6 +34,7 @@ var shown: Attempt = @attempts.all.last() else example_attempt
 pub var sorting = Sorting.last_digit
 
 pub live invented = Assay(@shown.batch())
+pub live range = @invented.batch.range
 pub live drawn = Assay(draw_like(@shown.batch(), @shown.seed))
 
 // The coins roll the first time that each sorting is chosen. After that it shows at once.

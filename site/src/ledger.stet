@@ -25,7 +25,7 @@ live rows = {
 // The two batches are twins, so one chance range serves for both.
 fn row_for(invented: Tally, drawn: Tally) -> Row {
   Row {
-    tray: name_of_tray(invented.pile.tray),
+    tray: name_of_tray(invented.pile.tray, counter.range),
     expected: invented.chance.map(chance => chance.expected.to_fixed(1)) else "–",
     range: invented.chance.map(chance => "{chance.low} to {chance.high}") else "Not judged",
     invented: describe_count(invented),

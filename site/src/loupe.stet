@@ -1,12 +1,13 @@
 // A close look at one coin, and where it lands in each sorting.
 import ./coins { Batch }
-import ./sortings { Sorting }
+import ./sortings { sortings_for }
 import ./wording { name_of_tray }
 
 pub view Loupe(batch: Batch, place: Int) {
   coins = batch.coins
   coin = coins.get(place) else return
-  trays = Sorting.all.map(sorting => name_of_tray(sorting.tray_for(batch, place)))
+  trays = sortings_for(batch.range)
+    .map(sorting => name_of_tray(sorting.tray_for(batch, place), batch.range))
 
   <div class="loupe">
     <span class="coin" class.long={coin.size > 4}>{coin}</span>

@@ -30,7 +30,7 @@ pub view Machine(side: Side, assay: Assay, twin: Assay) {
     bins = cabinet.lay_out(width, assay.batch, tallies, twin.tallies_for(counter.sorting))
     Scene {
       width,
-      coins: assay.batch.coins,
+      batch: assay.batch,
       metal: if side == :invented { :gold } else { :silver },
       tallies,
       bins,

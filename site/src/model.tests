@@ -25,14 +25,23 @@ fn kind_of(number: Str) -> Repeat {
   if Set.of(number.bytes).size < number.size { :split } else { :no_repeat }
 }
 
-fn count_in(tray: Tray, numbers: [Text]) -> Int {
-  values = numbers.map(number => number.to_int() else panic("that isn't a number"))
+fn value_in(number: Str) -> Int { number.to_int() else panic("that isn't a number") }
+
+// `asked` lists every number in the range, written its way. It's empty if there's no range.
+fn size_of(value: Int, asked: [Text]) -> Int { 10 * (value - value_in(asked[0])) / asked.size }
+
+fn count_in(tray: Tray, numbers: [Text], asked: [Text] = []) -> Int {
+  values = numbers.map(number => value_in(number))
   gaps = List.filled_by(values.size - 1, at => values[at + 1] - values[at])
   match tray {
     :ending(digit) => values.count(value => value % 10 == digit)
     :repeat(kind) => numbers.count(number => kind_of(number) == kind)
     :step(step) => gaps.count(gap => (gap - step) % 10 == 0)
-    :first_coin => 1
+    :size(size) => values.count(value => size_of(value, asked) == size)
+    :jump(trays) => List
+      .filled_by(gaps.size, at => size_of(values[at + 1], asked) - size_of(values[at], asked))
+      .count(move => move == trays or move == -trays)
+    :first_coin | :before_jumps => 1
   }
 }
 

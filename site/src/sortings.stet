@@ -1,5 +1,6 @@
-// The three ways to sort a batch, and the tray that each coin belongs in.
-import ./coins { Batch, Coin }
+// The ways to sort a batch, and the tray that each coin belongs in.
+import ./coins { Batch, Coin, value_of }
+import ./ranges { Range }
 
 pub type Digit = Int where 0 <= it <= 9
 
@@ -9,10 +10,30 @@ pub type Step = Int where -4 <= it <= 5
 // These are as in 472, 474, 447 and 444. A longer number goes by its longest run of one digit.
 pub type Repeat = no_repeat | split | double | triple
 
-pub type Sorting = last_digit | repeats | steps
+pub type Sorting = last_digit | repeats | steps | size | jumps
 
-// The first coin has no neighbor to step from, so it has a tray to itself.
-pub type Tray = ending(Digit) | repeat(Repeat) | step(Step) | first_coin
+pub fn Sorting.applies_to(self, range: Range?) -> Bool {
+  claim result
+    == (self is not :size | :jumps or (range is some(asked) and asked.to - asked.from >= 10))
+
+  self is :last_digit | :repeats | :steps or (range is some(asked) and asked.size() > 10)
+}
+
+pub fn sortings_for(range: Range?) -> List<Sorting> {
+  Sorting.all.filter(sorting => sorting.applies_to(range))
+}
+
+// The first coin has no neighbor to step or jump from, so it has a tray to itself in each.
+pub type Tray =
+  | ending(Digit)
+  | repeat(Repeat)
+  | step(Step)
+  | first_coin
+  | size(Digit)
+  | jump(Digit)
+  | before_jumps
+
+pub fn Tray.is_for_first_coin(self) -> Bool { self is :first_coin | :before_jumps }
 
 pub fn Sorting.trays(self) -> List<Tray> {
   claim every wanted: Tray {
@@ -23,13 +44,17 @@ pub fn Sorting.trays(self) -> List<Tray> {
     :last_digit => List.filled_by(10, digit => Tray.ending(digit))
     :repeats => [:repeat(:no_repeat), :repeat(:split), :repeat(:double), :repeat(:triple)]
     :steps => List.filled_by(11, at => if at == 0 { Tray.first_coin } else { Tray.step(at - 5) })
+    :size => List.filled_by(10, size => Tray.size(size))
+    :jumps => List.filled_by(11, at => if at == 0 { Tray.before_jumps } else { Tray.jump(at - 1) })
   }
 }
 
 pub table Tray.sorting(self) -> Sorting {
-  :ending(_)              => :last_digit
-  :repeat(_)              => :repeats
-  :step(_) or :first_coin => :steps
+  :ending(_)                => :last_digit
+  :repeat(_)                => :repeats
+  :step(_) or :first_coin   => :steps
+  :size(_)                  => :size
+  :jump(_) or :before_jumps => :jumps
 }
 
 // What each tray is for, in terms of the digits that were typed. A coin's place is its position in
@@ -46,8 +71,16 @@ pub spec fn Tray.is_for(self, batch: Batch, place: Int) -> Bool {
     :repeat(:double) => has_double(coin) and not has_triple(coin)
     :repeat(:triple) => has_triple(coin)
     :step(step) => place > 0 and (ending_of(coins[place - 1]) + step + 10) % 10 == ending_of(coin)
-    :first_coin => place == 0
+    :size(size) => batch.range is some(range) and tenth_of(coin, range) == size
+    :jump(trays) => place > 0
+      and batch.range is some(range)
+      and (tenth_of(coin, range) - tenth_of(coins[place - 1], range)).abs() == trays
+    :first_coin | :before_jumps => place == 0
   }
+}
+
+spec fn tenth_of(coin: Coin, range: Range) -> Int {
+  10 * (value_of(coin) - range.from) / (range.to - range.from + 1)
 }
 
 spec fn ending_of(coin: Coin) -> Int { Int(coin.bytes.reversed()[0]) - Int('0') }
@@ -67,7 +100,7 @@ spec fn has_triple(coin: Coin) -> Bool {
 }
 
 pub fn Sorting.tray_for(self, batch: Batch, place: Int) -> Tray {
-  require 0 <= place < batch.coins.size
+  require 0 <= place < batch.coins.size, @applies_to(batch.range)
   claim result.sorting() == self
 
   // It's the right tray for the coin, and no other in this sorting is.
@@ -82,8 +115,30 @@ pub fn Sorting.tray_for(self, batch: Batch, place: Int) -> Tray {
     :repeats => :repeat(repeat_in(coins[place]))
     :steps if place == 0 => :first_coin
     :steps => :step(step_between(last_digit(coins[place - 1]), last_digit(coins[place])))
+    :size => :size(size_at(batch, place))
+    :jumps if place == 0 => :before_jumps
+    :jumps => :jump(jump_between(size_at(batch, place - 1), size_at(batch, place)))
   }
 }
+
+fn size_at(batch: Batch, place: Int) -> Digit {
+  range = batch.range else panic("only a range has sizes")
+  10 * (value_of(batch.coins[place]) - range.from) / range.size()
+}
+
+// The first and last numbers that belong in this Size tray, which is named by them.
+pub fn ends_of_size(size: Digit, range: Range) -> (Int, Int) {
+  require range.size() > 10
+  claim range.from <= result.0 <= result.1 <= range.to
+  claim every value in range.from..=range.to {
+    (result.0 <= value <= result.1)
+      == (10 * (value - range.from) / (range.to - range.from + 1) == size)
+  }
+
+  (range.from + (size * range.size() + 9) / 10, range.from + ((size + 1) * range.size() - 1) / 10)
+}
+
+pub fn jump_between(from: Digit, to: Digit) -> Digit { (to - from).abs() }
 
 fn last_digit(coin: Coin) -> Digit { Int(coin[coin.size - 1] - '0') }
 
@@ -126,6 +181,7 @@ pub spec fn Pile.is_right_for(self, batch: Batch) -> Bool {
 }
 
 pub fn Sorting.sort(self, batch: Batch) -> List<Pile> {
+  require @applies_to(batch.range)
   claim result.map(pile => pile.tray) == @trays()
   claim lands_once(result, batch.coins.size)
   claim every pile in result { pile.is_right_for(batch) }
@@ -161,6 +217,7 @@ spec fn are_distinct_places(places: [Int], count: Int) -> Bool {
 }
 
 fn Sorting.places_in(self, tray: Tray, batch: Batch) -> List<Int> {
+  require @applies_to(batch.range)
   claim are_distinct_places(result, batch.coins.size)
   claim every place in 0..batch.coins.size {
     result.has(place) == (@tray_for(batch, place) == tray)

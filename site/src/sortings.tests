@@ -1,7 +1,7 @@
-import ./batches { batch_of }
+import ./batches { batch_of, range_of }
 
-fn trays_for(sorting: Sorting, text: Str) -> List<Tray> {
-  batch = batch_of(text)
+fn trays_for(sorting: Sorting, text: Str, range: Range? = none) -> List<Tray> {
+  batch = batch_of(text, range: range)
   List.filled_by(batch.coins.size, place => sorting.tray_for(batch, place))
 }
 
@@ -33,6 +33,20 @@ test "equal numbers are separate coins" {
 
 test "an empty batch leaves every tray empty" {
   expect Sorting.all.map(
-    sorting => sorting.sort(batch_of("")).count(pile => pile.places.is_empty())
-  ) == [10, 4, 11]
+    sorting => sorting.sort(batch_of("", range: range_of("0", "10")))
+      .count(pile => pile.places.is_empty())
+  ) == [10, 4, 11, 10, 11]
+}
+
+test "only a range of over ten numbers has Size and Jumps" {
+  expect sortings_for(none) == [:last_digit, :repeats, :steps]
+  expect sortings_for(range_of("1", "10")) == [:last_digit, :repeats, :steps]
+  expect sortings_for(range_of("0", "10")) == [:last_digit, :repeats, :steps, :size, :jumps]
+}
+
+test "size goes by value, and a jump by how far apart two sizes are" {
+  (text, range) = ("007 38 120 0099 97", range_of("001", "120"))
+  expect trays_for(:size, text, range: range) == [:size(0), :size(3), :size(9), :size(8), :size(8)]
+  expect trays_for(:jumps, text, range: range)
+    == [:before_jumps, :jump(3), :jump(6), :jump(1), :jump(0)]
 }

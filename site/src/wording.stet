@@ -1,11 +1,14 @@
 // The page's names for sortings, trays, habits and verdicts.
 import ./assay { Habit, Lean, Tally, Verdict }
-import ./sortings { Repeat, Sorting, Step, Tray }
+import ./ranges { Range }
+import ./sortings { Digit, Repeat, Sorting, Step, Tray, ends_of_size }
 
 pub table title_of(sorting: Sorting) -> Str {
   :last_digit => "Last digit"
   :repeats    => "Repeated digits"
   :steps      => "Steps between neighbors"
+  :size       => "Size"
+  :jumps      => "Jumps"
 }
 
 pub fn explanation_of(sorting: Sorting) -> Str {
@@ -13,6 +16,8 @@ pub fn explanation_of(sorting: Sorting) -> Str {
     :last_digit => "Each coin drops into the tray for its last digit. Chance has no favorites."
     :repeats => "474 is a split repeat, 447 is a double and 444 is a triple. Leading zeros count, so 007 is a double."
     :steps => "From one coin to the next, the last digit turns like a padlock's dial. 47 to 18 is +1, and so is 39 to 60."
+    :size => "The range is cut into ten trays, as evenly as it can be. Each coin drops into the one that has its value."
+    :jumps => "A jump is how many Size trays apart a coin and the one before it are, up or down. Chance makes few long ones."
   }
 }
 
@@ -27,32 +32,42 @@ fn signed(step: Step) -> Text {
   if step > 0 { "+{step}" } else if step < 0 { "−{-step}" } else { "0" }
 }
 
+fn name_of_size(size: Digit, range: Range?) -> Text {
+  asked = range else panic("only a range has sizes")
+  (first, last) = ends_of_size(size, asked)
+  if first == last { asked.write(first) } else { "{asked.write(first)} to {asked.write(last)}" }
+}
+
 // The three lines on the front of a tray.
 pub data Plate { name: Text, count: Text, range: Text }
 
-pub fn plate_for(tally: Tally, landed: Int, have_all_landed: Bool) -> Plate {
+pub fn plate_for(tally: Tally, range: Range?, landed: Int, have_all_landed: Bool) -> Plate {
   Plate {
-    name: engraving_of(tally.pile.tray),
+    name: engraving_of(tally.pile.tray, range),
     count: if have_all_landed { "{arrow_for(tally.lean())}{landed}" } else { "{landed}" },
     range: tally.chance.map(chance => "{chance.low}–{chance.high}") else "",
   }
 }
 
-fn engraving_of(tray: Tray) -> Text {
+fn engraving_of(tray: Tray, range: Range?) -> Text {
   match tray {
     :ending(digit) => "{digit}"
     :repeat(kind) => label_of(kind)
     :step(step) => signed(step)
-    :first_coin => "1st"
+    :size(size) => name_of_size(size, range)
+    :jump(trays) => "{trays}"
+    :first_coin | :before_jumps => "1st"
   }
 }
 
-pub fn name_of_tray(tray: Tray) -> Text {
+pub fn name_of_tray(tray: Tray, range: Range?) -> Text {
   match tray {
     :ending(digit) => "Ends on {digit}"
     :repeat(kind) => label_of(kind)
     :step(step) => "Step of {signed(step)}"
-    :first_coin => "First coin"
+    :size(size) => name_of_size(size, range)
+    :jump(trays) => "Jump of {trays}"
+    :first_coin | :before_jumps => "First coin"
   }
 }
 
@@ -63,7 +78,7 @@ pub table arrow_for(lean: Lean?) -> Str {
   none            => ""
 }
 
-pub fn name_of_habit(habit: Habit) -> Text {
+pub fn name_of_habit(habit: Habit, range: Range?) -> Text {
   verb = if habit.lean == :too_many { "Favors" } else { "Avoids" }
   match habit.tray {
     :ending(digit) => "{verb} ending on {digit}"
@@ -74,7 +89,10 @@ pub fn name_of_habit(habit: Habit) -> Text {
     :step(0) => "{verb} the same ending twice in a row"
     :step(5) => "{verb} stepping by 5"
     :step(step) => "{verb} stepping {if step > 0 { "up" } else { "down" }} by {step.abs()}"
-    :first_coin => panic("the first coin's tray is never judged")
+    :size(size) => "{verb} {name_of_size(size, range)}"
+    :jump(0) => "{verb} staying the same size"
+    :jump(trays) => "{verb} jumping {trays.with_noun("tray", "trays")}"
+    :first_coin | :before_jumps => panic("the first coin's tray is never judged")
   }
 }
 

@@ -8,42 +8,37 @@ proof fn filter_goes_by_piles(tallies: [Tally], sorting: Sorting) {
   if tallies.size > 0 { filter_goes_by_piles(tallies[..tallies.size - 1], sorting) }
 }
 
-proof fn filter_picks_one_sorting(
-  endings: [Pile],
-  repeats: [Pile],
-  steps: [Pile],
-  sorting: Sorting,
-) {
-  require endings.map(pile => pile.tray) == Sorting.last_digit.trays()
-  require repeats.map(pile => pile.tray) == Sorting.repeats.trays()
-  require steps.map(pile => pile.tray) == Sorting.steps.trays()
-  claim (endings + repeats + steps).filter(pile => pile.tray.sorting() == sorting)
-    == match sorting {
-      :last_digit => endings
-      :repeats => repeats
-      :steps => steps
-    }
+proof fn filter_picks_one_sorting(batch: Batch, sorting: Sorting) {
+  spec all = piles_in(:last_digit, batch)
+    + piles_in(:repeats, batch)
+    + piles_in(:steps, batch)
+    + piles_in(:size, batch)
+    + piles_in(:jumps, batch)
+  claim all.filter(pile => pile.tray.sorting() == sorting) == piles_in(sorting, batch)
 
-  // The filter keeps one of the three lists whole, and nothing of the other two.
-  filter_keeps_all_or_none(endings, :last_digit, sorting)
-  filter_keeps_all_or_none(repeats, :repeats, sorting)
-  filter_keeps_all_or_none(steps, :steps, sorting)
+  // The filter keeps one of the five lists whole, and nothing of the other four.
+  filter_keeps_all_or_none(batch, :last_digit, sorting)
+  filter_keeps_all_or_none(batch, :repeats, sorting)
+  filter_keeps_all_or_none(batch, :steps, sorting)
+  filter_keeps_all_or_none(batch, :size, sorting)
+  filter_keeps_all_or_none(batch, :jumps, sorting)
 }
 
-proof fn filter_keeps_all_or_none(piles: [Pile], own: Sorting, wanted: Sorting) {
-  require piles.map(pile => pile.tray) == own.trays()
-  claim piles.filter(pile => pile.tray.sorting() == wanted)
-    == if own == wanted { piles } else { [] }
+proof fn filter_keeps_all_or_none(batch: Batch, own: Sorting, wanted: Sorting) {
+  claim piles_in(own, batch).filter(pile => pile.tray.sorting() == wanted)
+    == if own == wanted { piles_in(own, batch) } else { [] }
 }
 
-proof fn three_sortings_allow_three(habits: [Habit]) {
+proof fn five_sortings_allow_five(habits: [Habit]) {
   require has_one_of_each_sorting_at_most(habits)
-  claim habits.size <= 3
+  claim habits.size <= 5
 
-  if habits.size > 3 {
-    fourth = habits[3].tray.sorting()
-    prove fourth == habits[0].tray.sorting()
-      or fourth == habits[1].tray.sorting()
-      or fourth == habits[2].tray.sorting()
+  if habits.size > 5 {
+    sixth = habits[5].tray.sorting()
+    prove sixth == habits[0].tray.sorting()
+      or sixth == habits[1].tray.sorting()
+      or sixth == habits[2].tray.sorting()
+      or sixth == habits[3].tray.sorting()
+      or sixth == habits[4].tray.sorting()
   }
 }

@@ -2,7 +2,7 @@
 import browser
 import ../assay { Tally }
 import ../cabinet { Bin, Point, height }
-import ../coins { Coin }
+import ../coins { Batch }
 import ../rolling { Run }
 import ../wording { plate_for }
 import ./coin { Metal, choose_coin_font, paint_coin }
@@ -10,13 +10,7 @@ import ./pen { Pen, ring }
 import ./press { paint_press, paint_rails }
 import ./tray { engrave_plate, paint_limits, paint_tray }
 
-pub data Scene {
-  width: F64,
-  coins: List<Coin>,
-  metal: Metal,
-  tallies: List<Tally>,
-  bins: List<Bin>,
-}
+pub data Scene { width: F64, batch: Batch, metal: Metal, tallies: List<Tally>, bins: List<Bin> }
 
 pub fn Scene.paint(self, pen: Pen, run: Run) {
   pen.clear_rect(0, 0, @width, height)
@@ -26,7 +20,7 @@ pub fn Scene.paint(self, pen: Pen, run: Run) {
   for at, tally in @tallies {
     landed = @paint_coins(pen, @bins[at], tally, run)
     if tally.chance is some(chance) { paint_limits(pen, @bins[at], chance) }
-    engrave_plate(pen, @bins[at], plate_for(tally, landed, run.tarnish() > 0.0))
+    engrave_plate(pen, @bins[at], plate_for(tally, @batch.range, landed, run.tarnish() > 0.0))
   }
 
   paint_press(pen, @width, run)
@@ -74,10 +68,10 @@ fn Scene.paint_coins(self, pen: Pen, bin: Bin, tally: Tally, run: Run) -> Int {
     match run.whereabouts(place, @width, rest, bin.coin_size) {
       :in_press => break
       :moving(center, size, turn) =>
-        paint_coin(pen, @coins[place], @metal, center, size, turn: turn)
+        paint_coin(pen, @batch.coins[place], @metal, center, size, turn: turn)
       :landed => {
         metal = if slot >= bright_coins(tally, run) { Metal.tarnished } else { @metal }
-        paint_coin(pen, @coins[place], metal, rest, bin.coin_size)
+        paint_coin(pen, @batch.coins[place], metal, rest, bin.coin_size)
         landed += 1
       }
     }
