@@ -1,6 +1,6 @@
 import random
-import ./batches { batch_of, with_doubles }
-import ./coins { draw_like }
+import ./batches { batch_of, range_of, with_doubles }
+import ./coins { draw_from, draw_like }
 
 fn assay_of(text: Str) -> Assay { Assay(batch_of(text)) }
 
@@ -55,4 +55,15 @@ test "so are honest numbers from the ranges that teachers ask for, with no leadi
   }
 
   expect accused < 50
+}
+
+test "so are numbers drawn from a stated range, however uneven it is" {
+  set_time_limit(2m)
+  (from, to) = each(("0", "1"), ("1", "6"), ("1", "25"), ("001", "120"), ("1", "99999"))
+  range = range_of(from, to)
+  verdicts = List.filled_by(
+    300,
+    seed => Assay(Batch { coins: draw_from(range, 100, seed), range }).verdict(),
+  )
+  expect verdicts.count(verdict => verdict == :flagged) < 15
 }

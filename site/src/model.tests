@@ -1,7 +1,7 @@
 // A slow, plain assay that's written from README.md, and shares no code with the real one.
 import random
 import ./assay { Assay }
-import ./batches { batch_of }
+import ./batches { batch_of, range_of }
 import ./sortings { Repeat, Tray }
 
 // Of all the numbers with 1 to 6 digits, how many have no repeat, a split, a double and a triple.
@@ -171,4 +171,85 @@ test "so are those of a class that pads its list with one number, up to a full b
 test "the invented classes include some that pass and some with several habits" {
   habits = List.filled_by(60, seed => Assay(batch_of(invent(seed).join(" "))).habits().size)
   expect habits.count(size => size == 0) >= 10 and habits.count(size => size >= 3) >= 10
+}
+
+// The odds of each count of a step or a jump, by trying every kind of number after every other.
+// `kinds` has one number of each kind, and the share of the range that's like it.
+fn odds_of_pairs(tray: Tray, coins: Int, asked: [Text]) -> List<F64> {
+  var alike = Map<Int, List<Text>>()
+  for number in asked {
+    kind = if tray is :step(_) { value_in(number) % 10 } else { size_of(value_in(number), asked) }
+    alike.get_or_insert(kind, []).push(number)
+  }
+
+  kinds = alike.values().map(numbers => (numbers[0], F64(numbers.size) / F64(asked.size)))
+  var odds = kinds.map(((_, share)) => [share] + List.filled(coins, 0.0))
+  for done in 1..coins {
+    var next = List.filled(kinds.size, List.filled(coins + 1, 0.0))
+    for from, (before, _) in kinds {
+      for to, (number, share) in kinds {
+        landed = count_in(tray, [before, number], asked: asked)
+        for count in 0..done { next[to][count + landed] += odds[from][count] * share }
+      }
+    }
+
+    odds = next
+  }
+
+  List.filled_by(coins + 1, count => odds.sum(row => row[count]).ln())
+}
+
+fn odds_from_range(tray: Tray, coins: Int, asked: [Text]) -> List<F64> {
+  match tray {
+    :first_coin | :before_jumps => binomial(1, 1.0)
+    :step(_) | :jump(_) => odds_of_pairs(tray, coins, asked)
+    else => binomial(coins, F64(count_in(tray, asked, asked: asked)) / F64(asked.size))
+  }
+}
+
+// A class of 70 to 150 numbers, which has a favorite, likes a stride, and may drop leading zeros.
+fn invent_from(asked: [Text], seed: Int) -> List<Text> {
+  var rng = random.new(seed), numbers = List<Text>(), at = 0
+  (favorite, stride, whims) = (rng.below(asked.size), rng.below(asked.size), 2 + rng.below(8))
+  for _ in 0..70 + rng.below(81) {
+    at = match rng.below(whims) {
+      0 => favorite
+      1 => (at + stride) % asked.size
+      else => rng.below(asked.size)
+    }
+
+    numbers.push(if rng.below(20) == 0 { "{value_in(asked[at])}" } else { asked[at] })
+  }
+
+  numbers
+}
+
+test "with a range, the counts, chance ranges, odds and verdict agree with the plain assay" {
+  set_time_limit(2m)
+  (from, size) =
+    (each("0", "1", "007", "95", "099990", "998000"), each(2, 3, 6, 10, 11, 19, 25, 120, 1003))
+  asked = List.filled_by(size, at => "{value_in(from) + at}".pad_start(from.size, fill: '0'))
+  numbers = invent_from(asked, value_in(from) + size)
+  assay = Assay(batch_of(numbers.join(" "), range: range_of(from, asked[size - 1])))
+  expect assay.tallies.size == if size > 10 { 46 } else { 25 }
+
+  var rarities = List<F64>(), false_alarms = 0.0
+  for tally in assay.tallies {
+    odds = odds_from_range(tally.pile.tray, numbers.size, asked)
+    expect tally.count() == count_in(tally.pile.tray, numbers, asked: asked)
+    expect (tally.chance is none) == (odds.count(log => log.is_finite()) == 1)
+    chance = tally.chance else continue
+    counts = List.filled_by(odds.size, count => count)
+    allowed = counts.filter(count => rarity_of(count, odds).exp() > 0.0005)
+    expect allowed.first() == chance.low and allowed.last() == chance.high
+    expect chance.expected.is_near(counts.sum(count => F64(count) * odds[count].exp()), 1e-6)
+    expect allowed.has(tally.count()) == (tally.lean() is none)
+    if tally.lean() is not none { rarities.push(rarity_of(tally.count(), odds)) }
+    false_alarms += 1.0 - total_of(odds[chance.low..chance.high + 1]).exp()
+  }
+
+  expect false_alarms < 0.05
+  expect assay.verdict() == if rarities.is_empty() { :passed } else { :flagged }
+  rarities.sort_by(rarity => rarity)
+  for at, habit in assay.habits() { expect habit.log_rarity.is_near(rarities[at], 1e-9) }
 }
