@@ -1,12 +1,34 @@
 // The record of a class's tries at fooling the counter.
 import json { Json }
-import ./coins { Batch, Coin }
+import ./coins { Batch, Coin, are_inside }
+import ./ranges { Stated, read_range }
 
-// `seed` is the one that the page's batch was drawn from.
-pub data Attempt { coins: List<Coin>, seed: Int }
+// `seed` is the one that the page's batch was drawn from. `from` and `to` are the ends of the try's
+// range, if it has one. They're saved apart, so that damage to one leaves a range that's invalid,
+// and not a try that seems to have none.
+pub data Attempt { coins: List<Coin>, seed: Int, from: Coin? = none, to: Coin? = none }
+  where read_ends(from, to) is not :wrong(_) and are_inside(coins, read_ends(from, to).range())
+
 pub Attempt is Json
 
-pub fn Attempt.batch(self) -> Batch { Batch { coins: @coins } }
+fn read_ends(from: Coin?, to: Coin?) -> Stated { read_range(from else "", to else "") }
+
+pub fn Attempt.new(batch: Batch, seed: Int) -> Attempt {
+  claim result.batch() == batch and result.seed == seed
+
+  range = batch.range else return Attempt { coins: batch.coins, seed }
+  Attempt { coins: batch.coins, seed, from: range.write(range.from), to: range.write(range.to) }
+}
+
+pub fn Attempt.batch(self) -> Batch {
+  Batch { coins: @coins, range: read_ends(@from, @to).range() }
+}
+
+pub fn Attempt.is_of(self, batch: Batch) -> Bool {
+  claim result == (@batch() == batch)
+
+  @coins == batch.coins and read_ends(@from, @to).range() == batch.range
+}
 
 // What couldn't be read: a number of tries, a part whose tries can't be counted, or all of it.
 pub type Damage = tries(count: Int) | some_part | everything
@@ -60,20 +82,20 @@ fn braced_tries(text: Str) -> List<Text> {
   pieces.filter(found => found.contains(`"coins"`))
 }
 
-// Minting the same numbers a second time isn't a new try.
+// Minting the same numbers a second time isn't a new try, unless their range is different.
 pub fn Attempts.record(edit self, attempt: Attempt) {
   claim @all.has(attempt)
   claim @all.size
-    == old @all.size + if old @all.any(other => other.coins == attempt.coins) { 0 } else { 1 }
+    == old @all.size + if old @all.any(other => other.batch() == attempt.batch()) { 0 } else { 1 }
 
-  // No earlier try loses its numbers or its place.
-  claim every at in 0..old @all.size { @all[at].coins == (old @all)[at].coins }
+  // No earlier try loses its numbers, its range or its place.
+  claim every at in 0..old @all.size { @all[at].batch() == (old @all)[at].batch() }
 
   // Nor does any other try lose the batch that the page drew for it.
-  claim every at, other in old @all { other.coins == attempt.coins or @all[at] == other }
+  claim every at, other in old @all { other.batch() == attempt.batch() or @all[at] == other }
 
-  if @all.find_where(other => other.coins == attempt.coins) is some(at) {
-    @all[at] = attempt
+  if @number_of(attempt.batch()) is some(number) {
+    @all[number - 1] = attempt
   } else {
     @all.push(attempt)
   }
@@ -81,19 +103,21 @@ pub fn Attempts.record(edit self, attempt: Attempt) {
 
 // Gives a try its new seed, unless another tab has erased it.
 pub fn Attempts.redraw(edit self, attempt: Attempt) {
-  claim @all.has(attempt) == old @all.any(other => other.coins == attempt.coins)
+  claim @all.has(attempt) == old @all.any(other => other.batch() == attempt.batch())
   claim @all.size == old @all.size
   claim every at, other in old @all {
-    @all[at] == other or (other.coins == attempt.coins and @all[at] == attempt)
+    @all[at] == other or (other.batch() == attempt.batch() and @all[at] == attempt)
   }
 
-  if @number_of(attempt.coins) is some(number) { @all[number - 1] = attempt }
+  if @number_of(attempt.batch()) is some(number) { @all[number - 1] = attempt }
 }
 
 // Tries are numbered from 1.
-pub fn Attempts.number_of(self, coins: [Coin]) -> Int? {
-  claim (result is none) == every attempt in @all { attempt.coins != coins }
-  claim if result is some(number) { 1 <= number <= @all.size and @all[number - 1].coins == coins }
+pub fn Attempts.number_of(self, batch: Batch) -> Int? {
+  claim (result is none) == every attempt in @all { attempt.batch() != batch }
+  claim if result is some(number) {
+    1 <= number <= @all.size and @all[number - 1].batch() == batch
+  }
 
-  @all.find_where(attempt => attempt.coins == coins).map(at => at + 1)
+  @all.find_where(attempt => attempt.is_of(batch)).map(at => at + 1)
 }

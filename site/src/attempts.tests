@@ -1,9 +1,11 @@
-import ./coins { read_numbers }
+import ./batches { batch_of, range_of }
 
+// Those with an odd seed have a range.
 fn attempts_of(drawn: [(List<u16>, u32)]) -> List<Attempt> {
   drawn.first_items(4).map(((values, seed)) => {
     numbers = values.first_items(4).map(value => Int(value).zero_pad(3))
-    Attempt { coins: read_numbers(numbers.join(" ")).coins, seed }
+    range = if seed % 2 == 1 { some(range_of("000", "65535")) } else { none }
+    Attempt(batch_of(numbers.join(" "), range: range), seed)
   })
 }
 
@@ -60,3 +62,35 @@ test "a text that isn't a record can't be read at all" {
 }
 
 expect read_attempts(`{"all":[{"coins":["x"],"seed":1},7]}`) == Attempts { damage: :tries(2) }
+
+test "a try is saved with its range's ends, and one without a range is saved as it always was" {
+  expect json.encode(Attempt(batch_of("1 2"), 5)) == `{"coins":["1","2"],"seed":5}`
+  expect json.encode(Attempt(batch_of("1 2", range: range_of("01", "6")), 5))
+    == `{"coins":["1","2"],"seed":5,"from":"01","to":"06"}`
+}
+
+test "a try with an invalid range, or a coin outside it, is damaged" {
+  ends = each(
+    `"from":"1"`,
+    `"to":"6"`,
+    `"from":"","to":""`,
+    `"from":"5","to":"5"`,
+    `"from":"9","to":"3"`,
+    `"from":"-1","to":"9"`,
+    `"from":"0","to":"1000000"`,
+    `"from":1,"to":6`,
+    `"from":"1","to":"4"`,
+    `"from":"6","to":"9"`,
+  )
+  expect read_attempts(`{"all":[{"coins":["5"],"seed":1,` + ends + `},{"coins":["7"],"seed":2}]}`)
+    == Attempts { all: [Attempt(batch_of("7"), 2)], damage: :tries(1) }
+}
+
+test "a record or a redraw changes only the try that has the same range" {
+  (plain, die) = (batch_of("1 2"), batch_of("1 2", range: range_of("1", "6")))
+  var attempts = Attempts {}
+  attempts.record(Attempt(plain, 1))
+  attempts.record(Attempt(die, 2))
+  attempts.redraw(Attempt(die, 3))
+  expect attempts.all == [Attempt(plain, 1), Attempt(die, 3)]
+}

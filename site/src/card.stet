@@ -2,16 +2,18 @@
 import ./assay { Assay, Habit, min_coins }
 import ./counter
 import ./desk
-import ./wording { how_often, name_of_habit, stamp_for }
+import ./wording { describe_coins, how_often, name_of_habit, stamp_for }
 
 pub view Card() {
-  coins = counter.invented.batch.coins
+  batch = counter.invented.batch
 
   <section id="card" class="light" aria-label="Assay card">
     <header aria-live="polite">
       <div>
         <h2>"Assay card"</h2>
-        <p class="subject">"{counter.name_of(coins)}, {coins.size.with_noun("coin", "coins")}"</p>
+        <p class="subject">
+          "{counter.name_of(batch)}, {describe_coins(batch.coins.size, batch.range)}"
+        </p>
       </div>
       if counter.is_revealed {
         <p class="stamp" data-verdict={counter.invented.verdict()?.name}>

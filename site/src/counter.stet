@@ -2,7 +2,7 @@
 import storage
 import ./assay { Assay }
 import ./attempts { Attempt, Attempts, read_attempts }
-import ./coins { Coin, draw_like, read_numbers }
+import ./coins { Batch, draw_like, read_numbers }
 import ./example
 import ./rolling { Run }
 import ./sortings { Sorting }
@@ -51,25 +51,25 @@ pub live run = Run {
   time: if @is_rolling { @seconds_rolled } else { F64.infinity() },
 }
 
-pub fn name_of(coins: [Coin]) -> Text {
-  if coins == example_attempt.coins { return "Example class" }
-  if @attempts.number_of(coins) is some(number) { "Try {number}" } else { "Unsaved try" }
+pub fn name_of(batch: Batch) -> Text {
+  if example_attempt.is_of(batch) { return "Example class" }
+  if @attempts.number_of(batch) is some(number) { "Try {number}" } else { "Unsaved try" }
 }
 
-pub fn is_on_record(coins: [Coin]) -> Bool {
-  coins == example_attempt.coins or @attempts.number_of(coins) is not none
+pub fn is_on_record(batch: Batch) -> Bool {
+  example_attempt.is_of(batch) or @attempts.number_of(batch) is not none
 }
 
-pub fn mint(coins: [Coin]) {
-  attempt = Attempt { coins: coins.list(), seed: new_seed() }
-  if coins != example_attempt.coins { save_attempt(attempt) }
+pub fn mint(batch: Batch) {
+  attempt = Attempt(batch, new_seed())
+  if not example_attempt.is_of(batch) { save_attempt(attempt) }
   @sorting = :last_digit
   show(attempt)
 }
 
 pub fn draw_again() {
-  attempt = Attempt { coins: @shown.coins, seed: new_seed() }
-  if @attempts.number_of(attempt.coins) is not none { save_redraw(attempt) }
+  attempt = Attempt { ..@shown, seed: new_seed() }
+  if @attempts.number_of(attempt.batch()) is not none { save_redraw(attempt) }
   show(attempt)
 }
 
@@ -91,6 +91,7 @@ pub fn erase_attempts() {
 
 pub fn show(attempt: Attempt) {
   @shown = attempt
+  if not @sorting.applies_to(attempt.batch().range) { @sorting = :last_digit }
   @watched = Set<Sorting>()
   @is_revealed = false
   @seconds_rolled = 0.0

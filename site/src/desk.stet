@@ -4,7 +4,7 @@ import router
 import storage
 import widgets/dialog
 import ./assay { min_coins }
-import ./coins { Coin, max_coins, max_digits, read_numbers }
+import ./coins { Batch, Coin, max_coins, max_digits, read_numbers }
 import ./commas { first_suspect }
 import ./counter
 
@@ -13,7 +13,8 @@ const words_quoted = 5
 // Two hundred numbers take a while to type, so they outlast a reload.
 live draft = storage.slot("draft", "", area: :session)
 live reading = read_numbers(@draft.value)
-live is_minted = counter.is_on_record(@reading.coins)
+live boxed = Batch { coins: @reading.coins }
+live is_minted = counter.is_on_record(@boxed)
 
 // The logbook only keeps coins, so what was set aside or left over is in the box alone.
 live has_unminted_work = not @draft.value.is_blank()
@@ -58,7 +59,7 @@ fn may_replace() -> Bool {
 
 fn mint() {
   if @reading.coins.is_empty() { return }
-  counter.mint(@reading.coins)
+  counter.mint(@boxed)
   Window.scroll_into_view("bench")
 }
 

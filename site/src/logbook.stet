@@ -5,7 +5,7 @@ import ./assay { Assay }
 import ./attempts { Attempt, Damage }
 import ./counter
 import ./desk
-import ./wording { stamp_for }
+import ./wording { name_of_range, stamp_for }
 
 action start_new_class() {
   skip if running
@@ -58,13 +58,15 @@ view Entry(attempt: Attempt) {
     Window.scroll_into_view("bench")
   }
 
-  is_shown = attempt.coins == counter.invented.batch.coins
+  batch = attempt.batch()
+  is_shown = batch == counter.invented.batch
 
   <li>
     <button class="plain entry" aria-current={is_shown} on.click={open()}>
       <span class="name">
-        <strong>{counter.name_of(attempt.coins)}</strong>
+        <strong>{counter.name_of(batch)}</strong>
         <small>{attempt.coins.size.with_noun("coin", "coins")}</small>
+        if batch.range is some(range) { <small>{name_of_range(range)}</small> }
       </span>
       if is_shown and not counter.is_revealed {
         <span class="result"><strong>"Rolling…"</strong></span>

@@ -32,6 +32,16 @@ fn signed(step: Step) -> Text {
   if step > 0 { "+{step}" } else if step < 0 { "−{-step}" } else { "0" }
 }
 
+pub fn name_of_range(range: Range) -> Text {
+  "{range.write(range.from)} to {range.write(range.to)}"
+}
+
+// As in "200 coins from 000 to 999".
+pub fn describe_coins(count: Int, range: Range?) -> Text {
+  coins = count.with_noun("coin", "coins")
+  if range is some(asked) { "{coins} from {name_of_range(asked)}" } else { coins }
+}
+
 fn name_of_size(size: Digit, range: Range?) -> Text {
   asked = range else panic("only a range has sizes")
   (first, last) = ends_of_size(size, asked)
