@@ -25,6 +25,7 @@ claim never uses Storage.set except [
   counter.save_attempt,
   counter.save_redraw,
   desk.set_draft,
+  desk.set_fields,
 ]
 
 // Only minting records a try, so nothing else brings back one that was erased.
@@ -36,7 +37,7 @@ view Page() {
       <hgroup>
         <h1>"The Counterfeit Number Counter"</h1>
         <p>
-          "Ask the class to invent two hundred random numbers, from 000 to 999. The counter mints them, sorts them beside a batch drawn by chance, and looks for the habits that give people away."
+          "Ask the class to invent two hundred random numbers, say from 000 to 999. The counter mints them, sorts them beside a batch drawn by chance, and looks for the habits that give people away."
         </p>
       </hgroup>
       <Desk/>

@@ -1,4 +1,5 @@
-form { display: grid; gap: 0.5rem; max-width: none; }
+form { display: grid; grid-template-columns: minmax(0, 1fr) auto; gap: 0.5rem; max-width: none; }
+form > p, .actions { grid-column: 1 / -1; }
 
 textarea {
   field-sizing: fixed;
@@ -8,6 +9,10 @@ textarea {
 }
 
 textarea::placeholder { font-family: var(--font-sans); }
+
+.fields { display: grid; align-content: space-between; gap: 0.25rem; }
+.fields label { grid-template-columns: 1fr 5.5rem; align-items: center; gap: 0.4rem; text-align: end; }
+.fields input { min-width: 0; padding-inline: 0.5rem; font-family: ui-monospace, monospace; }
 
 .actions { display: flex; align-items: center; justify-content: space-between; gap: 1rem; }
 

@@ -1,4 +1,4 @@
-// The box where a class's numbers are pasted.
+// The box where a class's numbers are pasted, and the fields for the range that it was asked for.
 import icons { Icon }
 import router
 import storage
@@ -7,18 +7,33 @@ import ./assay { min_coins }
 import ./coins { Batch, Coin, max_coins, max_digits, read_numbers }
 import ./commas { first_suspect }
 import ./counter
+import ./ranges { Mistake, Range, read_fields }
+import ./wording { name_of_range }
 
 const words_quoted = 5
 
 // Two hundred numbers take a while to type, so they outlast a reload.
 live draft = storage.slot("draft", "", area: :session)
-live reading = read_numbers(@draft.value)
-live boxed = Batch { coins: @reading.coins }
-live is_minted = counter.is_on_record(@boxed)
+live from_field = storage.slot("from", "", area: :session)
+live to_field = storage.slot("to", "", area: :session)
+
+live stated = read_fields(@from_field.value, @to_field.value)
+live reading = read_numbers(@draft.value, range: @stated.range())
+
+live mintable: Batch? = if @stated is :wrong(_) or @reading.coins.is_empty() {
+  none
+} else {
+  Batch { coins: @reading.coins, range: @stated.range() }
+}
+
+live is_minted = @mintable is some(batch) and counter.is_on_record(batch)
 
 // The logbook only keeps coins, so what was set aside or left over is in the box alone.
 live has_unminted_work = not @draft.value.is_blank()
-  and (not @is_minted or not @reading.set_aside.is_empty() or @reading.left_over > 0)
+  and (not @is_minted
+    or not @reading.set_aside.is_empty()
+    or not @reading.outside.is_empty()
+    or @reading.left_over > 0)
 
 // The box goes with its tab, and so does a try that couldn't be saved.
 task guard_work {
@@ -28,6 +43,11 @@ task guard_work {
 }
 
 fn set_draft(text: Str) { @draft.set(text) }
+
+fn set_fields(from: Str, to: Str) {
+  @from_field.set(from)
+  @to_field.set(to)
+}
 
 // Empties the box for the next try, unless that has been started already.
 pub action begin_next_try() {
@@ -58,8 +78,7 @@ fn may_replace() -> Bool {
 }
 
 fn mint() {
-  if @reading.coins.is_empty() { return }
-  counter.mint(@boxed)
+  counter.mint(@mintable else return)
   Window.scroll_into_view("bench")
 }
 
@@ -81,6 +100,16 @@ fn shorten(word: Str) -> Text {
   if word.char_count() > 12 { "{word.first_chars(12)}…" } else { word }
 }
 
+fn advice_for(mistake: Mistake) -> Text {
+  digits = "1 to {max_digits} digits and nothing else. For no range, leave both blank."
+  match mistake {
+    :bad_from => "From needs {digits}"
+    :bad_to => "To needs {digits}"
+    :bad_from_and_to => "From and To each need {digits}"
+    :not_rising => "To needs to be greater than From."
+  }
+}
+
 pub view Desk() {
   <form on.submit={mint()}>
     <textarea
@@ -92,12 +121,16 @@ pub view Desk() {
       value={@draft.value}
       on.input={set_draft(value)}
     ></textarea>
+    <RangeFields/>
     <div class="actions">
       <p id="progress">{progress(@reading.coins.size)}</p>
-      <button class="primary" disabled={@reading.coins.is_empty()}>
+      <button class="primary" disabled={@mintable is none}>
         <Icon name={icons.coins}/>"Mint the coins"
       </button>
     </div>
+    if @stated is :wrong(mistake) {
+      <p id="range-mistake" class="warning" role="status">{advice_for(mistake)}</p>
+    }
     if first_suspect(@draft.value) is some(suspect) {
       <p class="warning" role="status">
         "“{suspect.stretch}” is read as {suspect.left} and {suspect.right}. Remove the comma if one number was meant."
@@ -108,10 +141,58 @@ pub view Desk() {
         "Set aside: {quote(@reading.set_aside)}. A number is 1 to {max_digits} digits and nothing else."
       </p>
     }
+    <RangeWarnings/>
     if @reading.left_over > 0 {
       <p class="warning" role="status">
         "The trays hold {max_coins.with_commas()} coins, which leaves out the last {@reading.left_over.with_noun("number", "numbers")}."
       </p>
     }
   </form>
+}
+
+view RangeFields() {
+  <div class="fields" role="group" aria-label="The range that the class was asked for">
+    <Field
+      label="From"
+      text={@from_field.value}
+      is_wrong={@stated is :wrong(:bad_from | :bad_from_and_to)}
+      on.type={set_fields(value, @to_field.value)}
+    />
+    <Field
+      label="To"
+      text={@to_field.value}
+      is_wrong={@stated is :wrong(:bad_to | :bad_from_and_to | :not_rising)}
+      on.type={set_fields(@from_field.value, value)}
+    />
+  </div>
+}
+
+view Field(label: Str, text: Str, is_wrong: Bool, on.type: Text) {
+  <label>
+    {label}
+    <input
+      inputmode="numeric"
+      autocomplete="off"
+      aria-invalid={is_wrong}
+      aria-describedby={if is_wrong { some("range-mistake") } else { none }}
+      value={text}
+      on.input={on.type(value)}
+    />
+  </label>
+}
+
+view RangeWarnings() {
+  range = @stated.range() else return
+  unlike = @reading.coins.filter(coin => range.rewrite(coin) != coin)
+
+  if not @reading.outside.is_empty() {
+    <p class="warning" role="status">
+      "Set aside as outside the range {name_of_range(range)}: {quote(@reading.outside)}."
+    </p>
+  }
+  if unlike.first() is some(first) {
+    <p class="warning" role="status">
+      "{unlike.size.with_noun("number is", "numbers are")} written differently from the range's way: “{first}” would be “{range.rewrite(first)}”. Numbers are minted as typed, which can skew Repeated digits."
+    </p>
+  }
 }

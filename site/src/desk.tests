@@ -1,5 +1,8 @@
 import test_tabs { BrowserTab, css }
-import ./visits { choose_sorting, mint_numbers, open_rolling_page, open_still_page, paste_numbers }
+import ./visits {
+  choose_sorting, fields_of, mint_numbers, open_rolling_page, open_still_page, paste_numbers,
+  state_range,
+}
 
 with test_tabs
 
@@ -120,4 +123,70 @@ test "that warning doesn't change the coins, or make the box unminted work" {
   tab.type("The class's numbers", "")
   tab.click("Add more numbers")
   expect tab.value("The class's numbers") == "4 721 3 318"
+}
+
+test "it says what's wrong with the fields, and won't mint" {
+  set_time_limit(2m)
+  tab = open_still_page(width: 320)
+  expect fields_of(tab) == ["", ""]
+  paste_numbers(tab, "5 6")
+  digits = "1 to 6 digits and nothing else. For no range, leave both blank."
+  mistakes: List<(Text, Text, Text)> = [
+    ("1", "", "To needs {digits}"),
+    ("5", "5", "To needs to be greater than From."),
+    ("9", "3", "To needs to be greater than From."),
+    ("-1", "9", "From needs {digits}"),
+    ("0", "1000000", "To needs {digits}"),
+    ("", "x", "From and To each need {digits}"),
+  ]
+  for (from, to, advice) in mistakes {
+    state_range(tab, from, to)
+    expect tab.texts(css("form .warning")) == [advice] and tab.is_disabled("Mint the coins")
+    tab.press_in("To", "enter")
+    expect tab.count(css(".entry")) == 1
+  }
+}
+
+test "the same coins are another try with another range, and over ten numbers have five sortings" {
+  tab = open_still_page(width: 320)
+  state_range(tab, "1", "10")
+  mint_numbers(tab, "5 6")
+  expect tab.texts(css(".subject")) == ["Try 1, 2 coins from 1 to 10"]
+  expect tab.count(css("[role=tab]")) == 3
+  tab.type("From", "0")
+  tab.click("Mint the coins")
+  expect tab.texts(css(".subject")) == ["Try 2, 2 coins from 0 to 10"]
+  expect tab.texts(css("[role=tab]"))[3..] == ["Size", "Jumps"]
+  choose_sorting(tab, "Size")
+  expect tab.texts(css("tbody tr > :first-child"))[..2] == ["0 to 1", "2"]
+}
+
+test "it warns of numbers outside the range, and of those that it would write differently" {
+  tab = open_still_page(width: 320)
+  state_range(tab, "001", "120")
+  paste_numbers(tab, "007 000 38 121 120 0099")
+  expect tab.is_visible("4 numbers. A verdict needs 66 more.")
+  expect tab.texts(css("form .warning")) == [
+    "Set aside as outside the range 001 to 120: “000”, “121”.",
+    "2 numbers are written differently from the range's way: “38” would be “038”. Numbers are minted as typed, which can skew Repeated digits.",
+  ]
+  paste_numbers(tab, "007 120")
+  expect tab.count(css("form .warning")) == 0
+}
+
+test "a changed range or a number outside it is unminted work, but a number written differently isn't" {
+  set_time_limit(2m)
+  (text, from, to, is_unminted) = each(
+    ("1 02", "1", "06", false),
+    ("1 2 7", "1", "6", true),
+    ("1 2", "01", "6", true),
+    ("1 2", "1", "", true),
+    ("1 2", "", "", true),
+  )
+  tab = open_still_page(width: 320)
+  state_range(tab, "1", "6")
+  mint_numbers(tab, text)
+  state_range(tab, from, to)
+  expect asks_before_leaving(tab) == is_unminted
+  expect fields_of(tab) == [from, to]
 }

@@ -1,5 +1,6 @@
 // The range of numbers that a class was asked for.
-import ./coins { Coin, max_digits, value_of }
+import unicode
+import ./coins { Coin, is_hidden_mark, max_digits, value_of }
 
 // It includes both ends, and writes its numbers with leading zeros up to `width` digits. That's
 // never less than From needs, so two ranges are equal just when they write the same numbers.
@@ -19,6 +20,12 @@ pub fn Range.write(self, value: Int) -> Coin {
   value.zero_pad(@width)
 }
 
+pub fn Range.rewrite(self, coin: Coin) -> Coin {
+  require @has(coin)
+
+  @write(value_of(coin))
+}
+
 pub type Mistake = bad_from | bad_to | bad_from_and_to | not_rising
 
 // What the fields From and To come to.
@@ -26,6 +33,17 @@ pub type Stated = blank | valid(Range) | wrong(Mistake)
 
 pub fn Stated.range(self) -> Range? {
   if self is :valid(range) { range } else { none }
+}
+
+pub fn read_fields(from: Str, to: Str) -> Stated { read_range(as_seen(from), as_seen(to)) }
+
+fn as_seen(field: Str) -> Text {
+  var seen = ""
+  for char in field.chars {
+    if not is_hidden_mark(char) { seen.push_char(char) }
+  }
+
+  unicode.trim(seen)
 }
 
 pub fn read_range(from: Str, to: Str) -> Stated {

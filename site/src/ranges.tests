@@ -21,3 +21,8 @@ test "it writes leading zeros up to From's length, whatever To's is" {
   expect [1, 38, 120].map(value => range_of("01", "000120").write(value)) == ["01", "38", "120"]
   expect range_of("1", "06") == range_of("1", "6") and range_of("01", "06") != range_of("1", "6")
 }
+
+test "blanks round a field's digits are skipped, and so are invisible marks" {
+  expect read_fields(" 0\u{200b}1", "6\u{a0}") == :valid(range_of("01", "6"))
+  expect read_fields(" ", "\u{200e}") == :blank
+}

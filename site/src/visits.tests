@@ -25,6 +25,13 @@ pub fn paste_numbers(tab: BrowserTab, numbers: Str) {
   tab.paste("The class's numbers", numbers)
 }
 
+pub fn state_range(tab: BrowserTab, from: Str, to: Str) {
+  tab.type("From", from)
+  tab.type("To", to)
+}
+
+pub fn fields_of(tab: BrowserTab) -> List<Text> { [tab.value("From"), tab.value("To")] }
+
 pub fn mint_numbers(tab: BrowserTab, numbers: Str) {
   paste_numbers(tab, numbers)
   tab.click("Mint the coins")
