@@ -126,14 +126,12 @@ view Comparison(assay: Assay) {
 view NextSteps(assay: Assay) {
   <footer class="row">
     if assay.verdict() is some(verdict) {
-      <button class="primary" on.click={desk.begin_next_try()}>
+      <button class="primary" on.click={desk.begin_next_try(copy assay.batch)}>
         if verdict == :passed { "Fool it again" } else { "Try to fool it" }
       </button>
-      <button on.click={desk.edit_numbers(assay.batch.coins)}>"Edit these numbers"</button>
+      <button on.click={desk.edit_numbers(assay.batch)}>"Edit these numbers"</button>
     } else {
-      <button class="primary" on.click={desk.edit_numbers(assay.batch.coins)}>
-        "Add more numbers"
-      </button>
+      <button class="primary" on.click={desk.edit_numbers(assay.batch)}>"Add more numbers"</button>
     }
   </footer>
 }

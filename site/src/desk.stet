@@ -4,7 +4,7 @@ import router
 import storage
 import widgets/dialog
 import ./assay { min_coins }
-import ./coins { Batch, Coin, max_coins, max_digits, read_numbers }
+import ./coins { Batch, max_coins, max_digits, read_numbers }
 import ./commas { first_suspect }
 import ./counter
 import ./ranges { Mistake, Range, read_fields }
@@ -49,28 +49,41 @@ fn set_fields(from: Str, to: Str) {
   @to_field.set(to)
 }
 
-// Empties the box for the next try, unless that has been started already.
-pub action begin_next_try() {
-  skip if running
-
-  if not @has_unminted_work or (@is_minted and await may_replace()) { set_draft("") }
-  Window.focus("numbers")
+fn fill_fields(range: Range?) {
+  asked = range else return set_fields("", "")
+  set_fields(asked.write(asked.from), asked.write(asked.to))
 }
 
-pub action edit_numbers(coins: List<Coin>) {
+// Empties the box for the next try, unless that has been started already. If it follows on from an
+// earlier try, it takes that one's range.
+pub action begin_next_try(earlier: Batch?) {
   skip if running
 
-  if @reading.coins != coins {
-    if @has_unminted_work and not await may_replace() { return }
-    set_draft(coins.join(" "))
+  if not @has_unminted_work or (@is_minted and await may_replace("the numbers in the box")) {
+    set_draft("")
+    if earlier is some(batch) { fill_fields(batch.range) }
   }
 
   Window.focus("numbers")
 }
 
-fn may_replace() -> Bool {
+pub action edit_numbers(batch: Batch) {
+  skip if running
+
+  if read_numbers(@draft.value, range: batch.range).coins != batch.coins {
+    if @has_unminted_work and not await may_replace("the numbers in the box") { return }
+    set_draft(batch.coins.join(" "))
+  } else if not @is_minted and @mintable != batch {
+    if not await may_replace("the range beside the box") { return }
+  }
+
+  fill_fields(batch.range)
+  Window.focus("numbers")
+}
+
+fn may_replace(what: Str) -> Bool {
   await dialog.confirm(
-    "Replace the numbers in the box?",
+    "Replace {what}?",
     detail: "Whatever hasn't been minted will be lost.",
     accept: "Replace",
     is_destructive: true,

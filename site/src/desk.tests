@@ -190,3 +190,60 @@ test "a changed range or a number outside it is unminted work, but a number writ
   expect asks_before_leaving(tab) == is_unminted
   expect fields_of(tab) == [from, to]
 }
+
+test "each of the card's buttons sets the fields to the shown try's range, or blanks them" {
+  set_time_limit(2m)
+  (numbers, button) = each(
+    ("1 ".repeat(70), "Try to fool it"),
+    ("1 ".repeat(70), "Edit these numbers"),
+    ("1 ".repeat(3), "Add more numbers"),
+  )
+  tab = open_still_page(width: 320)
+  mint_numbers(tab, numbers)
+  state_range(tab, "01", "6")
+  tab.click("Mint the coins")
+  tab.click(css(".entry", showing: "Try 1"))
+  tab.click(button)
+  expect fields_of(tab) == ["", ""]
+  tab.click(css(".entry", showing: "Try 2"))
+  tab.click(button)
+  expect fields_of(tab) == ["01", "06"]
+  expect tab.value("The class's numbers") == if button == "Try to fool it" { "" } else { numbers }
+}
+
+test "a range that hasn't been minted with the box's coins isn't replaced without asking" {
+  set_time_limit(2m)
+  numbers = "1, ".repeat(70)
+  tab = open_still_page(width: 320)
+  mint_numbers(tab, numbers)
+  state_range(tab, "1", "6")
+  tab.click("Try to fool it")
+  tab.click("Edit these numbers")
+  expect tab.is_visible("Replace the range beside the box?")
+  tab.click("Cancel")
+  expect fields_of(tab) == ["1", "6"]
+  tab.click("Edit these numbers")
+  tab.click("Replace")
+  expect fields_of(tab) == ["", ""] and tab.value("The class's numbers") == numbers
+}
+
+test "editing a try doesn't add a number that only the fields were keeping out" {
+  set_time_limit(2m)
+  tab = open_still_page(width: 320)
+  mint_numbers(tab, "1 2")
+  state_range(tab, "1", "6")
+  mint_numbers(tab, "1 2 9")
+  tab.click(css(".entry", showing: "Try 1"))
+  tab.click("Add more numbers")
+  tab.click("Replace")
+  expect fields_of(tab) == ["", ""] and tab.value("The class's numbers") == "1 2"
+}
+
+test "starting a new class leaves the fields" {
+  tab = open_still_page(width: 320)
+  state_range(tab, "1", "6")
+  mint_numbers(tab, "1 2")
+  tab.click("Start a new class")
+  tab.click("Erase")
+  expect fields_of(tab) == ["1", "6"] and tab.value("The class's numbers") == ""
+}

@@ -17,7 +17,7 @@ action start_new_class() {
     accept: "Erase",
     is_destructive: true,
   ) {
-    desk.begin_next_try()
+    desk.begin_next_try(none)
     counter.erase_attempts()
   }
 }
