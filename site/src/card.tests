@@ -3,6 +3,7 @@ import test_tabs { css }
 import ./attempts { Attempt, Attempts }
 import ./batches { batch_of, even_digits, with_doubles }
 import ./coins { draw_like }
+import ./example
 import ./visits { mint_numbers, open_rolling_page, open_still_page }
 
 with test_tabs
@@ -12,11 +13,28 @@ test "the card keeps its verdict until the coins have landed" {
   expect tab.count(css(".stamp, .verdict, [role=tab] .badge")) == 0
   tab.click("Skip to the end")
   expect tab.texts(css(".verdict")) == ["Counterfeit", "Passed"]
-  expect tab.texts(css("[role=tab] .badge")) == ["3 tarnished", "3 tarnished", "5 tarnished"]
+  expect tab.texts(css("[role=tab] .badge"))
+    == ["3 tarnished", "2 tarnished", "5 tarnished", "1 tarnished", "4 tarnished"]
 }
 
-test "it names the example's strongest habit in each sorting, and then the rest" {
+test "it names the example's strongest habit in each sorting, and folds the rest" {
   tab = open_still_page()
+  expect tab.is_visible("15 trays tarnished. These are the class's strongest habits.")
+  expect tab.texts(css(".habit h3")) == [
+    "Favors all-different digits",
+    "Favors stepping up by 1",
+    "Avoids jumping 1 tray",
+    "Favors ending on 7",
+    "Avoids 000 to 099",
+  ]
+  tab.click("10 more habits")
+  expect tab.texts(css("#card details li"))[1]
+    == "Avoids staying the same size: 0 coins, against a chance range of 7 to 35."
+}
+
+test "without a range, the example's numbers have the habits that they always had" {
+  tab = open_still_page()
+  mint_numbers(tab, example.numbers)
   expect tab.is_visible("11 trays tarnished. These are the class's strongest habits.")
   expect tab.texts(css(".habit h3"))
     == ["Favors all-different digits", "Favors stepping up by 1", "Favors ending on 7"]
@@ -68,7 +86,7 @@ test "two trays of one sorting make one habit in full, and one that's folded" {
 test "a habit comes with its count, its range and its odds" {
   tab = open_still_page()
   expect tab.texts(css(".habit p"))[0]
-    == "190 coins, against a chance range of 124 to 163. By chance, a count this high comes up less than 1 time in a million. See the trays"
+    == "190 coins, against a chance range of 122 to 164. By chance, a count this high comes up less than 1 time in a million. See the trays"
   mint_numbers(tab, with_doubles(22))
   expect tab.texts(css(".habit p")) == [
     "78 coins, against a chance range of 80 to 98. By chance, a count this low comes up about 1 time in 3,200. See the trays",
@@ -81,7 +99,7 @@ test "a habit comes with its count, its range and its odds" {
 test "a gauge puts the range and the count on one scale" {
   tab = open_still_page()
 
-  // The second habit has 53 coins, against 8 to 34.
+  // The second habit has 53 coins, against 7 to 35.
   [gauge, range, marker] = tab.bounding_boxes(
     css(".habit:nth-child(2) :is(.gauge, .range, .marker)")
   ) else {
@@ -89,8 +107,8 @@ test "a gauge puts the range and the count on one scale" {
   }
 
   edges = [range.x, range.x + range.width, marker.x]
-  expect edges.map(x => ((x - gauge.x) / gauge.width * 53.0).round()) == [8.0, 34.0, 53.0]
-  expect tab.texts(css(".marker")) == ["190", "53", "49"]
+  expect edges.map(x => ((x - gauge.x) / gauge.width * 53.0).round()) == [7.0, 35.0, 53.0]
+  expect tab.texts(css(".marker")) == ["190", "53", "7", "49", "2"]
 }
 
 test "a habit leads to the sorting that shows it" {

@@ -9,7 +9,12 @@ import ./sortings { Sorting }
 
 pub type Side = invented | drawn
 
-pub const example_attempt = Attempt { coins: read_numbers(example.numbers).coins, seed: 1 }
+pub const example_attempt = Attempt {
+  coins: read_numbers(example.numbers).coins,
+  seed: 1,
+  from: "000",
+  to: "999",
+}
 
 const saved_key = "attempts"
 

@@ -21,11 +21,18 @@ test "the ledger has the example's counts and ranges" {
   choose_sorting(tab, "Repeated digits")
   expect column(tab, 1) == "No repeat, Split, Double, Triple"
   expect column(tab, 2) == "144.0, 18.0, 36.0, 2.0"
-  expect column(tab, 3) == "124 to 163, 7 to 32, 20 to 54, 0 to 8"
-  expect column(tab, 4) == "▲190, ▼6, ▼4, 0"
+  expect column(tab, 3) == "122 to 164, 6 to 33, 19 to 55, 0 to 8"
+  expect column(tab, 4) == "▲190, 6, ▼4, 0"
   choose_sorting(tab, "Steps between neighbors")
   expect column(tab, 1).starts_with("First coin, Step of −4, Step of −3")
   expect column(tab, 4) == "1, 12, 15, ▼5, ▼6, ▼1, ▲53, 18, ▲36, 31, 22"
+  choose_sorting(tab, "Size")
+  expect column(tab, 3) == List.filled(10, "8 to 35").join(", ")
+  expect column(tab, 4) == "▼2, 22, 20, 23, 21, 20, 22, 25, 24, 21"
+  choose_sorting(tab, "Jumps")
+  expect column(tab, 3)
+    == "Not judged, 7 to 35, 19 to 55, 16 to 50, 13 to 45, 10 to 40, 7 to 35, 5 to 30, 2 to 25, 1 to 19, 0 to 13"
+  expect column(tab, 4) == "1, ▼0, ▼7, 23, ▲48, ▲46, 27, 25, 18, 5, 0"
 }
 
 test "it holds its counts back until the coins have landed, and then marks the flagged ones" {
@@ -34,7 +41,7 @@ test "it holds its counts back until the coins have landed, and then marks the f
   expect column(tab, 4) == "…, …, …, …" and column(tab, 5) == "…, …, …, …"
   expect tab.count(css("tbody .flagged")) == 0
   tab.click("Skip to the end")
-  expect tab.texts(css("tbody .flagged")) == ["▲190", "▼6", "▼4"]
+  expect tab.texts(css("tbody .flagged")) == ["▲190", "▼4"]
 }
 
 test "a small batch is counted as it was typed, but not judged" {

@@ -62,14 +62,14 @@ test "each plate shows its own tray's name, count and range, on both canvases" {
       "Last digit",
       "0|1|2|3|4|5|6|7|8|9",
       "▼1|16|14|34|20|▼6|14|▲49|23|23",
-      "8–34|8–34|8–34|8–34|8–34|8–34|8–34|8–34|8–34|8–34",
+      "8–35|8–35|8–35|8–35|8–35|8–35|8–35|8–35|8–35|8–35",
     ),
-    ("Repeated digits", "No repeat|Split|Double|Triple", "▲190|▼6|▼4|0", "124–163|7–32|20–54|0–8"),
+    ("Repeated digits", "No repeat|Split|Double|Triple", "▲190|6|▼4|0", "122–164|6–33|19–55|0–8"),
     (
       "Steps between neighbors",
       "1st|−4|−3|−2|−1|0|+1|+2|+3|+4|+5",
       "1|12|15|▼5|▼6|▼1|▲53|18|▲36|31|22",
-      "|8–34|8–34|8–34|8–34|8–34|8–34|8–34|8–34|8–34|8–34",
+      "|7–35|7–35|7–35|7–35|7–35|7–35|7–35|7–35|7–35|7–35",
     ),
   )
   tab = open_still_page(width: 320)
@@ -103,7 +103,7 @@ test "before any coin lands, the plates show their ranges and give nothing away"
   set_time_limit(3m)
   _ = open_rolling_page()
   expect last_frame(:invented).lines()[1..]
-    == ["0|0|0|0|0|0|0|0|0|0", List.filled(10, "8–34").join("|")]
+    == ["0|0|0|0|0|0|0|0|0|0", List.filled(10, "8–35").join("|")]
 }
 
 test "each frame has every struck coin once, and a plate counts its coins as they land" {

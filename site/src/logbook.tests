@@ -1,6 +1,9 @@
 import test_tabs { BrowserTab, css }
 import ./batches { with_doubles }
-import ./visits { mint_numbers, open_rolling_page, open_still_page, paste_numbers }
+import ./visits {
+  choose_sorting, fields_of, mint_numbers, open_rolling_page, open_still_page, paste_numbers,
+  state_range,
+}
 
 with test_tabs
 
@@ -16,8 +19,8 @@ test "a class tries again, and the logbook keeps every try through a reload" {
   expect tab.texts(css(".subject")) == ["Try 2, 100 coins"]
   expect names(tab) == ["Example class", "Try 1", "Try 2"]
   expect tab.texts(css(".entry .result > *"))
-    == ["Counterfeit", "11 tarnished", "Counterfeit", "2 tarnished", "Passed", "0 tarnished"]
-  expect tab.count(css(".squares .crossed")) == 13
+    == ["Counterfeit", "15 tarnished", "Counterfeit", "2 tarnished", "Passed", "0 tarnished"]
+  expect tab.count(css(".squares .crossed")) == 17
 
   tab.click(css(".entry", showing: "Try 1"))
   expect tab.texts(css(".subject, .stamp")) == ["Try 1, 100 coins", "Counterfeit"]
@@ -44,10 +47,10 @@ test "a small try has no verdict or squares in the logbook, and a judged one has
 test "just the tarnished trays' squares have a cross drawn in them" {
   tab = open_still_page()
   crossed = List
-    .filled_by(24, at => at + 1)
+    .filled_by(44, at => at + 1)
     .filter(place => { tab.count(css(".squares > :nth-child({place}) svg")) == 1 })
 
-  expect crossed == [1, 6, 8, 11, 12, 13, 17, 18, 19, 20, 22]
+  expect crossed == [1, 6, 8, 11, 13, 17, 18, 19, 20, 22, 25, 35, 36, 38, 39]
 }
 
 test "minting the same numbers twice makes one try, and minting the example makes none" {
@@ -91,7 +94,7 @@ test "starting a new class asks first, and goes back to the example" {
   tab.click("Start a new class")
   tab.click("Erase")
   expect names(tab) == ["Example class"] and tab.value("The class's numbers") == ""
-  expect tab.texts(css(".subject")) == ["Example class, 200 coins"]
+  expect tab.texts(css(".subject")) == ["Example class, 200 coins from 000 to 999"]
 }
 
 test "two tabs share a logbook, and each keeps its own batch on the counter" {
@@ -124,4 +127,28 @@ test "redrawing in another tab doesn't bring an erased try back" {
   second.click("Redraw the page's batch")
   expect names(first) == ["Example class"]
   expect second.texts(css(".subject")) == ["Unsaved try, 2 coins"]
+}
+
+test "the example's numbers without its range are a try, which shows Last digit in place of Size" {
+  set_time_limit(2m)
+  tab = open_still_page(width: 320)
+  choose_sorting(tab, "Jumps")
+  tab.click("Edit these numbers")
+  expect fields_of(tab) == ["000", "999"]
+  state_range(tab, "", "")
+  tab.click("Mint the coins")
+  expect tab.texts(css(".subject")) == ["Try 1, 200 coins"] and tab.count(css("[role=tab]")) == 3
+  expect tab.has_text(css(".invented h2"), "Invented by the class")
+  expect tab.count(css("[aria-current=true] .squares > *")) == 24
+  expect tab.texts(css(".entry .result small")) == ["15 tarnished", "11 tarnished"]
+
+  tab.click(css(".entry", showing: "Example class"))
+  expect tab.count(css("[aria-current=true] .squares > *")) == 44
+  choose_sorting(tab, "Size")
+  tab.click(css(".entry", showing: "Try 1"))
+  expect tab.has_text(css("[role=tab][aria-selected=true]"), "Last digit")
+
+  tab.click(css(".entry", showing: "Example class"))
+  tab.click("Try to fool it")
+  expect fields_of(tab) == ["000", "999"]
 }

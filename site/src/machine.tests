@@ -2,7 +2,7 @@
 import json
 import test_tabs { BrowserTab, TestColor, css, wait }
 import ./attempts { Attempt, Attempts }
-import ./batches { batch_of, six_digit_numbers }
+import ./batches { batch_of, range_of, six_digit_numbers }
 import ./cabinet { Bin, Point }
 import ./coins { Batch, draw_like }
 import ./example
@@ -15,7 +15,7 @@ with test_tabs
 fn canvas() -> Text { css(".invented canvas") }
 
 fn example_bins(tab: BrowserTab, sorting: Sorting) -> List<Bin> {
-  bins_of(batch_of(example.numbers), tab, sorting)
+  bins_of(batch_of(example.numbers, range: range_of("000", "999")), tab, sorting)
 }
 
 // The trays of a batch whose twin was drawn from seed 1, as the example's is.
@@ -70,8 +70,10 @@ test "each sorting draws its piles, and tarnishes just the trays beyond their ra
   tab = open_still_page(width: each(1280, 390))
   (title, sorting, counts, tarnished): (Str, Sorting, List<Int>, List<Int>) = each(
     ("Last digit", :last_digit, [1, 16, 14, 34, 20, 6, 14, 49, 23, 23], [0, 5, 7]),
-    ("Repeated digits", :repeats, [190, 6, 4, 0], [0, 1, 2]),
+    ("Repeated digits", :repeats, [190, 6, 4, 0], [0, 2]),
     ("Steps between neighbors", :steps, [1, 12, 15, 5, 6, 1, 53, 18, 36, 31, 22], [3, 4, 5, 6, 8]),
+    ("Size", :size, [2, 22, 20, 23, 21, 20, 22, 25, 24, 21], [0]),
+    ("Jumps", :jumps, [1, 0, 7, 23, 48, 46, 27, 25, 18, 5, 0], [1, 2, 4, 5]),
   )
   choose_sorting(tab, title)
   bins = example_bins(tab, sorting)
@@ -94,10 +96,10 @@ test "with six-digit numbers, 30 coins with no repeat stand higher than 9 triple
   expect bins[0].center_of(29).y < bins[3].center_of(8).y
 }
 
-test "the band covers the room for the 9th coin to the 34th" {
+test "the band covers the room for the 9th coin to the 35th" {
   tab = open_still_page()
   bin = example_bins(tab, :last_digit)[0]
-  is_blue = [7, 8, 33, 34].map(slot => {
+  is_blue = [7, 8, 34, 35].map(slot => {
     color = color_at(tab, bin.center_of(slot))
     color.b > color.g
   })
@@ -114,8 +116,8 @@ test "a range's two limits are drawn over a pile that hides its band" {
     color.b > 230 and color.r < 180
   })
 
-  // The tray is three coins wide, so these are the tops of a pile of 8 and a pile of 34.
-  expect under_a_line == [5, 6, 7, 31, 32, 33]
+  // The tray is three coins wide, so these are the tops of a pile of 8 and a pile of 35.
+  expect under_a_line == [5, 6, 7, 32, 33, 34]
 }
 
 test "a coin bears its own digits" {
@@ -158,7 +160,7 @@ test "a plate's lines can be seen on brass and on tarnish, and an unjudged one h
 test "only the coins above the range turn green" {
   tab = open_still_page()
   bin = example_bins(tab, :last_digit)[7]
-  expect metal_at(tab, bin, 33) == :gold and metal_at(tab, bin, 34) == :tarnished
+  expect metal_at(tab, bin, 34) == :gold and metal_at(tab, bin, 35) == :tarnished
 }
 
 test "the trays start empty, fill as the coins roll, and tarnish at the end" {
@@ -201,8 +203,11 @@ test "pointing at a coin shows it close up, until the pointer leaves" {
   tab = open_still_page(width: each(1600, 390))
   bins = example_bins(tab, :last_digit)
   point_at(tab, bins[0].center_of(0))
-  expect tab.texts(css(".loupe :is(span, strong)"))
-    == ["420", "Coin 161 of 200, after 369", "Ends on 0 · No repeat · Step of +1"]
+  expect tab.texts(css(".loupe :is(span, strong)")) == [
+    "420",
+    "Coin 161 of 200, after 369",
+    "Ends on 0 · No repeat · Step of +1 · 400 to 499 · Jump of 1",
+  ]
   point_at(tab, bins[0].center_of(1))
   expect tab.count(css(".loupe")) == 0
   point_at(tab, bins[7].center_of(4))
