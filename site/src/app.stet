@@ -93,7 +93,7 @@ view Bench() {
 }
 
 view TabLabel(sorting: Sorting) {
-  live tarnished = counter.invented.habits().count(habit => habit.tray.sorting() == sorting)
+  live tarnished = counter.invented.tarnished_trays().count(tray => tray.sorting() == sorting)
 
   {title_of(sorting)}
   if counter.is_revealed and @tarnished > 0 {

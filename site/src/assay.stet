@@ -159,6 +159,13 @@ pub proof fn twins_share_their_ranges(invented: Assay, drawn: Assay, seed: Int, 
   }
 }
 
+// This is much quicker than listing the habits, which need their odds worked out.
+pub fn Assay.tarnished_trays(self) -> List<Tray> {
+  claim result == @tallies.filter(tally => tally.is_beyond_range()).map(tally => tally.pile.tray)
+
+  @tallies.filter(tally => tally.lean() is not none).map(tally => tally.pile.tray)
+}
+
 // The strongest come first.
 pub fn Assay.habits(self) -> List<Habit> {
   claim is_permutation(result, @tallies.filter_map(tally => tally.habit()))

@@ -118,7 +118,7 @@ view Comparison(assay: Assay) {
   <p class="comparison">
     match verdict {
       :passed => "The page's own batch went through the same assay, and passed."
-      :flagged => "The page's own batch tarnished {assay.habits().size.with_noun("tray", "trays")}. That's a false alarm, which happens to fewer than 1 random batch in 20."
+      :flagged => "The page's own batch tarnished {assay.tarnished_trays().size.with_noun("tray", "trays")}. That's a false alarm, which happens to fewer than 1 random batch in 20."
     }
   </p>
 }

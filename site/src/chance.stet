@@ -47,14 +47,19 @@ fn chance_of_singles(take shares: List<F64>, tail: F64) -> Chance {
 }
 
 fn chance_of_pairs(take pairing: Pairing, coins: Int, tail: F64) -> Chance {
-  pairs = F64(max(coins - 1, 0))
-  expected = pairs * pairing.share()
+  expected = F64(max(coins - 1, 0)) * pairing.share()
 
-  // Every other pair is independent, so by Hoeffding's inequality, the odds of going t or more over
-  // what's expected are at most e^(−t² ÷ pairs). All the counts from `most` up are therefore in the
-  // tail, and only their total is needed.
-  most = (expected + (-pairs * tail.ln()).sqrt()).ceil().to_int() else panic("that isn't a count")
-  (low, high) = between_tails(pairing.log_odds_up_to(most, coins).map(log => log.exp()), tail)
+  // Each count takes time, so those from `most` up are lumped together. That loses nothing once the
+  // whole lump is in the tail, which it nearly always is at the first guess.
+  var most =
+    (expected + 4.0 * expected.sqrt() + 5.0).ceil().to_int() else panic("that isn't a count")
+  var logs = pairing.log_odds_up_to(most, coins)
+  while logs[most].exp() > tail {
+    most *= 2
+    logs = pairing.log_odds_up_to(most, coins)
+  }
+
+  (low, high) = between_tails(logs.map(log => log.exp()), tail)
   Chance { low, high, expected, landing: :in_pairs(pairing, coins) }
 }
 

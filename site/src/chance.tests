@@ -104,3 +104,11 @@ test "chance has no say in a tray that gets none of the range's numbers, or all 
   expect certainty_of(:repeat(:double), range_of("001", "9")) == :every_number
   expect certainty_of(:repeat(:triple), none) is none
 }
+
+// Between two numbers, steps of 0 are like tosses of a coin.
+test "a chance range is found even if it ends beyond the first guess" {
+  :pairs(pairing) = ways_into(:step(0), range_of("0", "1")) else panic("a step takes two coins")
+  (paired, single) =
+    (chance_of_pairs(pairing, 1000, 1e-30), chance_of_singles(List.filled(999, 0.5), 1e-30))
+  expect (paired.low, paired.high) == (single.low, single.high) and paired.high > 600
+}

@@ -94,6 +94,6 @@ view Outcome(attempt: Attempt) {
   </span>
   <span class="result">
     <strong>{stamp_for(@assay.verdict())}</strong>
-    if @assay.verdict() is not none { <small>"{@assay.habits().size} tarnished"</small> }
+    if @assay.verdict() is not none { <small>"{@assay.tarnished_trays().size} tarnished"</small> }
   </span>
 }
