@@ -52,6 +52,8 @@ h2, h3, [role=tab] { font-family: var(--font-heading); letter-spacing: 0; }
 .panel h2 { margin: 0; color: var(--gold); font-size: 1.3rem; }
 .note { margin: 0; color: var(--muted-foreground); font-size: 0.9rem; }
 
+.unjudged { margin: 0.75rem 0 0; }
+
 .legend {
   display: flex;
   flex-wrap: wrap;

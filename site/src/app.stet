@@ -11,7 +11,7 @@ import ./machine { Machine }
 import ./method { Method }
 import ./paint/pen { CanvasLettering, Lettering }
 import ./sortings { Sorting, sortings_for }
-import ./wording { explanation_of, title_of }
+import ./wording { explanation_of, title_of, why_unjudged }
 
 with Lettering = CanvasLettering {}
 
@@ -68,7 +68,7 @@ view Bench() {
     </tabs.Tabs>
     <tabs.Panel id="sortings">
       <div class="explanation">
-        <p>{explanation_of(counter.sorting)}</p>
+        <p>{explanation_of(counter.sorting, counter.range)}</p>
         <button class="small" on.click={counter.draw_again()}>
           <Icon name={icons.dices}/>"Redraw the page's batch"
         </button>
@@ -78,6 +78,9 @@ view Bench() {
         <Machine side={:invented} assay={counter.invented} twin={counter.drawn}/>
         <Machine side={:drawn} assay={counter.drawn} twin={counter.invented}/>
       </div>
+      for reason in why_unjudged(counter.sorting, counter.range) {
+        <p class="unjudged">{reason}</p>
+      }
       <ul class="legend">
         <li>
           <span class="swatch band"></span>

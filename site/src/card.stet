@@ -2,6 +2,7 @@
 import ./assay { Assay, Habit, min_coins }
 import ./counter
 import ./desk
+import ./sortings { Sorting }
 import ./wording { describe_coins, how_often, name_of_habit, stamp_for }
 
 pub view Card() {
@@ -35,12 +36,14 @@ view Findings(assay: Assay) {
   live habits = assay.habit_lists()
   live tarnished = @habits.in_full.size + @habits.folded.size
 
+  sortings = if Sorting.size.applies_to(assay.batch.range) { "five" } else { "three" }
+
   <p class="summary">
     match assay.verdict() {
       none => "This batch is too small to tell a habit from luck. A verdict needs {min_coins} coins, so add {min_coins - assay.batch.coins.size} more."
       some(
         :passed
-      ) => "You fooled the counter! Every tray is inside its chance range. That doesn't prove that the numbers are random, only that these three sortings found no habit."
+      ) => "You fooled the counter! Every tray is inside its chance range. That doesn't prove that the numbers are random, only that these {sortings} sortings found no habit."
       some(:flagged) if @tarnished == 1 => "One tray tarnished. This habit gave the class away."
       some(:flagged)
         if @habits.in_full.size

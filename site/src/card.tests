@@ -1,10 +1,10 @@
 import json
 import test_tabs { css }
 import ./attempts { Attempt, Attempts }
-import ./batches { batch_of, even_digits, with_doubles }
-import ./coins { draw_like }
+import ./batches { batch_of, range_of, even_digits, with_doubles }
+import ./coins { draw_from, draw_like }
 import ./example
-import ./visits { mint_numbers, open_rolling_page, open_still_page }
+import ./visits { mint_numbers, open_rolling_page, open_still_page, state_range }
 
 with test_tabs
 
@@ -122,6 +122,7 @@ test "a batch on the edge of its range fools the counter" {
   mint_numbers(tab, with_doubles(20))
   expect tab.texts(css(".stamp")) == ["Passed"] and tab.count(css(".habit")) == 0
   expect tab.has_text(css(".summary"), "You fooled the counter! Every tray is inside its chance")
+  expect tab.has_text(css(".summary"), "these three sortings")
 }
 
 test "sixty-nine coins get no verdict, and seventy do" {
@@ -148,4 +149,11 @@ test "if the page's own batch tarnishes, that's called a false alarm" {
   tab.reload()
   expect tab.texts(css(".verdict")) == ["Passed", "False alarm"]
   expect tab.has_text(css(".comparison"), "tarnished 1 tray. That's a false alarm")
+}
+
+test "random numbers from a wide range pass all five sortings" {
+  tab = open_still_page(width: 320)
+  state_range(tab, "000", "999")
+  mint_numbers(tab, draw_from(range_of("000", "999"), 200, 1).join(" "))
+  expect tab.has_text(css(".summary"), "these five sortings found no habit")
 }

@@ -1,5 +1,5 @@
 import test_tabs { BrowserTab, css }
-import ./visits { choose_sorting, mint_numbers, open_rolling_page, open_still_page }
+import ./visits { choose_sorting, mint_numbers, open_rolling_page, open_still_page, state_range }
 
 with test_tabs
 
@@ -75,4 +75,39 @@ test "all of the largest batch lands in each sorting, on both sides" {
     choose_sorting(tab, title)
     expect total(column(tab, 4)) == 1000 and total(column(tab, 5)) == 1000
   }
+}
+
+test "an even die passes when its range is stated, and the trays that it can't fill aren't judged" {
+  set_time_limit(3m)
+  rolls = List.filled_by(36, at => "{1 + at / 6} {1 + at % 6}").join(" ")
+  tab = open_still_page(width: 320)
+  state_range(tab, "1", "6")
+  mint_numbers(tab, rolls)
+  expect tab.texts(css(".subject, .stamp")) == ["Try 1, 72 coins from 1 to 6", "Passed"]
+  expect tab.count(css("[aria-current=true] .squares > *")) == 16
+    and tab.count(css("[role=tab]")) == 3
+  expect column(tab, 4) == "0, 12, 12, 12, 12, 12, 12, 0, 0, 0"
+  expect column(tab, 3) == "Not judged{", 3 to 23".repeat(6)}{", Not judged".repeat(3)}"
+  for _ in 0..2 {
+    drawn = column(tab, 5)
+    expect total(drawn) == 72 and drawn.starts_with("0, ") and drawn.ends_with(", 0, 0, 0")
+    tab.click("Redraw the page's batch")
+  }
+
+  choose_sorting(tab, "Steps between neighbors")
+  expect column(tab, 4).ends_with(", 4, 3") and column(tab, 3).ends_with(", 0 to 11, 0 to 13")
+
+  mint_numbers(tab, "00{rolls}")
+  choose_sorting(tab, "Repeated digits")
+  expect column(tab, 4) == "71, 0, 1, 0" and column(tab, 5) == "72, 0, 0, 0"
+  expect column(tab, 3) == "Not judged, Not judged, Not judged, Not judged"
+  expect tab.texts(css(".stamp")) == ["Passed"]
+  expect tab.texts(css(".unjudged")) == [
+    "Not judged, since no number from 1 to 6, written the range's way, can land there: Split, Double, Triple.",
+    "Not judged, since every number from 1 to 6, written the range's way, must land there: No repeat.",
+  ]
+
+  state_range(tab, "", "")
+  mint_numbers(tab, rolls)
+  expect tab.texts(css("[aria-current=true] .result > *")) == ["Counterfeit", "4 tarnished"]
 }

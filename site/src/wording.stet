@@ -1,5 +1,6 @@
 // The page's names for sortings, trays, habits and verdicts.
 import ./assay { Habit, Lean, Tally, Verdict }
+import ./chance { Certainty, certainty_of }
 import ./ranges { Range }
 import ./sortings { Digit, Repeat, Sorting, Step, Tray, ends_of_size }
 
@@ -11,8 +12,9 @@ pub table title_of(sorting: Sorting) -> Str {
   :jumps      => "Jumps"
 }
 
-pub fn explanation_of(sorting: Sorting) -> Str {
+pub fn explanation_of(sorting: Sorting, range: Range?) -> Str {
   match sorting {
+    :last_digit if range is not none => "Each coin drops into the tray for its last digit. Chance goes by how many of the range's numbers end that way."
     :last_digit => "Each coin drops into the tray for its last digit. Chance has no favorites."
     :repeats => "474 is a split repeat, 447 is a double and 444 is a triple. Leading zeros count, so 007 is a double."
     :steps => "From one coin to the next, the last digit turns like a padlock's dial. 47 to 18 is +1, and so is 39 to 60."
@@ -79,6 +81,23 @@ pub fn name_of_tray(tray: Tray, range: Range?) -> Text {
     :jump(trays) => "Jump of {trays}"
     :first_coin | :before_jumps => "First coin"
   }
+}
+
+// Says which of a sorting's trays chance has no say in, with a sentence for each reason.
+pub fn why_unjudged(sorting: Sorting, range: Range?) -> List<Text> {
+  asked = range else return []
+  Certainty.all.filter_map(certainty => {
+    trays = sorting.trays().filter(tray => certainty_of(tray, asked) == certainty)
+    if trays.is_empty() { return none }
+    numbers = "from {name_of_range(asked)}{if sorting == :repeats { ", written the range's way," } else { "" }}"
+    reason = match certainty {
+      :no_number if sorting == :steps => "no two numbers {numbers} make such a step"
+      :no_number => "no number {numbers} can land there"
+      :every_number => "every number {numbers} must land there"
+    }
+
+    "Not judged, since {reason}: {trays.map(tray => name_of_tray(tray, asked)).join(", ")}."
+  })
 }
 
 // The arrow says what the tarnish does, for anyone who can't tell green from brass.

@@ -83,3 +83,13 @@ test "every tray has the right name in the ledger and under the loupe" {
     "Jump of 3", "Jump of 4", "Jump of 5", "Jump of 6", "Jump of 7", "Jump of 8", "Jump of 9",
   ]
 }
+
+test "the page says why chance has no say in a tray" {
+  expect why_unjudged(:last_digit, range_of("1", "6")) == [
+    "Not judged, since no number from 1 to 6 can land there: Ends on 0, Ends on 7, Ends on 8, Ends on 9.",
+  ]
+  expect why_unjudged(:steps, range_of("1", "5"))
+    == ["Not judged, since no two numbers from 1 to 5 make such a step: Step of +5."]
+  expect why_unjudged(:steps, range_of("1", "6")).is_empty()
+    and why_unjudged(:repeats, none).is_empty()
+}
