@@ -37,6 +37,9 @@ hgroup p { max-width: 35rem; margin-top: 0.6rem; font-size: 1rem; }
 h2, h3, [role=tab] { font-family: var(--font-heading); letter-spacing: 0; }
 [role=tab] { font-size: 1.2rem; font-weight: 700; }
 
+/* Five tabs wrap, so that Size and Jumps are never scrolled out of sight. */
+[role=tablist]:has([role=tab]:nth-child(4)) { flex-wrap: wrap; row-gap: 0; }
+
 .badge.tarnished { background: #173f33; color: #9fe6c9; font-family: var(--font-sans); }
 
 .explanation { display: flex; flex-wrap: wrap; align-items: center; gap: 0.5rem; margin: 0.5rem 0 0.75rem; }
@@ -71,4 +74,10 @@ h2, h3, [role=tab] { font-family: var(--font-heading); letter-spacing: 0; }
 @media (max-width: 52rem) {
   .masthead, .reports, .machines { grid-template-columns: minmax(0, 1fr); }
   [role=tab] { flex: 1 1 0; flex-direction: column; justify-content: end; height: auto; padding-block: 0.4rem; font-size: 1rem; line-height: 1.15; white-space: normal; }
+}
+
+@media (max-width: 40rem) {
+  [role=tablist]:has([role=tab]:nth-child(4)) { column-gap: 0; }
+  [role=tablist]:has([role=tab]:nth-child(4)) [role=tab] { flex-basis: 30%; }
+  .badge.tarnished { padding-inline: 0.25rem; }
 }

@@ -1,5 +1,5 @@
 import test_tabs { css, open_tab }
-import ./visits { open_rolling_page }
+import ./visits { choose_sorting, mint_numbers, open_rolling_page, open_still_page, state_range }
 
 with test_tabs
 
@@ -7,6 +7,20 @@ test "the page fits a phone" {
   tab = open_tab("/")
   tab.resize(each(320, 390), 800)
   expect not tab.overflows_horizontally(css("html"))
+}
+
+test "so do all five tabs and the whole ledger, with six digits" {
+  set_time_limit(2m)
+  tab = open_still_page(width: 320)
+  state_range(tab, "100000", "999999")
+  mint_numbers(tab, "777777 ".repeat(1000))
+  for title in ["Size", "Jumps"] {
+    choose_sorting(tab, title)
+    expect not tab.overflows_horizontally(css("html"))
+    expect not tab.overflows_horizontally(css("[role=tablist]"))
+    expect tab.bounding_box(css("table")).width
+      <= tab.bounding_box(css("[aria-label=Ledger] h2")).width
+  }
 }
 
 test "clicking and typing at random never breaks the page" {

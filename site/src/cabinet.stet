@@ -13,14 +13,36 @@ pub const narrowest = 240.0
 pub const rim = 158.0
 pub const floor = 410.0
 
+// A plate is taller by this much for a long name, and for each of the two figures that it stacks.
+pub const long_name_extra = 34.0
+pub const stacked_extra = 16.0
+
+// On a narrower canvas, a chance range of three digits a side doesn't fit across a plate.
+const narrowest_unstacked = 500.0
+
 const margin = 8.0
 const wall = 4.0
 const largest_coin = 24.0
 
 pub data Point { x: F64, y: F64 }
 
+pub data PlateShape { has_long_name: Bool = false, is_stacked: Bool = false }
+
 // The inside of one tray, which fills a row at a time from the bottom left.
-pub data Bin { left: F64, width: F64, columns: Int, coin_size: F64 }
+pub data Bin {
+  left: F64,
+  width: F64,
+  columns: Int,
+  coin_size: F64,
+  plate: PlateShape = PlateShape {},
+}
+
+// A taller plate takes its room from the tray above it.
+pub fn Bin.bottom(self) -> F64 {
+  floor
+    - (if @plate.has_long_name { long_name_extra } else { 0.0 })
+    - (if @plate.is_stacked { 2.0 * stacked_extra } else { 0.0 })
+}
 
 pub fn Bin.middle(self) -> F64 { @left + @width / 2.0 }
 
@@ -30,20 +52,20 @@ fn Bin.pitch(self) -> F64 { @width / F64(@columns) }
 pub fn Bin.center_of(self, slot: Int) -> Point {
   Point {
     x: @left + (F64(slot % @columns) + 0.5) * @pitch(),
-    y: floor - (F64(slot / @columns) + 0.5) * @coin_size,
+    y: @bottom() - (F64(slot / @columns) + 0.5) * @coin_size,
   }
 }
 
 pub fn Bin.slot_at(self, point: Point) -> Int? {
   column = try ((point.x - @left) / @pitch()).floor().to_int()
-  row = try ((floor - point.y) / @coin_size).floor().to_int()
+  row = try ((@bottom() - point.y) / @coin_size).floor().to_int()
   if 0 <= column < @columns and row >= 0 { row * @columns + column } else { none }
 }
 
 // The top edge of a pile of `count` coins, from left to right. It steps down where a row is partly
 // full, so that a chance range is drawn to the very coin.
 pub fn Bin.level(self, count: Int) -> List<Point> {
-  lower = floor - F64(count / @columns) * @coin_size
+  lower = @bottom() - F64(count / @columns) * @coin_size
   right = Point { x: @left + @width, y: lower }
   if count % @columns == 0 { return [Point { x: @left, y: lower }, right] }
 
@@ -52,7 +74,7 @@ pub fn Bin.level(self, count: Int) -> List<Point> {
 }
 
 fn Bin.holds(self, count: Int) -> Bool {
-  @columns > 0 and F64(count.ceil_div(@columns)) * @coin_size <= floor - rim
+  @columns > 0 and F64(count.ceil_div(@columns)) * @coin_size <= @bottom() - rim
 }
 
 // Lays out one sorting's trays with the largest coins that fit. Both batches get the same layout,
@@ -62,10 +84,16 @@ pub fn lay_out(width: F64, batch: Batch, tallies: [Tally], twins: [Tally]) -> Li
 
   needs = List.filled_by(tallies.size, at => max(room_for(tallies[at]), room_for(twins[at])))
   spans = tallies.map(tally => span_of(tally.pile.tray, batch))
-  var coin_size = largest_coin
-  while not all_hold(bins_for(spans, width, coin_size), needs) { coin_size *= 0.98 }
+  plate = PlateShape {
+    has_long_name: tallies.any(tally => tally.pile.tray is :size(_)),
+    is_stacked: width < narrowest_unstacked
+      and tallies.any(tally => tally.pile.tray is :size(_) | :jump(_)),
+  }
 
-  bins_for(spans, width, coin_size)
+  var coin_size = largest_coin
+  while not all_hold(bins_for(spans, width, coin_size, plate), needs) { coin_size *= 0.98 }
+
+  bins_for(spans, width, coin_size, plate)
 }
 
 fn room_for(tally: Tally) -> Int { max(tally.count(), tally.chance?.high else 0) }
@@ -83,13 +111,13 @@ fn span_of(tray: Tray, batch: Batch) -> F64 {
   if tray == :repeat(:no_repeat) and expects_most_without_repeat(batch) { 3.0 } else { 1.0 }
 }
 
-fn bins_for(spans: [F64], width: F64, coin_size: F64) -> List<Bin> {
+fn bins_for(spans: [F64], width: F64, coin_size: F64, plate: PlateShape) -> List<Bin> {
   unit = (width - 2.0 * margin) / spans.sum()
   var bins = List<Bin>(), edge = margin
   for span in spans {
     inside = unit * span - wall
     columns = (inside / coin_size).floor().to_int_clamped()
-    bins.push(Bin { left: edge + wall / 2.0, width: inside, columns, coin_size })
+    bins.push(Bin { left: edge + wall / 2.0, width: inside, columns, coin_size, plate })
     edge += inside + wall
   }
 

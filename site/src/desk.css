@@ -10,11 +10,16 @@ textarea {
 
 textarea::placeholder { font-family: var(--font-sans); }
 
-.fields { display: grid; align-content: space-between; gap: 0.25rem; }
-.fields label { grid-template-columns: 1fr 5.5rem; align-items: center; gap: 0.4rem; text-align: end; }
-.fields input { min-width: 0; padding-inline: 0.5rem; font-family: ui-monospace, monospace; }
+.fields { display: grid; align-content: space-evenly; gap: 0.25rem 1rem; }
+.fields label { display: flex; align-items: center; justify-content: end; gap: 0.4rem; }
+.fields input { flex: none; width: 5.5rem; padding-inline: 0.5rem; font-family: ui-monospace, monospace; }
 
 .actions { display: flex; align-items: center; justify-content: space-between; gap: 1rem; }
 
 p { margin: 0; font-size: 0.9rem; overflow-wrap: anywhere; }
 #progress { color: var(--muted-foreground); }
+
+@media (max-width: 30rem) {
+  form { grid-template-columns: minmax(0, 1fr); }
+  .fields { display: flex; flex-wrap: wrap; }
+}

@@ -3,10 +3,10 @@
 import browser
 import test_tabs { BrowserTab, css, wait }
 import ./batches { six_digit_numbers }
-import ./cabinet { Point, floor }
+import ./cabinet { Point, rim }
 import ./counter { Side }
 import ./paint/pen { Lettering, Pen }
-import ./visits { choose_sorting, mint_numbers, open_rolling_page, open_still_page }
+import ./visits { choose_sorting, mint_numbers, open_rolling_page, open_still_page, state_range }
 
 with test_tabs, Lettering = InklessLettering {}
 
@@ -16,7 +16,7 @@ InklessLettering is Lettering {
   fn write(self, _pen: Pen, _text: Str, _center: Point, _room: F64) {}
 }
 
-data Mark { text: Text, center: Point }
+data Mark { text: Text, center: Point, room: F64 }
 
 // The text in one painting of a canvas.
 data Frame { plates: List<Mark> = [], coins: List<Text> = [], press: Text = "" }
@@ -28,8 +28,8 @@ fn frames(side: Side) -> List<Frame> {
   var finished = List<Frame>(), frame = Frame {}
   for call in calls {
     if (call.pen == calls[0].pen) != (side == :invented) { continue }
-    if call.center.y > floor {
-      frame.plates.push(Mark { text: call.text, center: call.center })
+    if call.center.y > rim {
+      frame.plates.push(Mark { text: call.text, center: call.center, room: call.room })
     } else if call.center.y >= 0.0 {
       frame.coins.push(call.text)
     } else {
@@ -141,4 +141,29 @@ test "both canvases have a wide No repeat tray for the example, and four equal o
   mint_numbers(tab, six_digit_numbers())
   choose_sorting(tab, "Repeated digits")
   for side in Side.all { expect middles_of_trays(side) == [78.5, 219.5, 360.5, 501.5] }
+}
+
+test "Size and Jumps have room for their plates' figures, even with six digits on a phone" {
+  set_time_limit(3m)
+  tab = open_still_page(width: each(320, 1280))
+  state_range(tab, "100000", "999999")
+  mint_numbers(tab, "100000 190000 ".repeat(500))
+  starts: List<(Text, Text)> = [
+    ("Size", "100000–189999 ▲500 70–132 190000–279999 ▲500 70–132 280000–369999 ▼0 70–132"),
+    ("Jumps", "1st 1 0 ▼0 70–132 1 ▲999 141–221 2 ▼0 122–200"),
+  ]
+  for (title, start) in starts {
+    choose_sorting(tab, title)
+    marks = last_frame(:invented).plates.filter(mark => mark.text != "")
+
+    // This joins up the figures that a plate has stacked.
+    read = marks
+      .map(mark => mark.text)
+      .join(" ")
+      .replace(" to ", "–")
+      .replace("▲ ", "▲")
+      .replace("▼ ", "▼")
+    expect read.starts_with(start)
+    expect marks.all(mark => mark.room >= 6.0 * F64(mark.text.bytes.count(byte => byte.is_digit())))
+  }
 }

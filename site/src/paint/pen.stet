@@ -60,6 +60,13 @@ pub fn letter(pen: Pen, text: Str, center: Point, room: F64, color: Str) {
   Lettering.write(pen, text, center, room)
 }
 
+pub fn letter_lines(pen: Pen, lines: [Str], center: Point, spacing: F64, room: F64, color: Str) {
+  for at, text in lines {
+    drop = (F64(at) - F64(lines.size - 1) / 2.0) * spacing
+    letter(pen, text, Point { ..center, y: center.y + drop }, room, color)
+  }
+}
+
 // A canvas only gives back pixels, so its text goes through a port, where a test can read it.
 pub port Lettering {
   write(pen: Pen, text: Str, center: Point, room: F64)
