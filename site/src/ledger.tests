@@ -111,3 +111,23 @@ test "an even die passes when its range is stated, and the trays that it can't f
   mint_numbers(tab, rolls)
   expect tab.texts(css("[aria-current=true] .result > *")) == ["Counterfeit", "4 tarnished"]
 }
+
+test "counting from 1 to 25 fills its uneven Size trays as chance would, but not its Jumps" {
+  set_time_limit(2m)
+  tab = open_still_page(width: 320)
+  state_range(tab, "1", "25")
+  mint_numbers(tab, List.filled_by(100, at => "{1 + at % 25}").join(" "))
+  expect tab.count(css("[aria-current=true] .squares > *")) == 42
+  expect tab.count(css("[aria-current=true] .crossed")) == 16
+  expect tab.texts(css(".habit h3")) == ["Favors stepping up by 1", "Favors staying the same size"]
+  choose_sorting(tab, "Size")
+  expect column(tab, 1)
+    == "1 to 3, 4 to 5, 6 to 8, 9 to 10, 11 to 13, 14 to 15, 16 to 18, 19 to 20, 21 to 23, 24 to 25"
+  expect column(tab, 3) == List.filled(5, "3 to 24, 1 to 18").join(", ")
+  expect column(tab, 4) == List.filled(5, "12, 8").join(", ")
+  choose_sorting(tab, "Repeated digits")
+  expect column(tab, 3) == "82 to 99, Not judged, 1 to 18, Not judged"
+  expect column(tab, 4) == "92, 0, 8, 0"
+  choose_sorting(tab, "Jumps")
+  expect tab.texts(css("tbody tr:nth-child(2) > *"))[..4] == ["Jump of 0", "10.3", "2 to 21", "▲60"]
+}

@@ -1,6 +1,7 @@
 // These tests look at the browser's storage, and at what the logbook makes of it.
 import test_tabs { BrowserTab, TabStorageArea, css, wait }
-import ./visits { mint_numbers, open_rolling_page, open_still_page }
+import ./example
+import ./visits { fields_of, mint_numbers, open_rolling_page, open_still_page, state_range }
 
 with test_tabs
 
@@ -186,4 +187,56 @@ test "rolling again and redrawing keep every try" {
   tab.click(each("Roll again", "Redraw the page's batch"))
   tab.reload()
   expect tries(tab) == ["Try 1", "3 coins", "Try 2", "2 coins"]
+}
+
+// Opens a try of three coins, and gives the card's subject and then the page's coins.
+fn open_try(tab: BrowserTab, number: Int) -> List<Text> {
+  tab.click(css(".entry", showing: "Try {number}"))
+  var seen = tab.texts(css(".subject"))
+  for _ in 0..3 {
+    tab.press_in(css(".drawn canvas"), "right")
+    seen.append(tab.texts(css(".loupe .coin")))
+  }
+
+  seen
+}
+
+test "each try keeps its range and its page's batch, and an old one opens without a range" {
+  set_time_limit(3m)
+  tab = open_logbook(`{"all":[{"coins":["1","2","3"],"seed":1}]}`)
+  expect open_try(tab, 1) == ["Try 1, 3 coins", "7", "5", "5"]
+  for (from, to, name) in [("1", "6", "Try 2"), ("1", "06", "Try 2"), ("01", "06", "Try 3")] {
+    state_range(tab, from, to)
+    mint_numbers(tab, "1 2 3")
+    expect tab.has_text(css(".subject"), name)
+  }
+
+  before = [1, 2, 3].map(number => open_try(tab, number))
+  tab.type("To", "50")
+  expect tab.texts(css(".subject")) == ["Try 3, 3 coins from 01 to 06"]
+  tab.reload()
+  expect tab.browser_messages() == ["Leave site?"] and fields_of(tab) == ["01", "50"]
+  expect tries(tab)
+    == ["Try 1", "3 coins", "Try 2", "3 coins", "1 to 6", "Try 3", "3 coins", "01 to 06"]
+  expect [1, 2, 3].map(number => open_try(tab, number)) == before
+
+  saved = tab.stored(:local, "attempts") else panic("nothing was saved")
+  tab.store(:local, "attempts", saved.cut_text(`,"from":"01"`).0)
+  tab.reload()
+  expect notices(tab) == ["1 try couldn't be read."] and tab.count(css(".entry")) == 3
+  expect [1, 2].map(number => open_try(tab, number)) == before[..2]
+}
+
+test "numbers confined to the 700s are caught, and a saved coin outside the range damages its try" {
+  set_time_limit(2m)
+  tab = open_still_page(width: 320)
+  state_range(tab, "000", "999")
+  mint_numbers(tab, example.numbers.words().list().map(number => "7{number[1..]}").join(" "))
+  expect tab.texts(css("[aria-current=true] .result > *")) == ["Counterfeit", "28 tarnished"]
+  expect tab.texts(css(".habit h3"))[..2] == ["Favors 700 to 799", "Favors staying the same size"]
+
+  saved = tab.stored(:local, "attempts") else panic("nothing was saved")
+  tab.store(:local, "attempts", saved.replace(`["772"`, `["1000"`))
+  tab.reload()
+  expect tries(tab).is_empty() and notices(tab) == ["1 try couldn't be read."]
 }
