@@ -1,7 +1,7 @@
 // The record of a class's tries at fooling the counter.
 import json { Json }
 import ./coins { Batch, Coin, are_inside }
-import ./ranges { Stated, read_range }
+import ./ranges { Range, Stated, read_range }
 
 // `seed` is the one that the page's batch was drawn from. `from` and `to` are the ends of the try's
 // range, if it has one. They're saved apart, so that damage to one leaves a range that's invalid,
@@ -14,20 +14,22 @@ pub Attempt is Json
 fn read_ends(from: Coin?, to: Coin?) -> Stated { read_range(from else "", to else "") }
 
 pub fn Attempt.new(batch: Batch, seed: Int) -> Attempt {
-  claim result.batch() == batch and result.seed == seed
+  claim result.coins == batch.coins and result.range() == batch.range and result.seed == seed
 
   range = batch.range else return Attempt { coins: batch.coins, seed }
   Attempt { coins: batch.coins, seed, from: range.write(range.from), to: range.write(range.to) }
 }
 
-pub fn Attempt.batch(self) -> Batch {
-  Batch { coins: @coins, range: read_ends(@from, @to).range() }
-}
+pub fn Attempt.range(self) -> Range? { read_ends(@from, @to).range() }
+
+pub fn Attempt.batch(self) -> Batch { Batch { coins: @coins, range: @range() } }
 
 pub fn Attempt.is_of(self, batch: Batch) -> Bool {
-  claim result == (@batch() == batch)
+  @coins == batch.coins and @range() == batch.range
+}
 
-  @coins == batch.coins and read_ends(@from, @to).range() == batch.range
+spec fn Attempt.is_same_try(self, other: Attempt) -> Bool {
+  @coins == other.coins and @range() == other.range()
 }
 
 // What couldn't be read: a number of tries, a part whose tries can't be counted, or all of it.
@@ -86,13 +88,13 @@ fn braced_tries(text: Str) -> List<Text> {
 pub fn Attempts.record(edit self, attempt: Attempt) {
   claim @all.has(attempt)
   claim @all.size
-    == old @all.size + if old @all.any(other => other.batch() == attempt.batch()) { 0 } else { 1 }
+    == old @all.size + if old @all.any(other => other.is_same_try(attempt)) { 0 } else { 1 }
 
   // No earlier try loses its numbers, its range or its place.
-  claim every at in 0..old @all.size { @all[at].batch() == (old @all)[at].batch() }
+  claim every at in 0..old @all.size { @all[at].is_same_try((old @all)[at]) }
 
   // Nor does any other try lose the batch that the page drew for it.
-  claim every at, other in old @all { other.batch() == attempt.batch() or @all[at] == other }
+  claim every at, other in old @all { other.is_same_try(attempt) or @all[at] == other }
 
   if @number_of(attempt.batch()) is some(number) {
     @all[number - 1] = attempt
@@ -103,10 +105,10 @@ pub fn Attempts.record(edit self, attempt: Attempt) {
 
 // Gives a try its new seed, unless another tab has erased it.
 pub fn Attempts.redraw(edit self, attempt: Attempt) {
-  claim @all.has(attempt) == old @all.any(other => other.batch() == attempt.batch())
+  claim @all.has(attempt) == old @all.any(other => other.is_same_try(attempt))
   claim @all.size == old @all.size
   claim every at, other in old @all {
-    @all[at] == other or (other.batch() == attempt.batch() and @all[at] == attempt)
+    @all[at] == other or (other.is_same_try(attempt) and @all[at] == attempt)
   }
 
   if @number_of(attempt.batch()) is some(number) { @all[number - 1] = attempt }
@@ -114,9 +116,14 @@ pub fn Attempts.redraw(edit self, attempt: Attempt) {
 
 // Tries are numbered from 1.
 pub fn Attempts.number_of(self, batch: Batch) -> Int? {
-  claim (result is none) == every attempt in @all { attempt.batch() != batch }
+  claim (result is none) == every attempt in @all {
+    attempt.coins != batch.coins or attempt.range() != batch.range
+  }
+
   claim if result is some(number) {
-    1 <= number <= @all.size and @all[number - 1].batch() == batch
+    1 <= number <= @all.size
+      and @all[number - 1].coins == batch.coins
+      and @all[number - 1].range() == batch.range
   }
 
   @all.find_where(attempt => attempt.is_of(batch)).map(at => at + 1)

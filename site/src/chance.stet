@@ -85,6 +85,8 @@ fn ways_into(tray: Tray, range: Range) -> Ways {
 pub type Certainty = no_number | every_number
 
 pub fn certainty_of(tray: Tray, range: Range?) -> Certainty? {
+  claim if range is none { result is none }
+
   asked = try range
   if tray.is_for_first_coin() { return none }
   (ways, all) = match ways_into(tray, asked) {

@@ -38,15 +38,16 @@ pub data Reading {
 }
 
 pub fn read_numbers(text: Str, range: Range? = none) -> Reading {
-  spec numbers = typed_words(text).filter(word => is_one_to_six_digits(word))
-  spec wanted = numbers.filter(number => was_asked_for(number, range))
+  spec words = typed_words(text)
+  spec wanted = words.filter(word => is_one_to_six_digits(word) and was_asked_for(word, range))
 
   // The coins are the text's numbers that are in the range, byte for byte and in order, and all the
   // rest is reported.
   claim result.coins == wanted[..min(wanted.size, 1000)]
   claim result.left_over == max(wanted.size - 1000, 0)
-  claim result.outside == numbers.filter(number => not was_asked_for(number, range))
-  claim result.set_aside == typed_words(text).filter(word => not is_one_to_six_digits(word))
+  claim result.outside
+    == words.filter(word => is_one_to_six_digits(word) and not was_asked_for(word, range))
+  claim result.set_aside == words.filter(word => not is_one_to_six_digits(word))
 
   mint(words_in(text), range)
 }
@@ -95,7 +96,7 @@ pub proof fn coins_read_back(coins: [Coin], range: Range?, text: Str) {
 
   joined_is_plain(coins)
   joined_words(coins)
-  filter_all(typed_words(text), word => is_one_to_six_digits(word))
+  filter_all(typed_words(text), word => is_one_to_six_digits(word) and was_asked_for(word, range))
 }
 
 // A mark that nobody can see makes no difference to what's read, wherever it is.
@@ -119,12 +120,10 @@ pub proof fn unseen_marks_change_nothing(
 }
 
 fn mint(words: [Text], range: Range?) -> Reading {
-  spec numbers = words.filter(word => is_number(word))
-
   // The coins are the range's numbers, exactly as they were typed and in the same order.
   claim result.coins
-    == numbers.filter(number => was_asked_for(number, range)).first_items(max_coins)
-  claim result.outside == numbers.filter(number => not was_asked_for(number, range))
+    == words.filter(word => is_number(word) and was_asked_for(word, range)).first_items(max_coins)
+  claim result.outside == words.filter(word => is_number(word) and not was_asked_for(word, range))
   claim result.set_aside == words.filter(word => not is_number(word))
 
   // Nothing goes missing without being reported.

@@ -96,7 +96,7 @@ pub fn erase_attempts() {
 
 pub fn show(attempt: Attempt) {
   @shown = attempt
-  if not @sorting.applies_to(attempt.batch().range) { @sorting = :last_digit }
+  if not @sorting.applies_to(attempt.range()) { @sorting = :last_digit }
   @watched = Set<Sorting>()
   @is_revealed = false
   @seconds_rolled = 0.0

@@ -20,6 +20,8 @@ pub fn Sorting.applies_to(self, range: Range?) -> Bool {
 }
 
 pub fn sortings_for(range: Range?) -> List<Sorting> {
+  claim every sorting: Sorting { result.has(sorting) == sorting.applies_to(range) }
+
   Sorting.all.filter(sorting => sorting.applies_to(range))
 }
 
