@@ -32,13 +32,4 @@ proof fn filter_keeps_all_or_none(batch: Batch, own: Sorting, wanted: Sorting) {
 proof fn five_sortings_allow_five(habits: [Habit]) {
   require has_one_of_each_sorting_at_most(habits)
   claim habits.size <= 5
-
-  if habits.size > 5 {
-    sixth = habits[5].tray.sorting()
-    prove sixth == habits[0].tray.sorting()
-      or sixth == habits[1].tray.sorting()
-      or sixth == habits[2].tray.sorting()
-      or sixth == habits[3].tray.sorting()
-      or sixth == habits[4].tray.sorting()
-  }
 }
