@@ -4,9 +4,9 @@ import ./coins { Batch, Coin, are_inside }
 import ./ranges { Range, Stated, read_range }
 
 // `seed` is the one that the page's batch was drawn from. `from` and `to` are the ends of the try's
-// range, if it has one. They're saved apart, so that damage to one leaves a range that's invalid,
-// and not a try that seems to have none.
-pub data Attempt { coins: List<Coin>, seed: Int, from: Coin? = none, to: Coin? = none }
+// range, if it has one. They're saved apart, and between two fields that every try has, so that
+// damage leaves a try that's invalid, and not one that seems to have no range.
+pub data Attempt { coins: List<Coin>, from: Coin? = none, to: Coin? = none, seed: Int }
   where read_ends(from, to) is not :wrong(_) and are_inside(coins, read_ends(from, to).range())
 
 pub Attempt is Json

@@ -66,7 +66,7 @@ expect read_attempts(`{"all":[{"coins":["x"],"seed":1},7]}`) == Attempts { damag
 test "a try is saved with its range's ends, and one without a range is saved as it always was" {
   expect json.encode(Attempt(batch_of("1 2"), 5)) == `{"coins":["1","2"],"seed":5}`
   expect json.encode(Attempt(batch_of("1 2", range: range_of("01", "6")), 5))
-    == `{"coins":["1","2"],"seed":5,"from":"01","to":"06"}`
+    == `{"coins":["1","2"],"from":"01","to":"06","seed":5}`
 }
 
 test "a try with an invalid range, or a coin outside it, is damaged" {
@@ -93,4 +93,13 @@ test "a record or a redraw changes only the try that has the same range" {
   attempts.record(Attempt(die, 2))
   attempts.redraw(Attempt(die, 3))
   expect attempts.all == [Attempt(plain, 1), Attempt(die, 3)]
+}
+
+test "a stray brace never parts a try from its range" {
+  kept = Attempt(batch_of("1 2", range: range_of("1", "6")), 5)
+  text = json.encode(Attempts { all: [kept] })
+  brace = each("\{", "}")
+  for at in 0..text.size {
+    expect read_attempts("{text[..at]}{brace}{text[at + 1..]}").all.all(found => found == kept)
+  }
 }
