@@ -60,7 +60,7 @@ fn expect_piles(tab: BrowserTab, bins: [Bin], counts: [Int]) {
 
 fn green_plates(tab: BrowserTab, bins: [Bin]) -> List<Int> {
   List.filled_by(bins.size, at => at).filter(at => {
-    color = color_at(tab, Point { x: bins[at].left + 2.0, y: cabinet.floor + 6.0 })
+    color = color_at(tab, Point { x: bins[at].left + 2.0, y: bins[at].bottom() + 6.0 })
     color.g > color.r
   })
 }
