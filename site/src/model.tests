@@ -2,7 +2,8 @@
 import random
 import ./assay { Assay }
 import ./batches { batch_of, range_of }
-import ./sortings { Repeat, Tray }
+import ./progress { progress_between }
+import ./sortings { Repeat, Sorting, Tray }
 
 // Of all the numbers with 1 to 6 digits, how many have no repeat, a split, a double and a triple.
 // They were counted apart from the page.
@@ -171,6 +172,31 @@ test "so are those of a class that pads its list with one number, up to a full b
 test "the invented classes include some that pass and some with several habits" {
   habits = List.filled_by(60, seed => Assay(batch_of(invent(seed).join(" "))).habits().size)
   expect habits.count(size => size == 0) >= 10 and habits.count(size => size >= 3) >= 10
+}
+
+// 1 for too many, -1 for too few, and 0 for a count that chance allows.
+fn side_of(tray: Tray, numbers: [Text]) -> Int {
+  (count, allowed) = (count_in(tray, numbers), allowed_counts(odds_in(tray, numbers)))
+  if allowed.has(count) { 0 } else if count > allowed[0] { 1 } else { -1 }
+}
+
+test "the broken habits are the plain assay's, with the rarest first" (seed: u32, other: u32) {
+  // The next try begins as the first did, so that it keeps some habits.
+  before = invent(seed)
+  after = before[..before.size * (other % 5) / 4] + invent(other)[..70]
+  trays = [Sorting.last_digit, :repeats, :steps].flat_map(sorting => sorting.trays())
+  habits = trays.filter(tray => side_of(tray, before) != 0)
+  broken = habits.filter(tray => side_of(tray, after) != side_of(tray, before))
+
+  found = progress_between(Assay(batch_of(before.join(" "))), Assay(batch_of(after.join(" "))))
+  expect (found is none) == habits.is_empty()
+  progress = found else return
+  expect progress.habits == habits.size and progress.broken.size == broken.size
+  expect broken.all(tray => progress.broken.any(habit => habit.tray == tray))
+  rarities = progress.broken.map(
+    habit => rarity_of(count_in(habit.tray, before), odds_in(habit.tray, before))
+  )
+  for at in 1..rarities.size { expect rarities[at - 1] <= rarities[at] + 1e-9 }
 }
 
 // The odds of each count of a step or a jump, by trying every kind of number after every other.
