@@ -1,5 +1,19 @@
 // Compares a try with the one before it, to find which habits the class has broken.
 import ./assay { Assay, Habit }
+import ./attempts { Attempts }
+import ./coins { Batch }
+
+pub data NumberedTry { number: Int, batch: Batch }
+
+// The try to compare `shown` with. Minting never records the example, but a logbook that's read
+// from storage could still have it.
+pub fn try_before(shown: Batch, attempts: Attempts, example: Batch) -> NumberedTry? {
+  number = (try attempts.number_of(shown)) - 1
+  if number == 0 { return none }
+  batch = attempts.all[number - 1].batch()
+  if batch.range != shown.range or batch == example or shown == example { return none }
+  NumberedTry { number, batch }
+}
 
 // Of the earlier try's `habits`, those that are `broken`, with the strongest first.
 pub data Progress { habits: Int, broken: List<Habit> }

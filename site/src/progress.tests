@@ -1,6 +1,40 @@
 import ./assay { Lean }
-import ./batches { batch_of, with_doubles }
+import ./attempts { Attempt }
+import ./batches { batch_of, range_of, with_doubles }
 import ./sortings { Tray }
+
+// The number of the try that each one is compared with.
+fn numbers_before(batches: [Batch], example: Batch = batch_of("0")) -> List<Int?> {
+  attempts = Attempts { all: batches.map(batch => Attempt(batch, 1)) }
+  batches.map(batch => try_before(batch, attempts, example)?.number)
+}
+
+test "a try is compared with the one just before it, and one that isn't on record with none" {
+  attempts = Attempts { all: ["1", "2", "3"].map(text => Attempt(batch_of(text), 1)) }
+  example = batch_of("0")
+  expect try_before(batch_of("1"), attempts, example) is none
+  expect try_before(batch_of("2"), attempts, example)
+    == NumberedTry { number: 1, batch: batch_of("1") }
+  expect try_before(batch_of("3"), attempts, example)
+    == NumberedTry { number: 2, batch: batch_of("2") }
+  expect try_before(batch_of("4"), each(attempts, Attempts {}), example) is none
+}
+
+test "the two need the same range, written the same way" {
+  expect numbers_before([
+    batch_of("1", range: range_of("1", "6")),
+    batch_of("2", range: range_of("1", "06")),
+    batch_of("3", range: range_of("01", "06")),
+    batch_of("4", range: range_of("01", "07")),
+    batch_of("5"),
+    batch_of("6", range: range_of("01", "07")),
+  ]) == [none, 1, none, none, none, none]
+}
+
+test "the example is never compared, even if it's in the logbook" {
+  batches = ["1", "2", "3", "4"].map(text => batch_of(text))
+  expect numbers_before(batches, example: batch_of("2")) == [none, none, none, 3]
+}
 
 fn progress_from(earlier: Str, later: Str) -> Progress? {
   progress_between(Assay(batch_of(earlier)), Assay(batch_of(later)))
