@@ -76,6 +76,8 @@ ol { padding: 0; list-style: none; }
 details { margin: 0; padding: 0; border: 0; }
 summary { padding-block: 0.25rem; }
 
+.broken { padding-top: 0.7rem; border-top: 1px solid #cdb787; font-weight: 600; }
+
 footer button { border: 1px solid var(--ink); background: none; color: var(--ink); }
 footer button.primary { background: var(--ink); color: #fbf4e0; }
 footer button:hover { box-shadow: 0 0 0 2px #a88a55; }

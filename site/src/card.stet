@@ -24,6 +24,7 @@ pub view Card() {
     </header>
     if counter.is_revealed {
       <Findings assay={counter.invented}/>
+      <HabitsBroken/>
       <Comparison assay={counter.drawn}/>
       <NextSteps assay={counter.invented}/>
     } else {
@@ -113,6 +114,19 @@ view Gauge(habit: Habit) {
       "{habit.count}"
     </span>
   </div>
+}
+
+view HabitsBroken() {
+  earlier = counter.earlier_try else return
+  progress = counter.progress else return
+
+  <p class="broken">
+    "Habits broken since Try {earlier.number}: {progress.broken.size} of {progress.habits}."
+    if progress.broken.first() is some(strongest) {
+      subject = if progress.broken.size == 1 { "It" } else { "The strongest" }
+      " {subject} was “{name_of_habit(strongest, earlier.batch.range)}”."
+    }
+  </p>
 }
 
 view Comparison(assay: Assay) {

@@ -4,6 +4,7 @@ import ./assay { Assay }
 import ./attempts { Attempt, Attempts, read_attempts }
 import ./coins { Batch, draw_like, read_numbers }
 import ./example
+import ./progress { progress_between, try_before }
 import ./rolling { Run }
 import ./sortings { Sorting }
 
@@ -41,6 +42,13 @@ pub var sorting = Sorting.last_digit
 pub live invented = Assay(@shown.batch())
 pub live range = @invented.batch.range
 pub live drawn = Assay(draw_like(@shown.batch(), @shown.seed))
+
+pub live earlier_try = try_before(@invented.batch, @attempts, example_attempt.batch())
+pub live progress = if @earlier_try is some(earlier) {
+  progress_between(Assay(earlier.batch), @invented)
+} else {
+  none
+}
 
 // The coins roll the first time that each sorting is chosen. After that it shows at once.
 var watched = Set<Sorting>()
