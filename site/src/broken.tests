@@ -1,7 +1,8 @@
 // These tests read back the card's line on the habits that a class has broken.
-import test_tabs { BrowserTab, css }
+import test_tabs { BrowserTab, css, wait }
+import ./batches { with_doubles }
 import ./example
-import ./visits { mint_numbers, open_still_page, state_range }
+import ./visits { mint_numbers, open_rolling_page, open_still_page, state_range }
 
 with test_tabs
 
@@ -114,4 +115,82 @@ test "a try that's too small to judge has no line, and nor has the one after it"
   expect tab.texts(css(".stamp")) == ["No verdict"] and lines(tab).is_empty()
   mint_numbers(tab, example_numbers()[..70].join(" "))
   expect tab.texts(css(".stamp")) == ["Counterfeit"] and lines(tab).is_empty()
+}
+
+fn choose_try(tab: BrowserTab, name: Str) { tab.click(css(".entry", showing: name)) }
+
+test "a try keeps its line in the logbook, through a redraw and a reload, once its coins land" {
+  set_time_limit(2m)
+  tab = open_rolling_page()
+  mint_numbers(tab, example.numbers)
+  mint_numbers(tab, example_numbers().reversed().join(" "))
+  mint_numbers(tab, "{example.numbers} 372")
+  expect lines(tab).is_empty()
+  tab.click("Skip to the end")
+  expect lines(tab) == [third_line]
+
+  choose_try(tab, "Try 2")
+  expect lines(tab) == [second_line]
+  tab.click("Redraw the page's batch")
+  wait(1s)
+  expect lines(tab).is_empty()
+  tab.click("Skip to the end")
+  expect lines(tab) == [second_line]
+
+  tab.reload()
+  choose_try(tab, "Try 2")
+  expect lines(tab) == [second_line]
+  choose_try(tab, "Try 1")
+  expect lines(tab).is_empty()
+  choose_try(tab, "Try 3")
+  expect lines(tab) == [third_line]
+  choose_try(tab, "Example class")
+  expect lines(tab).is_empty()
+}
+
+const doubles_line =
+  "Habits broken since Try 1: 2 of 2. The strongest was “Favors all-different digits”."
+
+test "comparing two tries changes neither, and saves nothing" {
+  tab = open_still_page(width: 320)
+  mint_numbers(tab, with_doubles(0))
+  first_card = tab.texts(css("#card"))
+  mint_numbers(tab, with_doubles(21))
+  (second_card, saved) = (tab.texts(css("#card")), tab.stored(:local, "attempts"))
+
+  choose_try(tab, "Try 1")
+  expect tab.texts(css("#card")) == first_card
+  choose_try(tab, "Try 2")
+  expect tab.texts(css("#card")) == second_card and lines(tab) == [doubles_line]
+  expect tab.stored(:local, "attempts") == saved and tab.stored_keys(:local) == ["attempts"]
+}
+
+test "numbers that are minted again go by their own place in the logbook, and not by the latest" {
+  tab = open_still_page(width: 320)
+  for doubles in [0, 21, 60, 21] { mint_numbers(tab, with_doubles(doubles)) }
+
+  expect lines(tab) == [doubles_line]
+  mint_numbers(tab, with_doubles(0))
+  expect lines(tab).is_empty()
+}
+
+test "the tries on either side of a damaged one are compared, by their new numbers" {
+  tab = open_still_page(width: 320)
+  for numbers in [with_doubles(0), "654321", with_doubles(21)] { mint_numbers(tab, numbers) }
+
+  expect lines(tab).is_empty()
+  saved = tab.stored(:local, "attempts") else panic("nothing was saved")
+  tab.store(:local, "attempts", saved.replace(`"654321"`, `"x"`))
+  expect tab.texts(css(".subject")) == ["Try 2, 100 coins"] and lines(tab) == [doubles_line]
+}
+
+test "a try is compared with one from another tab, until that tab erases them" {
+  (first, second) = (open_still_page(width: 320), open_still_page(width: 320))
+  mint_numbers(first, with_doubles(0))
+  mint_numbers(second, with_doubles(21))
+  expect lines(first).is_empty() and lines(second) == [doubles_line]
+  first.click("Start a new class")
+  first.click("Erase")
+  mint_numbers(first, with_doubles(1))
+  expect second.texts(css(".subject")) == ["Unsaved try, 100 coins"] and lines(second).is_empty()
 }
