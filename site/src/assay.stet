@@ -179,12 +179,28 @@ pub fn Assay.habits(self) -> List<Habit> {
       and if habit.lean == :too_many { habit.count > habit.high } else { habit.count < habit.low }
   }
 
+  claim every habit in result {
+    any tally in @tallies { tally.pile.tray == habit.tray and tally.lean() == habit.lean }
+  }
+
   // The card has no name for these trays.
   claim every habit in result { habit.tray is not :first_coin | :before_jumps }
 
   @tallies
     .filter_map(tally => tally.habit())
     .sorted_by(habit => (habit.log_rarity.ordered_bits(), -habit.overshoot()))
+}
+
+// So counting an assay's habits counts no tray twice.
+pub proof fn a_tray_has_one_habit_at_most(assay: Assay, tray: Tray) {
+  claim assay.habits().count(habit => habit.tray == tray) <= 1
+
+  piles_have_a_tray_once_at_most(assay.batch, :last_digit, tray)
+  piles_have_a_tray_once_at_most(assay.batch, :repeats, tray)
+  piles_have_a_tray_once_at_most(assay.batch, :steps, tray)
+  piles_have_a_tray_once_at_most(assay.batch, :size, tray)
+  piles_have_a_tray_once_at_most(assay.batch, :jumps, tray)
+  habits_need_piles(assay.tallies, tray)
 }
 
 // The card's two lists of habits.
@@ -221,7 +237,7 @@ fn fold_habits(habits: [Habit]) -> HabitLists {
   HabitLists { in_full, folded }
 }
 
-spec fn is_strongest_first(habits: [Habit]) -> Bool {
+pub spec fn is_strongest_first(habits: [Habit]) -> Bool {
   every later in 0..habits.size {
     every earlier in 0..later { not habits[later].is_stronger_than(habits[earlier]) }
   }

@@ -44,6 +44,7 @@ pub live range = @invented.batch.range
 pub live drawn = Assay(draw_like(@shown.batch(), @shown.seed))
 
 pub live earlier_try = try_before(@invented.batch, @attempts, example_attempt.batch())
+
 pub live progress = if @earlier_try is some(earlier) {
   progress_between(Assay(earlier.batch), @invented)
 } else {

@@ -1,5 +1,5 @@
 // Compares a try with the one before it, to find which habits the class has broken.
-import ./assay { Assay, Habit }
+import ./assay { Assay, Habit, is_strongest_first }
 import ./attempts { Attempts }
 import ./coins { Batch }
 
@@ -8,6 +8,22 @@ pub data NumberedTry { number: Int, batch: Batch }
 // The try to compare `shown` with. Minting never records the example, but a logbook that's read
 // from storage could still have it.
 pub fn try_before(shown: Batch, attempts: Attempts, example: Batch) -> NumberedTry? {
+  claim (result is not none)
+    == (attempts.number_of(shown) is some(own)
+      and own > 1
+      and attempts.all[own - 2].range() == shown.range
+      and not attempts.all[own - 2].is_of(example)
+      and shown != example)
+  claim if result is some(earlier) {
+    attempts.number_of(shown) == earlier.number + 1
+      and attempts.all[earlier.number - 1].is_of(earlier.batch)
+  }
+
+  // No try is held against itself, the example, or trays that mean something else.
+  claim if result is some(earlier) {
+    earlier.batch != shown and earlier.batch != example and earlier.batch.range == shown.range
+  }
+
   number = (try attempts.number_of(shown)) - 1
   if number == 0 { return none }
   batch = attempts.all[number - 1].batch()
@@ -21,12 +37,49 @@ pub data Progress { habits: Int, broken: List<Habit> }
 // A batch that's too small to judge tarnishes no tray, but that doesn't show that it broke a habit.
 pub fn progress_between(earlier: Assay, later: Assay) -> Progress? {
   require earlier.batch.range == later.batch.range
+  claim (result is not none) == (earlier.verdict() == :flagged and later.batch.coins.size >= 70)
+
+  // It counts each habit on the earlier card once, and takes the broken ones from that card.
+  spec card = earlier.habit_lists().in_full + earlier.habit_lists().folded
+  claim if result is some(progress) {
+    progress.habits == card.size
+      and is_permutation(progress.broken, card.filter(habit => not shows_again(habit, later)))
+      and is_strongest_first(progress.broken)
+  }
+
+  // A class gets no credit for standing still, and full credit for passing.
+  claim if result is some(progress) and identical(earlier, later) { progress.broken.is_empty() }
+  claim if result is some(progress) and later.verdict() == :passed {
+    progress.broken.size == progress.habits
+  }
 
   if earlier.verdict() != :flagged or later.verdict() is none { return none }
   habits = earlier.habits()
+  prove is_permutation(habits, card)
+  proof permutation_filter(habits, card, habit => not shows_again(habit, later))
+  prove if identical(earlier, later) {
+    every habit in habits { shows_again(habit, later) }
+  }
+
+  prove if later.verdict() == :passed {
+    every habit in habits { not shows_again(habit, later) }
+  }
+
   Progress { habits: habits.size, broken: habits.filter(habit => not is_kept(habit, later)) }
 }
 
 fn is_kept(habit: Habit, later: Assay) -> Bool {
+  claim result == shows_again(habit, later)
+
   later.tallies.any(tally => tally.pile.tray == habit.tray and tally.lean() == habit.lean)
+}
+
+// The habit's tray is beyond its chance range again, on the same side.
+spec fn shows_again(habit: Habit, later: Assay) -> Bool {
+  any tally in later.tallies {
+    tally.pile.tray == habit.tray and tally.chance is some(chance) and match habit.lean {
+      :too_many => tally.pile.places.size > chance.high
+      :too_few => tally.pile.places.size < chance.low
+    }
+  }
 }

@@ -1,4 +1,5 @@
-// Lemmas for picking one sorting's tallies out of an assay, and one habit from each sorting.
+// Lemmas for picking one sorting's tallies out of an assay, and one habit from each sorting or
+// tray.
 part of assay
 
 proof fn filter_goes_by_piles(tallies: [Tally], sorting: Sorting) {
@@ -32,4 +33,16 @@ proof fn filter_keeps_all_or_none(batch: Batch, own: Sorting, wanted: Sorting) {
 proof fn five_sortings_allow_five(habits: [Habit]) {
   require has_one_of_each_sorting_at_most(habits)
   claim habits.size <= 5
+}
+
+proof fn piles_have_a_tray_once_at_most(batch: Batch, sorting: Sorting, tray: Tray) {
+  claim piles_in(sorting, batch).count(pile => pile.tray == tray)
+    <= if tray.sorting() == sorting { 1 } else { 0 }
+}
+
+proof fn habits_need_piles(tallies: [Tally], tray: Tray) {
+  claim tallies.filter_map(tally => tally.habit()).count(habit => habit.tray == tray)
+    <= tallies.map(tally => tally.pile).count(pile => pile.tray == tray)
+
+  if tallies.size > 0 { habits_need_piles(tallies[..tallies.size - 1], tray) }
 }
