@@ -117,6 +117,40 @@ test "a try that's too small to judge has no line, and nor has the one after it"
   expect tab.texts(css(".stamp")) == ["Counterfeit"] and lines(tab).is_empty()
 }
 
+// The line, or the sentence that stands in its place.
+fn line_after(tab: BrowserTab, numbers: [Text]) -> List<Text> {
+  mint_numbers(tab, numbers.join(" "))
+  lines(tab)
+}
+
+test "a much shorter try is told how many coins it needs, and gets no count of habits broken" {
+  set_time_limit(2m)
+  too_short = "Try 1 had 201 coins. To compare habits, this try needs at least 181."
+  (coins, line) = each(
+    (70, too_short),
+    (180, too_short),
+    (181, "Habits broken since Try 1: 2 of 15. The strongest was “Avoids stepping down by 1”."),
+  )
+
+  tab = open_still_page(width: 320)
+  state_range(tab, "000", "999")
+  mint_numbers(tab, "{example.numbers} 372")
+  expect line_after(tab, example_numbers()[..coins]) == [line]
+  expect tab.texts(css(".stamp")) == ["Counterfeit"]
+}
+
+test "exactly nine tenths as many coins are enough, and under seventy get neither sentence" {
+  (coins, expected): (Int, List<Text>) = each(
+    (180, ["Habits broken since Try 1: 0 of 11."]),
+    (179, ["Try 1 had 200 coins. To compare habits, this try needs at least 180."]),
+    (69, []),
+  )
+
+  tab = open_still_page(width: 320)
+  mint_numbers(tab, example.numbers)
+  expect line_after(tab, example_numbers()[..coins]) == expected
+}
+
 fn choose_try(tab: BrowserTab, name: Str) { tab.click(css(".entry", showing: name)) }
 
 test "a try keeps its line in the logbook, through a redraw and a reload, once its coins land" {
