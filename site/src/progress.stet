@@ -47,6 +47,9 @@ pub fn progress_between(earlier: Assay, later: Assay) -> Progress? {
       and is_strongest_first(progress.broken)
   }
 
+  // Habits are never counted on much less evidence than found them.
+  claim if result is not none { 10 * later.batch.coins.size >= 9 * earlier.batch.coins.size }
+
   // A class gets no credit for standing still, and full credit for passing.
   claim if result is some(progress) and identical(earlier, later) { progress.broken.is_empty() }
   claim if result is some(progress) and later.verdict() == :passed {
