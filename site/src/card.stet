@@ -121,10 +121,18 @@ view HabitsBroken() {
   progress = counter.progress else return
 
   <p class="broken">
-    "Habits broken since Try {earlier.number}: {progress.broken.size} of {progress.habits}."
-    if progress.broken.first() is some(strongest) {
-      subject = if progress.broken.size == 1 { "It" } else { "The strongest" }
-      " {subject} was “{name_of_habit(strongest, earlier.batch.range)}”."
+    match progress {
+      :counted(habits, broken) => {
+        "Habits broken since Try {earlier.number}: {broken.size} of {habits}."
+        if broken.first() is some(strongest) {
+          subject = if broken.size == 1 { "It" } else { "The strongest" }
+          " {subject} was “{name_of_habit(strongest, earlier.batch.range)}”."
+        }
+      }
+      :too_short(coins_needed) => {
+        had = earlier.batch.coins.size.with_noun("coin", "coins")
+        "Try {earlier.number} had {had}. To compare habits, this try needs at least {coins_needed}."
+      }
     }
   </p>
 }

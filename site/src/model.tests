@@ -191,11 +191,15 @@ test "the broken habits are the plain assay's, with the rarest first" (seed: u32
   found = progress_between(Assay(batch_of(before.join(" "))), Assay(batch_of(after.join(" "))))
   expect (found is none) == habits.is_empty()
   progress = found else return
-  expect progress.habits == habits.size and progress.broken.size == broken.size
-  expect broken.all(tray => progress.broken.any(habit => habit.tray == tray))
-  rarities = progress.broken.map(
-    habit => rarity_of(count_in(habit.tray, before), odds_in(habit.tray, before))
-  )
+  var needed = 0
+  while 10 * needed < 9 * before.size { needed += 1 }
+
+  expect (progress == :too_short(needed)) == (after.size < needed)
+  :counted(total, listed) = progress else return
+  expect after.size >= needed and total == habits.size and listed.size == broken.size
+  expect broken.all(tray => listed.any(habit => habit.tray == tray))
+  rarities =
+    listed.map(habit => rarity_of(count_in(habit.tray, before), odds_in(habit.tray, before)))
   for at in 1..rarities.size { expect rarities[at - 1] <= rarities[at] + 1e-9 }
 }
 

@@ -31,8 +31,9 @@ pub fn try_before(shown: Batch, attempts: Attempts, example: Batch) -> NumberedT
   NumberedTry { number, batch }
 }
 
-// Of the earlier try's `habits`, those that are `broken`, with the strongest first.
-pub data Progress { habits: Int, broken: List<Habit> }
+// Of the earlier try's `habits`, those that are `broken`, with the strongest first. A much shorter
+// try gets no count, since the same habits would fit inside its chance ranges.
+pub type Progress = counted(habits: Int, broken: List<Habit>) | too_short(coins_needed: Int)
 
 // A batch that's too small to judge tarnishes no tray, but that doesn't show that it broke a habit.
 pub fn progress_between(earlier: Assay, later: Assay) -> Progress? {
@@ -41,22 +42,31 @@ pub fn progress_between(earlier: Assay, later: Assay) -> Progress? {
 
   // It counts each habit on the earlier card once, and takes the broken ones from that card.
   spec card = earlier.habit_lists().in_full + earlier.habit_lists().folded
-  claim if result is some(progress) {
-    progress.habits == card.size
-      and is_permutation(progress.broken, card.filter(habit => not shows_again(habit, later)))
-      and is_strongest_first(progress.broken)
+  claim if result is some(:counted(total, broken)) {
+    total == card.size
+      and is_permutation(broken, card.filter(habit => not shows_again(habit, later)))
+      and is_strongest_first(broken)
   }
 
   // Habits are never counted on much less evidence than found them.
-  claim if result is not none { 10 * later.batch.coins.size >= 9 * earlier.batch.coins.size }
+  spec had = earlier.batch.coins.size
+  claim if result is some(:counted(_, _)) { 10 * later.batch.coins.size >= 9 * had }
+
+  // A short try is asked for more coins than it has, and for the fewest that would do.
+  claim if result is some(:too_short(least)) {
+    least > later.batch.coins.size and 10 * (least - 1) < 9 * had <= 10 * least
+  }
 
   // A class gets no credit for standing still, and full credit for passing.
-  claim if result is some(progress) and identical(earlier, later) { progress.broken.is_empty() }
-  claim if result is some(progress) and later.verdict() == :passed {
-    progress.broken.size == progress.habits
+  claim if result is some(:counted(_, broken)) and identical(earlier, later) { broken.is_empty() }
+  claim if result is some(:counted(total, broken)) and later.verdict() == :passed {
+    broken.size == total
   }
 
   if earlier.verdict() != :flagged or later.verdict() is none { return none }
+  needed = (9 * earlier.batch.coins.size).ceil_div(10)
+  if later.batch.coins.size < needed { return :too_short(needed) }
+
   habits = earlier.habits()
   prove is_permutation(habits, card)
   proof permutation_filter(habits, card, habit => not shows_again(habit, later))
@@ -68,7 +78,7 @@ pub fn progress_between(earlier: Assay, later: Assay) -> Progress? {
     every habit in habits { not shows_again(habit, later) }
   }
 
-  Progress { habits: habits.size, broken: habits.filter(habit => not is_kept(habit, later)) }
+  :counted(habits.size, habits.filter(habit => not is_kept(habit, later)))
 }
 
 fn is_kept(habit: Habit, later: Assay) -> Bool {

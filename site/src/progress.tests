@@ -41,7 +41,8 @@ fn progress_from(earlier: Str, later: Str) -> Progress? {
 }
 
 fn broken_between(earlier: Str, later: Str) -> List<(Tray, Lean)>? {
-  progress_from(earlier, later)?.broken.map(habit => (habit.tray, habit.lean))
+  :counted(_, broken) = try progress_from(earlier, later) else return none
+  broken.map(habit => (habit.tray, habit.lean))
 }
 
 test "a habit is broken once its tray is back in range, or has gone too far the other way" {
@@ -50,18 +51,27 @@ test "a habit is broken once its tray is back in range, or has gone too far the 
 }
 
 test "a habit that's only grown weaker isn't broken" {
-  expect progress_from(with_doubles(60), with_doubles(21)) == Progress { habits: 2, broken: [] }
+  expect progress_from(with_doubles(60), with_doubles(21)) == :counted(2, [])
 }
 
 test "new habits don't come into it" {
-  expect progress_from(with_doubles(21), "77 ".repeat(100)) == Progress { habits: 2, broken: [] }
+  expect progress_from(with_doubles(21), "77 ".repeat(100)) == :counted(2, [])
 }
 
 test "there's nothing to break after a try that passed, or that was too small to judge" {
   expect progress_from(each(with_doubles(10), "777 ".repeat(69)), with_doubles(0)) is none
+  expect progress_from(with_doubles(10), "77 ".repeat(70)) is none
 }
 
 test "sixty-nine coins break no habit, and seventy can" {
-  expect progress_from(with_doubles(0), "77 ".repeat(each(1, 69))) is none
-  expect progress_from(with_doubles(0), "77 ".repeat(70))?.broken.size == 2
+  expect progress_from(each(with_doubles(0), "17 ".repeat(70)), "77 ".repeat(each(1, 69))) is none
+  expect broken_between("17 ".repeat(70), "77 ".repeat(70))
+    == [(:repeat(:no_repeat), :too_many), (:repeat(:double), :too_few)]
+}
+
+test "a try needs nine tenths as many coins as the earlier one, rounded up" {
+  (had, needed) = each((78, 71), (100, 90), (101, 91), (109, 99), (1000, 900))
+  earlier = "17 ".repeat(had)
+  expect progress_from(earlier, "77 ".repeat(each(70, needed - 1))) == :too_short(needed)
+  expect broken_between(earlier, "77 ".repeat(needed))?.size == 2
 }
