@@ -1,6 +1,6 @@
 // These tests read back the card's line on the habits that a class has broken.
 import test_tabs { BrowserTab, css, wait }
-import ./batches { with_doubles }
+import ./batches { even_digits, with_doubles }
 import ./example
 import ./visits { mint_numbers, open_rolling_page, open_still_page, state_range }
 
@@ -149,6 +149,36 @@ test "exactly nine tenths as many coins are enough, and under seventy get neithe
   tab = open_still_page(width: 320)
   mint_numbers(tab, example.numbers)
   expect line_after(tab, example_numbers()[..coins]) == expected
+}
+
+test "shorter numbers break no habit that they leave no room for" {
+  (digits, is_reversed, line) = each(
+    (1, false, "Habits broken since Try 1: 0 of 11."),
+    (2, false, "Habits broken since Try 1: 0 of 11."),
+    (2, true, second_line),
+  )
+
+  ends = example_numbers().map(number => "{number[3 - digits..]}")
+  tab = open_still_page(width: 320)
+  mint_numbers(tab, example.numbers)
+  expect line_after(tab, if is_reversed { ends.reversed() } else { ends }) == [line]
+}
+
+test "a missing digit isn't a broken habit when its chance range has come to start at 0" {
+  set_time_limit(2m)
+  tab = open_still_page(width: 320)
+  state_range(tab, "000", "999")
+  mint_numbers(tab, example_numbers()[..75].join(" "))
+  expect tab.has_text(css("tbody tr:first-child"), "1 to 17")
+  expect line_after(tab, example_numbers()[..70]) == ["Habits broken since Try 1: 0 of 6."]
+  expect tab.has_text(css("tbody tr:first-child"), "0 to 16")
+}
+
+test "nor does a try that passes break a habit that it couldn't have shown" {
+  tab = open_still_page(width: 320)
+  mint_numbers(tab, with_doubles(0))
+  expect line_after(tab, even_digits()) == ["Habits broken since Try 1: 0 of 2."]
+  expect tab.texts(css(".stamp")) == ["Passed"]
 }
 
 fn choose_try(tab: BrowserTab, name: Str) { tab.click(css(".entry", showing: name)) }
