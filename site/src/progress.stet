@@ -48,6 +48,11 @@ pub fn progress_between(earlier: Assay, later: Assay) -> Progress? {
       and is_strongest_first(broken)
   }
 
+  // No habit is called broken unless its tray could have shown it again.
+  claim if result is some(:counted(_, broken)) {
+    every habit in broken { could_show_again(habit, later) }
+  }
+
   // Habits are never counted on much less evidence than found them.
   spec had = earlier.batch.coins.size
   claim if result is some(:counted(_, _)) { 10 * later.batch.coins.size >= 9 * had }
@@ -94,5 +99,16 @@ spec fn shows_again(habit: Habit, later: Assay) -> Bool {
       :too_many => tally.pile.places.size > chance.high
       :too_few => tally.pile.places.size < chance.low
     }
+  }
+}
+
+// Some count of the later try's coins would put the habit's tray beyond its range, on that side.
+spec fn could_show_again(habit: Habit, later: Assay) -> Bool {
+  any tally in later.tallies {
+    tally.pile.tray == habit.tray
+      and tally.chance is some(chance)
+      and any count in 0..=later.batch.coins.size {
+        if habit.lean == :too_many { count > chance.high } else { count < chance.low }
+      }
   }
 }
