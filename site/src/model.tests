@@ -180,13 +180,18 @@ fn side_of(tray: Tray, numbers: [Text]) -> Int {
   if allowed.has(count) { 0 } else if count > allowed[0] { 1 } else { -1 }
 }
 
-test "the broken habits are the plain assay's, with the rarest first" (seed: u32, other: u32) {
-  // The next try begins as the first did, so that it keeps some habits.
-  before = invent(seed)
-  after = before[..before.size * (other % 5) / 4] + invent(other)[..70]
+// Whether the count that's furthest out on that side would tarnish the tray.
+fn could_tarnish(tray: Tray, side: Int, numbers: [Text]) -> Bool {
+  not allowed_counts(odds_in(tray, numbers)).has(if side == 1 { numbers.size } else { 0 })
+}
+
+fn expect_plain_progress(before: [Text], after: [Text]) {
   trays = [Sorting.last_digit, :repeats, :steps].flat_map(sorting => sorting.trays())
   habits = trays.filter(tray => side_of(tray, before) != 0)
-  broken = habits.filter(tray => side_of(tray, after) != side_of(tray, before))
+  broken = habits.filter(tray => {
+    side = side_of(tray, before)
+    side_of(tray, after) != side and could_tarnish(tray, side, after)
+  })
 
   found = progress_between(Assay(batch_of(before.join(" "))), Assay(batch_of(after.join(" "))))
   expect (found is none) == habits.is_empty()
@@ -201,6 +206,18 @@ test "the broken habits are the plain assay's, with the rarest first" (seed: u32
   rarities =
     listed.map(habit => rarity_of(count_in(habit.tray, before), odds_in(habit.tray, before)))
   for at in 1..rarities.size { expect rarities[at - 1] <= rarities[at] + 1e-9 }
+}
+
+test "the broken habits are the plain assay's, with the rarest first" (seed: u32, other: u32) {
+  // The next try begins as the first did, so that it keeps some habits.
+  before = invent(seed)
+  expect_plain_progress(before, before[..before.size * (other % 5) / 4] + invent(other)[..70])
+}
+
+test "so are they when the next try has as many numbers, but shorter" (seed: u32, other: u32) {
+  before = invent(seed)
+  after = (invent(other) + before)[..before.size]
+  expect_plain_progress(before, after.map(number => number.first_chars(1 + other % 3)))
 }
 
 // The odds of each count of a step or a jump, by trying every kind of number after every other.

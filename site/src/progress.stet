@@ -1,5 +1,5 @@
 // Compares a try with the one before it, to find which habits the class has broken.
-import ./assay { Assay, Habit, is_strongest_first }
+import ./assay { Assay, Habit, Lean, Tally, is_strongest_first }
 import ./attempts { Attempts }
 import ./coins { Batch }
 
@@ -44,7 +44,7 @@ pub fn progress_between(earlier: Assay, later: Assay) -> Progress? {
   spec card = earlier.habit_lists().in_full + earlier.habit_lists().folded
   claim if result is some(:counted(total, broken)) {
     total == card.size
-      and is_permutation(broken, card.filter(habit => not shows_again(habit, later)))
+      and is_permutation(broken, card.filter(habit => has_gone(habit, later)))
       and is_strongest_first(broken)
   }
 
@@ -62,10 +62,10 @@ pub fn progress_between(earlier: Assay, later: Assay) -> Progress? {
     least > later.batch.coins.size and 10 * (least - 1) < 9 * had <= 10 * least
   }
 
-  // A class gets no credit for standing still, and full credit for passing.
+  // A class gets no credit for standing still. A pass breaks every habit that could have shown.
   claim if result is some(:counted(_, broken)) and identical(earlier, later) { broken.is_empty() }
-  claim if result is some(:counted(total, broken)) and later.verdict() == :passed {
-    broken.size == total
+  claim if result is some(:counted(_, broken)) and later.verdict() == :passed {
+    broken.size == card.count(habit => could_show_again(habit, later))
   }
 
   if earlier.verdict() != :flagged or later.verdict() is none { return none }
@@ -74,22 +74,42 @@ pub fn progress_between(earlier: Assay, later: Assay) -> Progress? {
 
   habits = earlier.habits()
   prove is_permutation(habits, card)
-  proof permutation_filter(habits, card, habit => not shows_again(habit, later))
+  proof permutation_filter(habits, card, habit => has_gone(habit, later))
   prove if identical(earlier, later) {
     every habit in habits { shows_again(habit, later) }
   }
 
   prove if later.verdict() == :passed {
-    every habit in habits { not shows_again(habit, later) }
+    card.count(habit => has_gone(habit, later))
+      == card.count(habit => could_show_again(habit, later))
+  } by {
+    if later.verdict() == :passed {
+      count_same(card, habit => has_gone(habit, later), habit => could_show_again(habit, later))
+    }
   }
 
-  :counted(habits.size, habits.filter(habit => not is_kept(habit, later)))
+  :counted(habits.size, habits.filter(habit => is_broken(habit, later)))
 }
 
-fn is_kept(habit: Habit, later: Assay) -> Bool {
-  claim result == shows_again(habit, later)
+fn is_broken(habit: Habit, later: Assay) -> Bool {
+  claim result == has_gone(habit, later)
 
-  later.tallies.any(tally => tally.pile.tray == habit.tray and tally.lean() == habit.lean)
+  coins = later.batch.coins.size
+  later.tallies.any(tally => tally.pile.tray == habit.tray and can_lean(tally, habit.lean, coins))
+    and not later.tallies.any(tally => tally.pile.tray == habit.tray and tally.lean() == habit.lean)
+}
+
+// Few coins or short numbers can give a tray a chance range with no count beyond it on one side.
+fn can_lean(tally: Tally, lean: Lean, coins: Int) -> Bool {
+  chance = tally.chance else return false
+  match lean {
+    :too_few => chance.low > 0
+    :too_many => chance.high < coins
+  }
+}
+
+spec fn has_gone(habit: Habit, later: Assay) -> Bool {
+  could_show_again(habit, later) and not shows_again(habit, later)
 }
 
 // The habit's tray is beyond its chance range again, on the same side.

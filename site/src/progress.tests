@@ -54,6 +54,19 @@ test "a habit that's only grown weaker isn't broken" {
   expect progress_from(with_doubles(60), with_doubles(21)) == :counted(2, [])
 }
 
+test "a habit isn't broken where no count could be too few, or too many, but it's still counted" {
+  // One digit is sure to have no repeat, and can't be a double.
+  expect progress_from(with_doubles(0), "7 ".repeat(100)) == :counted(2, [])
+
+  // Of ten numbers that could be doubles, chance allows none to be, but not all ten.
+  expect progress_from(with_doubles(0), "7 ".repeat(90) + "77 ".repeat(10)) == :counted(2, [])
+}
+
+test "only the habit's own side of the chance range needs room" {
+  expect broken_between(with_doubles(21), "7 ".repeat(100))
+    == [(:repeat(:no_repeat), :too_few), (:repeat(:double), :too_many)]
+}
+
 test "new habits don't come into it" {
   expect progress_from(with_doubles(21), "77 ".repeat(100)) == :counted(2, [])
 }
