@@ -1,4 +1,5 @@
 import test_tabs { BrowserTab, css }
+import ./example
 import ./visits {
   choose_sorting, fields_of, mint_numbers, open_rolling_page, open_still_page, paste_numbers,
   state_range,
@@ -123,6 +124,44 @@ test "that warning doesn't change the coins, or make the box unminted work" {
   tab.type("The class's numbers", "")
   tab.click("Add more numbers")
   expect tab.value("The class's numbers") == "4 721 3 318"
+}
+
+fn rows_warning(rows: Int) -> Text {
+  "{rows} rows of a spreadsheet are read across, one after another. If the numbers were invented down the columns, paste one column at a time, and leave out any row numbers."
+}
+
+test "it warns of a spreadsheet's rows, which are minted as before and aren't unminted work" {
+  set_time_limit(2m)
+  numbers = example.numbers.words().list()
+  rows = List.filled_by(10, row => List.filled_by(20, column => "{numbers[10 * column + row]}"))
+  tab = open_still_page(width: 320)
+  state_range(tab, "000", "999")
+  mint_numbers(tab, rows.map(row => row.join("\t")).join("\n"))
+  expect tab.texts(css("form .warning")) == [rows_warning(10)]
+  expect tab.texts(css(".subject")) == ["Try 1, 200 coins from 000 to 999"]
+  expect tab.texts(css("[aria-current=true] .result small")) == ["6 tarnished"]
+  expect not tab.overflows_horizontally(css("html"))
+  tab.click("Try to fool it")
+  expect tab.value("The class's numbers") == "" and tab.count(css("form .warning")) == 0
+}
+
+test "a row's numbers needn't be in the range, and the warning stands beside any other" {
+  tab = open_still_page(width: 320)
+  paste_numbers(tab, "1\t372\n2\t849\n3\t517")
+  expect tab.texts(css("form .warning")) == [rows_warning(3)]
+  state_range(tab, "100", "999")
+  expect tab.texts(css("form .warning"))
+    == [rows_warning(3), "Set aside as outside the range 100 to 999: “1”, “2”, “3”."]
+}
+
+test "it takes two rows, each with a tab and two numbers" {
+  tab = open_still_page(width: 320)
+  paste_numbers(tab, "372\t849\n517\t263")
+  expect tab.texts(css("form .warning")) == [rows_warning(2)]
+  for text in ["372\t849\t517", "Ann\t372\nBo\t849", "372 849\n517 263"] {
+    paste_numbers(tab, text)
+    expect not tab.has_text(css("form"), "spreadsheet")
+  }
 }
 
 test "it says what's wrong with the fields, and won't mint" {
