@@ -1,3 +1,4 @@
+import random
 import test_tabs { BrowserTab, css }
 import ./example
 import ./visits {
@@ -162,6 +163,43 @@ test "it takes two rows, each with a tab and two numbers" {
     paste_numbers(tab, text)
     expect not tab.has_text(css("form"), "spreadsheet")
   }
+}
+
+// What a sheet's cell may hold, and how many numbers that is.
+const cells: List<(Text, Int)> = [
+  ("372", 1),
+  ("007", 1),
+  ("4\u{200b}7", 1),
+  ("5, 6", 2),
+  ("Bo 12", 1),
+  ("", 0),
+  ("Ann", 0),
+  ("3.14", 0),
+  ("1234567", 0),
+]
+
+test "whatever a sheet holds, the warning counts the lines that have a tab and two numbers" {
+  set_time_limit(2m)
+  var rng = random.new(1), counts = Set<Int>()
+  tab = open_still_page(width: 320)
+  if each(false, true) { state_range(tab, "300", "399") }
+  for _ in 0..30 {
+    var sheet = "", rows = 0
+    for _ in 0..1 + rng.below(9) {
+      line = List.filled_by(1 + rng.below(4), _ => cells[rng.below(cells.size)])
+      is_tabbed = line.size > 1 and rng.below(4) > 0
+      sheet.add(line.map(cell => cell.0).join(if is_tabbed { "\t" } else { " " }))
+      sheet.add(if rng.below(2) == 0 { "\n" } else { "\r\n" })
+      if is_tabbed and line.sum(cell => cell.1) >= 2 { rows += 1 }
+    }
+
+    paste_numbers(tab, sheet)
+    warnings = tab.texts(css("form .warning")).filter(text => text.contains("spreadsheet"))
+    expect warnings == if rows >= 2 { [rows_warning(rows)] } else { [] }
+    counts.add(rows)
+  }
+
+  expect [0, 1, 2, 3].all(rows => counts.has(rows))
 }
 
 test "it says what's wrong with the fields, and won't mint" {
