@@ -7,6 +7,7 @@ import ./assay { min_coins }
 import ./coins { Batch, max_coins, max_digits, read_numbers }
 import ./commas { first_suspect }
 import ./counter
+import ./grids { count_rows }
 import ./ranges { Mistake, Range, read_fields }
 import ./wording { name_of_range }
 
@@ -19,6 +20,7 @@ live to_field = storage.slot("to", "", area: :session)
 
 live stated = read_fields(@from_field.value, @to_field.value)
 live reading = read_numbers(@draft.value, range: @stated.range())
+live sheet_rows = count_rows(@draft.value)
 
 live mintable: Batch? = if @stated is :wrong(_) or @reading.coins.is_empty() {
   none
@@ -143,6 +145,11 @@ pub view Desk() {
     </div>
     if @stated is :wrong(mistake) {
       <p id="range-mistake" class="warning" role="status">{advice_for(mistake)}</p>
+    }
+    if @sheet_rows >= 2 {
+      <p class="warning" role="status">
+        "{@sheet_rows.with_commas()} rows of a spreadsheet are read across, one after another. If the numbers were invented down the columns, paste one column at a time, and leave out any row numbers."
+      </p>
     }
     if first_suspect(@draft.value) is some(suspect) {
       <p class="warning" role="status">
