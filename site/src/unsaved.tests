@@ -1,5 +1,7 @@
 // These tests follow a tab whose save has failed, while another tab goes on using the logbook.
+import random
 import test_tabs { BrowserTab, css }
+import ./attempts { read_attempts }
 import ./visits { mint_numbers, open_still_page }
 
 with test_tabs
@@ -46,4 +48,70 @@ test "another tab's erase takes the stored tries for good, and leaves the unsave
   a.reload()
   expect listed_sizes(a) == [3, 5] and a.stored_keys(:local) == ["attempts"]
   expect a.stored(:local, "attempts")?.contains(`"11"`) == false
+}
+
+// The sizes of the tries that are in storage.
+fn stored_sizes(tab: BrowserTab) -> List<Int> {
+  saved = tab.stored(:local, "attempts") else return []
+  read_attempts(saved).all.map(attempt => attempt.coins.size)
+}
+
+// The logbook as README.md gives it, with each try known by its size. Each tab has the tries that
+// it couldn't save, and the one on its counter.
+data Model { stored: List<Int> = [], unsaved: List<List<Int>>, shown: List<Int?> }
+
+fn Model.listed(self, at: Int) -> List<Int> { @stored + @unsaved[at] }
+
+fn Model.save(edit self, at: Int) {
+  stored = @listed(at)
+  for edit own in @unsaved { own.retain(size => not stored.has(size)) }
+
+  @stored = stored
+}
+
+type Step = mint | redraw | erase | reload | fill_or_free
+
+const step_odds: List<Step> = [
+  :mint, :mint, :mint, :mint, :mint, :redraw, :erase, :reload, :fill_or_free, :fill_or_free,
+]
+
+test "whatever two tabs do, no save loses a stored try, brings back an erased one or stays stuck" {
+  set_time_limit(3m)
+  var rng = random.new(each(0..6)), is_full = false
+  var model = Model { unsaved: [[], []], shown: [none, none] }
+  tabs = [open_still_page(width: 320), open_still_page(width: 320)]
+  for _ in 0..30 {
+    at = rng.below(2)
+    tab = tabs[at]
+    match step_odds[rng.below(step_odds.size)] {
+      :mint => {
+        size = 1 + rng.below(5)
+        mint_numbers(tab, "7 ".repeat(size))
+        if not model.listed(at).has(size) { model.unsaved[at].push(size) }
+        if not is_full { model.save(at) }
+        model.shown[at] = size
+      }
+      :redraw => {
+        tab.click("Redraw the page's batch")
+        if not is_full and model.shown[at] is some(size) and model.listed(at).has(size) {
+          model.save(at)
+        }
+      }
+      :erase => if not model.listed(at).is_empty() {
+        erase(tab)
+        (model.stored, model.unsaved[at], model.shown[at]) = ([], [], none)
+      }
+      :reload => {
+        tab.reload()
+        (model.unsaved[at], model.shown[at]) = ([], model.stored.last())
+      }
+      :fill_or_free => {
+        is_full = not is_full
+        for other in tabs { other.set_storage_full(is_full) }
+      }
+    }
+
+    expect stored_sizes(tab) == model.stored
+    expect listed_sizes(tabs[0]) == model.listed(0) and listed_sizes(tabs[1]) == model.listed(1)
+  }
 }
