@@ -18,15 +18,17 @@ with Lettering = CanvasLettering {}
 // Erasing a class's tries can't be undone, so no handler may do it without asking.
 claim before counter.erase_attempts() { dialog.confirm(accept: "Erase") returned true }
 
-// Nor may one lose a try in some other way. The logbook's only other writes are a record and a
-// redraw, which are proved to keep every try.
+// Nor may one lose a try in some other way. The logbook's only other write is of the listing, which
+// is proved to have every try that it has seen in storage.
 claim never uses Storage.set except [
   counter.erase_attempts,
-  counter.save_attempt,
-  counter.save_redraw,
+  counter.save_listing,
   desk.set_draft,
   desk.set_fields,
 ]
+
+// So a save has to look first, or it could undo another tab's save or erase.
+claim before counter.save_listing() { counter.look_at_storage() called }
 
 // Only minting records a try, so nothing else brings back one that was erased.
 claim never uses Attempts.record except [counter.mint]

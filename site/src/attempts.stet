@@ -28,7 +28,7 @@ pub fn Attempt.is_of(self, batch: Batch) -> Bool {
   @coins == batch.coins and @range() == batch.range
 }
 
-spec fn Attempt.is_same_try(self, other: Attempt) -> Bool {
+pub spec fn Attempt.is_same_try(self, other: Attempt) -> Bool {
   @coins == other.coins and @range() == other.range()
 }
 

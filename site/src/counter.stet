@@ -4,6 +4,7 @@ import ./assay { Assay }
 import ./attempts { Attempt, Attempts, read_attempts }
 import ./coins { Batch, draw_like, read_numbers }
 import ./example
+import ./listing { Listing }
 import ./progress { progress_between, try_before }
 import ./rolling { Run }
 import ./sortings { Sorting }
@@ -19,9 +20,29 @@ pub const example_attempt = Attempt {
 
 const saved_key = "attempts"
 
-live saved = storage.slot(saved_key, Attempts {}, from_text: text => read_attempts(text))
-pub live attempts = @saved.value
-pub live has_failed_to_save = @saved.has_failed and not @attempts.all.is_empty()
+// A slot whose save has failed holds on to that value, and stops following storage. So one slot
+// only writes, and another with the same key only reads.
+live writer = storage.slot(saved_key, Attempts {}, from_text: text => read_attempts(text))
+
+live reader = storage.slot(
+  saved_key,
+  Attempts {},
+  from_text: text => read_attempts(text),
+  on.outside_change: look_at_storage(),
+)
+
+var listing = Listing(@reader.value)
+pub live attempts = @listing.attempts
+pub live has_failed_to_save = @listing.has_unsaved()
+
+// A tab that was frozen may not have heard of the latest save or erase.
+fn look_at_storage() {
+  @reader.read_again()
+  @listing.catch_up(@reader.value)
+}
+
+// app.stet lets this write to storage, so it should do nothing else.
+fn save_listing() { @writer.set(@listing.attempts) }
 
 // When a save replaces text that wasn't fully read, the slot keeps a copy of it, under a key such
 // as "attempts.unread".
@@ -76,20 +97,26 @@ pub fn is_on_record(batch: Batch) -> Bool {
 
 pub fn mint(batch: Batch) {
   attempt = Attempt(batch, new_seed())
-  if not example_attempt.is_of(batch) { save_attempt(attempt) }
+  if not example_attempt.is_of(batch) {
+    look_at_storage()
+    @listing.record(attempt)
+    save_listing()
+  }
+
   @sorting = :last_digit
   show(attempt)
 }
 
 pub fn draw_again() {
   attempt = Attempt { ..@shown, seed: new_seed() }
-  if @attempts.number_of(attempt.batch()) is not none { save_redraw(attempt) }
+  look_at_storage()
+  if @attempts.number_of(attempt.batch()) is not none {
+    @listing.redraw(attempt)
+    save_listing()
+  }
+
   show(attempt)
 }
-
-// app.stet lets these two write to storage, so they should do nothing else.
-fn save_attempt(attempt: Attempt) { @saved.change(it => it.record(attempt)) }
-fn save_redraw(attempt: Attempt) { @saved.change(it => it.redraw(attempt)) }
 
 pub fn new_seed() -> Int { Random.below(1_000_000_000) }
 
@@ -97,8 +124,9 @@ pub fn erase_attempts() {
   // Full storage may refuse an empty logbook, but it never refuses to remove one.
   for key in keys_of_copies() + [saved_key] { _ = Storage.set(:local, key, none) }
 
-  // The slot holds on to what it failed to save, until it's given something else.
-  if @saved.has_failed { @saved.set(Attempts {}) }
+  // The slot holds on to what it failed to save, and says so, until it's given something else.
+  if @writer.has_failed { @writer.set(Attempts {}) }
+  @listing = Listing(Attempts {})
   look_for_copies()
   show(example_attempt)
 }

@@ -50,6 +50,41 @@ test "another tab's erase takes the stored tries for good, and leaves the unsave
   expect a.stored(:local, "attempts")?.contains(`"11"`) == false
 }
 
+test "a save or an erase that the tab didn't hear of counts all the same" {
+  set_time_limit(2m)
+  (a, _) = tabs_after_a_failed_save()
+  (saved, sizes): (Text?, List<Int>) =
+    each((none, [3]), (`{"all":[{"coins":["3","3","3","3"],"seed":1}]}`, [4, 3]))
+  a.store(:local, "attempts", saved, is_heard: false)
+  a.click(each("Mint the coins", "Redraw the page's batch"))
+  expect listed_sizes(a) == sizes and stored_sizes(a) == sizes
+}
+
+test "an unsaved try that another tab saves is no longer asked about, and can be erased for good" {
+  set_time_limit(2m)
+  (a, b) = tabs_after_a_failed_save()
+  a.type("The class's numbers", "")
+  mint_numbers(b, "22 22 22")
+  expect listed_sizes(a) == [2, 3]
+  if each(false, true) {
+    erase(b)
+    mint_numbers(a, "4 4 4 4 4")
+    expect listed_sizes(a) == [5] and stored_sizes(a) == [5]
+  }
+
+  a.reload()
+  expect a.browser_messages().is_empty()
+}
+
+test "the browser still asks about an unsaved try after another tab's save or erase" {
+  set_time_limit(2m)
+  (a, b) = tabs_after_a_failed_save()
+  a.type("The class's numbers", "")
+  if each(false, true) { erase(b) } else { mint_numbers(b, "3 3 3 3") }
+  a.reload()
+  expect a.browser_messages() == ["Leave site?"]
+}
+
 // The sizes of the tries that are in storage.
 fn stored_sizes(tab: BrowserTab) -> List<Int> {
   saved = tab.stored(:local, "attempts") else return []
