@@ -181,6 +181,32 @@ test "nor does a try that passes break a habit that it couldn't have shown" {
   expect tab.texts(css(".stamp")) == ["Passed"]
 }
 
+test "a try that was minted too early doesn't cost the next its line, whatever its range" {
+  set_time_limit(2m)
+  reversed = example_numbers().reversed()
+  (from, to, early) = each(("", "", reversed[..40].join(" ")), ("1", "6", "1 2 3"))
+  tab = open_still_page(width: 320)
+  mint_numbers(tab, example.numbers)
+  state_range(tab, from, to)
+  mint_numbers(tab, early)
+  expect lines(tab).is_empty()
+  state_range(tab, "", "")
+  expect line_after(tab, reversed) == [second_line]
+  tab.reload()
+  expect tab.texts(css(".subject")) == ["Try 3, 200 coins"] and lines(tab) == [second_line]
+}
+
+test "a try that has a verdict is never passed over, though its range is another" {
+  set_time_limit(2m)
+  tab = open_still_page(width: 320)
+  mint_numbers(tab, example.numbers)
+  state_range(tab, "000", "999")
+  mint_numbers(tab, "{example.numbers} 372")
+  state_range(tab, "", "")
+  expect line_after(tab, example_numbers().reversed()).is_empty()
+  expect tab.texts(css(".subject, .stamp")) == ["Try 3, 200 coins", "Counterfeit"]
+}
+
 fn choose_try(tab: BrowserTab, name: Str) { tab.click(css(".entry", showing: name)) }
 
 test "a try keeps its line in the logbook, through a redraw and a reload, once its coins land" {
