@@ -36,6 +36,26 @@ test "the example is never compared, even if it's in the logbook" {
   expect numbers_before(batches, example: batch_of("2")) == [none, none, none, 3]
 }
 
+type Coins = Int where 1 <= it <= 140
+
+test "tries that are too small to judge change no other's comparison, wherever they are" (
+  drawn: List<(Coins, Bool)>,
+) {
+  var all = List<Attempt>()
+  for at, (coins, has_range) in drawn.first_items(8) {
+    range = if has_range { some(range_of("0", "9")) } else { none }
+    all.push(Attempt(batch_of("{at} ".repeat(coins), range: range), 1))
+  }
+
+  judged = all.filter(attempt => attempt.coins.size >= 70)
+  for attempt in judged {
+    earlier = try_before(attempt.batch(), Attempts { all }, batch_of("9"))
+    expect earlier?.batch
+      == try_before(attempt.batch(), Attempts { all: judged }, batch_of("9"))?.batch
+    if earlier is some(found) { expect all[found.number - 1].is_of(found.batch) }
+  }
+}
+
 fn progress_from(earlier: Str, later: Str) -> Progress? {
   progress_between(Assay(batch_of(earlier)), Assay(batch_of(later)))
 }
