@@ -108,13 +108,14 @@ test "there's no line after a try with another range, whatever came before that"
   expect lines(tab).is_empty()
 }
 
-test "a try that's too small to judge has no line, and nor has the one after it" {
+test "a try that's too small to judge has no line, and the one after it looks further back" {
   tab = open_still_page(width: 320)
   mint_numbers(tab, example.numbers)
   mint_numbers(tab, example_numbers()[..69].join(" "))
   expect tab.texts(css(".stamp")) == ["No verdict"] and lines(tab).is_empty()
   mint_numbers(tab, example_numbers()[..70].join(" "))
-  expect tab.texts(css(".stamp")) == ["Counterfeit"] and lines(tab).is_empty()
+  expect tab.texts(css(".stamp")) == ["Counterfeit"]
+  expect lines(tab) == ["Try 1 had 200 coins. To compare habits, this try needs at least 180."]
 }
 
 // The line, or the sentence that stands in its place.
@@ -266,9 +267,11 @@ test "numbers that are minted again go by their own place in the logbook, and no
 
 test "the tries on either side of a damaged one are compared, by their new numbers" {
   tab = open_still_page(width: 320)
-  for numbers in [with_doubles(0), "654321", with_doubles(21)] { mint_numbers(tab, numbers) }
+  for numbers in [with_doubles(0), "654321 ".repeat(70), with_doubles(21)] {
+    mint_numbers(tab, numbers)
+  }
 
-  expect lines(tab).is_empty()
+  expect tab.has_text(css("#card .broken"), "Habits broken since Try 2:")
   saved = tab.stored(:local, "attempts") else panic("nothing was saved")
   tab.store(:local, "attempts", saved.replace(`"654321"`, `"x"`))
   expect tab.texts(css(".subject")) == ["Try 2, 100 coins"] and lines(tab) == [doubles_line]

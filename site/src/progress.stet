@@ -1,21 +1,23 @@
-// Compares a try with the one before it, to find which habits the class has broken.
-import ./assay { Assay, Habit, Lean, Tally, is_strongest_first }
-import ./attempts { Attempts }
+// Compares a try with an earlier one, to find which habits the class has broken.
+import ./assay { Assay, Habit, Lean, Tally, is_strongest_first, min_coins }
+import ./attempts { Attempt, Attempts }
 import ./coins { Batch }
 
 pub data NumberedTry { number: Int, batch: Batch }
 
-// The try to compare `shown` with. Minting never records the example, but a logbook that's read
-// from storage could still have it.
+// The try to compare `shown` with, which is the nearest earlier one that has a verdict. Minting
+// never records the example, but a logbook that's read from storage could still have it.
 pub fn try_before(shown: Batch, attempts: Attempts, example: Batch) -> NumberedTry? {
   claim (result is not none)
-    == (attempts.number_of(shown) is some(own)
-      and own > 1
-      and attempts.all[own - 2].range() == shown.range
-      and not attempts.all[own - 2].is_of(example)
-      and shown != example)
+    == (attempts.number_of(shown) is some(own) and shown != example and any at in 0..own - 1 {
+      is_nearest_judged(at, own - 1, attempts.all)
+        and attempts.all[at].range() == shown.range
+        and not attempts.all[at].is_of(example)
+    })
+
   claim if result is some(earlier) {
-    attempts.number_of(shown) == earlier.number + 1
+    attempts.number_of(shown) is some(own)
+      and is_nearest_judged(earlier.number - 1, own - 1, attempts.all)
       and attempts.all[earlier.number - 1].is_of(earlier.batch)
   }
 
@@ -24,11 +26,18 @@ pub fn try_before(shown: Batch, attempts: Attempts, example: Batch) -> NumberedT
     earlier.batch != shown and earlier.batch != example and earlier.batch.range == shown.range
   }
 
-  number = (try attempts.number_of(shown)) - 1
-  if number == 0 { return none }
-  batch = attempts.all[number - 1].batch()
+  before = attempts.all[..(try attempts.number_of(shown)) - 1]
+  nearest = try before.find_last_where(attempt => attempt.coins.size >= min_coins)
+  batch = before[nearest].batch()
   if batch.range != shown.range or batch == example or shown == example { return none }
-  NumberedTry { number, batch }
+  NumberedTry { number: nearest + 1, batch }
+}
+
+// The try at `at` has a verdict, and none has from there up to the one at `own`.
+spec fn is_nearest_judged(at: Int, own: Int, all: [Attempt]) -> Bool {
+  0 <= at < own <= all.size
+    and all[at].coins.size >= 70
+    and every between in at + 1..own { all[between].coins.size < 70 }
 }
 
 // Of the earlier try's `habits`, those that are `broken`, with the strongest first. A much shorter

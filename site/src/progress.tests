@@ -1,39 +1,59 @@
-import ./assay { Lean }
-import ./attempts { Attempt }
 import ./batches { batch_of, range_of, with_doubles }
+import ./ranges { Range }
 import ./sortings { Tray }
 
+// Just enough coins for a verdict.
+fn seventy(number: Str, range: Range? = none) -> Batch {
+  batch_of("{number} ".repeat(70), range: range)
+}
+
 // The number of the try that each one is compared with.
-fn numbers_before(batches: [Batch], example: Batch = batch_of("0")) -> List<Int?> {
+fn numbers_before(batches: [Batch], example: Batch = seventy("0")) -> List<Int?> {
   attempts = Attempts { all: batches.map(batch => Attempt(batch, 1)) }
   batches.map(batch => try_before(batch, attempts, example)?.number)
 }
 
 test "a try is compared with the one just before it, and one that isn't on record with none" {
-  attempts = Attempts { all: ["1", "2", "3"].map(text => Attempt(batch_of(text), 1)) }
-  example = batch_of("0")
-  expect try_before(batch_of("1"), attempts, example) is none
-  expect try_before(batch_of("2"), attempts, example)
-    == NumberedTry { number: 1, batch: batch_of("1") }
-  expect try_before(batch_of("3"), attempts, example)
-    == NumberedTry { number: 2, batch: batch_of("2") }
-  expect try_before(batch_of("4"), each(attempts, Attempts {}), example) is none
+  attempts = Attempts { all: ["1", "2", "3"].map(text => Attempt(seventy(text), 1)) }
+  example = seventy("0")
+  expect try_before(seventy("1"), attempts, example) is none
+  expect try_before(seventy("2"), attempts, example)
+    == NumberedTry { number: 1, batch: seventy("1") }
+  expect try_before(seventy("3"), attempts, example)
+    == NumberedTry { number: 2, batch: seventy("2") }
+  expect try_before(seventy("4"), each(attempts, Attempts {}), example) is none
 }
 
 test "the two need the same range, written the same way" {
   expect numbers_before([
-    batch_of("1", range: range_of("1", "6")),
-    batch_of("2", range: range_of("1", "06")),
-    batch_of("3", range: range_of("01", "06")),
-    batch_of("4", range: range_of("01", "07")),
-    batch_of("5"),
-    batch_of("6", range: range_of("01", "07")),
+    seventy("1", range: range_of("1", "6")),
+    seventy("2", range: range_of("1", "06")),
+    seventy("3", range: range_of("01", "06")),
+    seventy("4", range: range_of("01", "07")),
+    seventy("5"),
+    seventy("6", range: range_of("01", "07")),
   ]) == [none, 1, none, none, none, none]
 }
 
 test "the example is never compared, even if it's in the logbook" {
-  batches = ["1", "2", "3", "4"].map(text => batch_of(text))
-  expect numbers_before(batches, example: batch_of("2")) == [none, none, none, 3]
+  batches = ["1", "2", "3", "4"].map(text => seventy(text))
+  expect numbers_before(batches, example: seventy("2")) == [none, none, none, 3]
+}
+
+test "tries of under seventy coins are passed over, and the other conditions go by the next" {
+  (small, die) = (batch_of("7 ".repeat(69)), range_of("1", "6"))
+  batches = [
+    batch_of("8"),
+    seventy("1"),
+    small,
+    batch_of("2", range: die),
+    seventy("3"),
+    seventy("4", range: die),
+    batch_of("5"),
+    seventy("6"),
+  ]
+  expect numbers_before(batches) == [none, none, 2, none, 2, none, none, none]
+  expect numbers_before(batches, example: seventy("1")).all(number => number is none)
 }
 
 type Coins = Int where 1 <= it <= 140
