@@ -130,10 +130,18 @@ fn middles_of_trays(side: Side) -> List<F64> {
   last_frame(side).plates.chunks(3).map(lines => lines[0].center.x)
 }
 
+// A wide page letters every coin of the example, and on a busy machine that can take longer than a
+// load may. So these tests open a narrow page, and set its width just before they read it.
+fn set_width(tab: BrowserTab, width: Int) {
+  tab.resize(width, 1000, pixel_ratio: 2.0)
+  wait(100ms)
+}
+
 test "both canvases have a wide No repeat tray for the example, and four equal ones for six digits" {
   set_time_limit(3m)
-  tab = open_still_page()
+  tab = open_still_page(width: 320)
   choose_sorting(tab, "Repeated digits")
+  set_width(tab, 1280)
   for side in Side.all {
     expect middles_of_trays(side) == [149.0, 337.0, 431.0, 525.0]
   }
@@ -145,9 +153,10 @@ test "both canvases have a wide No repeat tray for the example, and four equal o
 
 test "Size and Jumps have room for their plates' figures, even with six digits on a phone" {
   set_time_limit(3m)
-  tab = open_still_page(width: each(320, 1280))
+  tab = open_still_page(width: 320)
   state_range(tab, "100000", "999999")
   mint_numbers(tab, "100000 190000 ".repeat(500))
+  set_width(tab, each(320, 1280))
   starts: List<(Text, Text)> = [
     ("Size", "100000–189999 ▲500 70–132 190000–279999 ▲500 70–132 280000–369999 ▼0 70–132"),
     ("Jumps", "1st 1 0 ▼0 70–132 1 ▲999 141–221 2 ▼0 122–200"),
