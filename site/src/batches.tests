@@ -1,5 +1,6 @@
 // Batches for tests, whose counts are easy to work out by hand.
 import ./coins { Batch, read_numbers }
+import ./example
 import ./ranges { Range, read_range }
 
 pub fn range_of(from: Str, to: Str) -> Range {
@@ -8,6 +9,13 @@ pub fn range_of(from: Str, to: Str) -> Range {
 
 pub fn batch_of(text: Str, range: Range? = none) -> Batch {
   Batch { coins: read_numbers(text).coins, range }
+}
+
+pub fn example_numbers() -> List<Text> { example.numbers.words().list().map(word => "{word}") }
+
+// A die's 36 pairs of rolls, from 1 1 to 6 6.
+pub fn die_pairs() -> Text {
+  List.filled_by(36, at => "{at / 6 + 1} {at % 6 + 1} ").join("")
 }
 
 // A hundred one-digit numbers that use each digit ten times, and each step nine or ten times.

@@ -1,8 +1,8 @@
 // These tests read back the card's line on the habits that a class has broken.
 import test_tabs { BrowserTab, css, wait }
-import ./batches { even_digits, with_doubles }
+import ./batches { die_pairs, even_digits, example_numbers, with_doubles }
 import ./example
-import ./visits { mint_numbers, open_rolling_page, open_still_page, state_range }
+import ./visits { choose_try, erase, mint_numbers, open_rolling_page, open_still_page, state_range }
 
 with test_tabs
 
@@ -19,13 +19,6 @@ fn count_habits(tab: BrowserTab) -> Int {
   folded = tab.texts(css("#card summary")).first() else return tab.count(css(".habit"))
   tab.click(folded)
   tab.count(css("#card li"))
-}
-
-fn example_numbers() -> List<Text> { example.numbers.words().list().map(word => "{word}") }
-
-// From 1 1 to 6 6.
-fn pairs() -> Text {
-  List.filled_by(36, at => "{at / 6 + 1} {at % 6 + 1} ").join("")
 }
 
 test "reversing the numbers breaks the habits that go by their order, and so does going back" {
@@ -87,23 +80,23 @@ test "a try that passes has broken every habit, and leaves none for the next to 
   tab = open_still_page(width: 320)
   state_range(tab, "1", "6")
   mint_numbers(tab, "1 2 3 4 5 6 ".repeat(12))
-  mint_numbers(tab, pairs())
+  mint_numbers(tab, die_pairs())
   expect tab.texts(css(".stamp")) == ["Passed"]
   expect lines(tab)
     == ["Habits broken since Try 1: 5 of 5. The strongest was “Favors stepping up by 1”."]
-  mint_numbers(tab, pairs() + "3 ".repeat(16))
+  mint_numbers(tab, die_pairs() + "3 ".repeat(16))
   expect count_habits(tab) == 1 and lines(tab).is_empty()
 }
 
 test "there's no line after a try with another range, whatever came before that" {
   tab = open_still_page(width: 320)
   state_range(tab, "1", "6")
-  mint_numbers(tab, pairs() + "3 ".repeat(16))
+  mint_numbers(tab, die_pairs() + "3 ".repeat(16))
   state_range(tab, "", "")
-  mint_numbers(tab, pairs())
+  mint_numbers(tab, die_pairs())
   expect count_habits(tab) == 4 and lines(tab).is_empty()
   state_range(tab, "1", "6")
-  mint_numbers(tab, pairs())
+  mint_numbers(tab, die_pairs())
   expect tab.texts(css(".subject, .stamp")) == ["Try 3, 72 coins from 1 to 6", "Passed"]
   expect lines(tab).is_empty()
 }
@@ -208,8 +201,6 @@ test "a try that has a verdict is never passed over, though its range is another
   expect tab.texts(css(".subject, .stamp")) == ["Try 3, 200 coins", "Counterfeit"]
 }
 
-fn choose_try(tab: BrowserTab, name: Str) { tab.click(css(".entry", showing: name)) }
-
 test "a try keeps its line in the logbook, through a redraw and a reload, once its coins land" {
   set_time_limit(2m)
   tab = open_rolling_page()
@@ -282,8 +273,7 @@ test "a try is compared with one from another tab, until that tab erases them" {
   mint_numbers(first, with_doubles(0))
   mint_numbers(second, with_doubles(21))
   expect lines(first).is_empty() and lines(second) == [doubles_line]
-  first.click("Start a new class")
-  first.click("Erase")
+  erase(first)
   mint_numbers(first, with_doubles(1))
   expect second.texts(css(".subject")) == ["Unsaved try, 100 coins"] and lines(second).is_empty()
 }

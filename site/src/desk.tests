@@ -1,9 +1,9 @@
 import random
 import test_tabs { BrowserTab, css }
-import ./example
+import ./batches { example_numbers }
 import ./visits {
-  choose_sorting, fields_of, mint_numbers, open_rolling_page, open_still_page, paste_numbers,
-  state_range,
+  choose_sorting, choose_try, erase, fields_of, mint_numbers, open_rolling_page, open_still_page,
+  paste_numbers, state_range, tries,
 }
 
 with test_tabs
@@ -65,7 +65,7 @@ test "unless the answer is yes, no button loses a word that the logbook doesn't 
   tab = open_still_page()
   mint_numbers(tab, batch)
   paste_numbers(tab, text)
-  tab.click(css(".entry", showing: each("Example class", "Try 1")))
+  choose_try(tab, each("Example class", "Try 1"))
   button = each("Try to fool it", "Edit these numbers", "Start a new class")
   tab.click(button)
   if button == "Start a new class" { tab.click("Erase") }
@@ -133,8 +133,8 @@ fn rows_warning(rows: Int) -> Text {
 
 test "it warns of a spreadsheet's rows, which are minted as before and aren't unminted work" {
   set_time_limit(2m)
-  numbers = example.numbers.words().list()
-  rows = List.filled_by(10, row => List.filled_by(20, column => "{numbers[10 * column + row]}"))
+  numbers = example_numbers()
+  rows = List.filled_by(10, row => List.filled_by(20, column => numbers[10 * column + row]))
   tab = open_still_page(width: 320)
   state_range(tab, "000", "999")
   mint_numbers(tab, rows.map(row => row.join("\t")).join("\n"))
@@ -220,7 +220,7 @@ test "it says what's wrong with the fields, and won't mint" {
     state_range(tab, from, to)
     expect tab.texts(css("form .warning")) == [advice] and tab.is_disabled("Mint the coins")
     tab.press_in("To", "enter")
-    expect tab.count(css(".entry")) == 1
+    expect tries(tab).is_empty()
   }
 }
 
@@ -279,10 +279,10 @@ test "each of the card's buttons sets the fields to the shown try's range, or bl
   mint_numbers(tab, numbers)
   state_range(tab, "01", "6")
   tab.click("Mint the coins")
-  tab.click(css(".entry", showing: "Try 1"))
+  choose_try(tab, "Try 1")
   tab.click(button)
   expect fields_of(tab) == ["", ""]
-  tab.click(css(".entry", showing: "Try 2"))
+  choose_try(tab, "Try 2")
   tab.click(button)
   expect fields_of(tab) == ["01", "06"]
   expect tab.value("The class's numbers") == if button == "Try to fool it" { "" } else { numbers }
@@ -310,7 +310,7 @@ test "editing a try doesn't add a number that only the fields were keeping out" 
   mint_numbers(tab, "1 2")
   state_range(tab, "1", "6")
   mint_numbers(tab, "1 2 9")
-  tab.click(css(".entry", showing: "Try 1"))
+  choose_try(tab, "Try 1")
   tab.click("Add more numbers")
   tab.click("Replace")
   expect fields_of(tab) == ["", ""] and tab.value("The class's numbers") == "1 2"
@@ -320,7 +320,6 @@ test "starting a new class leaves the fields" {
   tab = open_still_page(width: 320)
   state_range(tab, "1", "6")
   mint_numbers(tab, "1 2")
-  tab.click("Start a new class")
-  tab.click("Erase")
+  erase(tab)
   expect fields_of(tab) == ["1", "6"] and tab.value("The class's numbers") == ""
 }

@@ -1,4 +1,5 @@
 import test_tabs { BrowserTab, css }
+import ./batches { die_pairs }
 import ./visits { choose_sorting, mint_numbers, open_rolling_page, open_still_page, state_range }
 
 with test_tabs
@@ -79,10 +80,9 @@ test "all of the largest batch lands in each sorting, on both sides" {
 
 test "an even die passes when its range is stated, and the trays that it can't fill aren't judged" {
   set_time_limit(3m)
-  rolls = List.filled_by(36, at => "{1 + at / 6} {1 + at % 6}").join(" ")
   tab = open_still_page(width: 320)
   state_range(tab, "1", "6")
-  mint_numbers(tab, rolls)
+  mint_numbers(tab, die_pairs())
   expect tab.texts(css(".subject, .stamp")) == ["Try 1, 72 coins from 1 to 6", "Passed"]
   expect tab.count(css("[aria-current=true] .squares > *")) == 16
     and tab.count(css("[role=tab]")) == 3
@@ -97,7 +97,7 @@ test "an even die passes when its range is stated, and the trays that it can't f
   choose_sorting(tab, "Steps between neighbors")
   expect column(tab, 4).ends_with(", 4, 3") and column(tab, 3).ends_with(", 0 to 11, 0 to 13")
 
-  mint_numbers(tab, "00{rolls}")
+  mint_numbers(tab, "00{die_pairs()}")
   choose_sorting(tab, "Repeated digits")
   expect column(tab, 4) == "71, 0, 1, 0" and column(tab, 5) == "72, 0, 0, 0"
   expect column(tab, 3) == "Not judged, Not judged, Not judged, Not judged"
@@ -108,7 +108,7 @@ test "an even die passes when its range is stated, and the trays that it can't f
   ]
 
   state_range(tab, "", "")
-  mint_numbers(tab, rolls)
+  mint_numbers(tab, die_pairs())
   expect tab.texts(css("[aria-current=true] .result > *")) == ["Counterfeit", "4 tarnished"]
 }
 

@@ -1,13 +1,11 @@
 import test_tabs { BrowserTab, css }
 import ./batches { with_doubles }
 import ./visits {
-  choose_sorting, fields_of, mint_numbers, open_rolling_page, open_still_page, paste_numbers,
-  state_range,
+  choose_sorting, choose_try, erase, fields_of, mint_numbers, open_rolling_page, open_still_page,
+  paste_numbers, state_range, tries, tries_of,
 }
 
 with test_tabs
-
-fn names(tab: BrowserTab) -> List<Text> { tab.texts(css(".entry .name strong")) }
 
 test "a class tries again, and the logbook keeps every try through a reload" {
   tab = open_still_page()
@@ -17,12 +15,12 @@ test "a class tries again, and the logbook keeps every try through a reload" {
   mint_numbers(tab, with_doubles(10))
   tab.reload()
   expect tab.texts(css(".subject")) == ["Try 2, 100 coins"]
-  expect names(tab) == ["Example class", "Try 1", "Try 2"]
+  expect tries(tab) == tries_of([100, 100])
   expect tab.texts(css(".entry .result > *"))
     == ["Counterfeit", "15 tarnished", "Counterfeit", "2 tarnished", "Passed", "0 tarnished"]
   expect tab.count(css(".squares .crossed")) == 17
 
-  tab.click(css(".entry", showing: "Try 1"))
+  choose_try(tab, "Try 1")
   expect tab.texts(css(".subject, .stamp")) == ["Try 1, 100 coins", "Counterfeit"]
   tab.click("Edit these numbers")
   expect tab.value("The class's numbers") == with_doubles(0)
@@ -59,9 +57,9 @@ test "minting the same numbers twice makes one try, and minting the example make
   tab.click("Mint the coins")
   mint_numbers(tab, "07 7")
   mint_numbers(tab, "07, 7")
-  expect names(tab) == ["Example class", "Try 1"]
+  expect tries(tab) == ["Try 1, 2 coins, 000 to 999"]
   mint_numbers(tab, "7 7")
-  expect names(tab) == ["Example class", "Try 1", "Try 2"]
+  expect tries(tab) == ["Try 1, 2 coins, 000 to 999", "Try 2, 2 coins, 000 to 999"]
 }
 
 test "numbers that haven't been minted are never replaced without asking" {
@@ -90,10 +88,9 @@ test "starting a new class asks first, and goes back to the example" {
   mint_numbers(tab, "1 2 3")
   tab.click("Start a new class")
   tab.click("Cancel")
-  expect names(tab) == ["Example class", "Try 1"]
-  tab.click("Start a new class")
-  tab.click("Erase")
-  expect names(tab) == ["Example class"] and tab.value("The class's numbers") == ""
+  expect tries(tab) == tries_of([3])
+  erase(tab)
+  expect tries(tab).is_empty() and tab.value("The class's numbers") == ""
   expect tab.texts(css(".subject")) == ["Example class, 200 coins from 000 to 999"]
 }
 
@@ -102,10 +99,9 @@ test "two tabs share a logbook, and each keeps its own batch on the counter" {
   paste_numbers(first, "1 2 3")
   mint_numbers(second, "4 5")
   first.click("Mint the coins")
-  expect names(second) == ["Example class", "Try 1", "Try 2"]
+  expect tries(second) == tries_of([2, 3])
   expect first.texts(css(".subject")) == ["Try 2, 3 coins"]
-  first.click("Start a new class")
-  first.click("Erase")
+  erase(first)
   expect second.texts(css(".subject")) == ["Unsaved try, 2 coins"]
 }
 
@@ -113,7 +109,7 @@ test "the counter still works when its storage is damaged or full" {
   tab = open_still_page()
   tab.store(:local, "attempts", `{"all":[{"coins":["x"],"seed":1}]}`)
   tab.reload()
-  expect names(tab) == ["Example class"]
+  expect tries(tab).is_empty()
   tab.set_storage_full(true)
   mint_numbers(tab, with_doubles(10))
   expect tab.texts(css(".stamp")) == ["Passed"]
@@ -122,10 +118,9 @@ test "the counter still works when its storage is damaged or full" {
 test "redrawing in another tab doesn't bring an erased try back" {
   (first, second) = (open_still_page(), open_still_page())
   mint_numbers(second, "4 5")
-  first.click("Start a new class")
-  first.click("Erase")
+  erase(first)
   second.click("Redraw the page's batch")
-  expect names(first) == ["Example class"]
+  expect tries(first).is_empty()
   expect second.texts(css(".subject")) == ["Unsaved try, 2 coins"]
 }
 
@@ -142,13 +137,13 @@ test "the example's numbers without its range are a try, which shows Last digit 
   expect tab.count(css("[aria-current=true] .squares > *")) == 24
   expect tab.texts(css(".entry .result small")) == ["15 tarnished", "11 tarnished"]
 
-  tab.click(css(".entry", showing: "Example class"))
+  choose_try(tab, "Example class")
   expect tab.count(css("[aria-current=true] .squares > *")) == 44
   choose_sorting(tab, "Size")
-  tab.click(css(".entry", showing: "Try 1"))
+  choose_try(tab, "Try 1")
   expect tab.has_text(css("[role=tab][aria-selected=true]"), "Last digit")
 
-  tab.click(css(".entry", showing: "Example class"))
+  choose_try(tab, "Example class")
   tab.click("Try to fool it")
   expect fields_of(tab) == ["000", "999"]
 }

@@ -19,7 +19,7 @@ test "a trial that's started twice shows a hundred batches, and counts its false
 test "the explanation is true of the shown try, whatever the fields say" {
   set_time_limit(2m)
   tab = open_still_page(width: 320)
-  tries: List<(Text, Text, List<Text>)> = [
+  cases: List<(Text, Text, List<Text>)> = [
     ("", "", ["ten-sided die", "1 time in 1,000", "no step to judge", "With 24 trays"]),
     (
       "1",
@@ -28,7 +28,7 @@ test "the explanation is true of the shown try, whatever the fields say" {
     ),
     ("000", "999", ["its 1,000 numbers", "no step or jump", "Nor is a tray", "With 44 trays"]),
   ]
-  for (from, to, phrases) in tries {
+  for (from, to, phrases) in cases {
     state_range(tab, from, to)
     mint_numbers(tab, "5 6")
     state_range(tab, "1", "25")

@@ -1,7 +1,10 @@
 // These tests look at the browser's storage, and at what the logbook makes of it.
 import test_tabs { BrowserTab, TabStorageArea, css, wait }
-import ./example
-import ./visits { fields_of, mint_numbers, open_rolling_page, open_still_page, state_range }
+import ./batches { example_numbers }
+import ./visits {
+  choose_try, erase, fields_of, mint_numbers, open_rolling_page, open_still_page, state_range,
+  tries, tries_of,
+}
 
 with test_tabs
 
@@ -14,14 +17,11 @@ fn open_logbook(saved: Str) -> BrowserTab {
   tab
 }
 
-// The names and sizes of the tries that are listed after the example.
-fn tries(tab: BrowserTab) -> List<Text> { tab.texts(css("li + li .entry .name > *")) }
-
 fn notices(tab: BrowserTab) -> List<Text> { tab.texts(css("[aria-label=Logbook] .warning")) }
 
 test "a damaged try is left out and reported, and the others are kept" {
   tab = open_logbook(one_damaged)
-  expect tries(tab) == ["Try 1", "3 coins", "Try 2", "2 coins"]
+  expect tries(tab) == tries_of([3, 2])
   expect notices(tab) == ["1 try couldn't be read."]
   tab.click("Add more numbers")
   expect tab.value("The class's numbers") == "007 8"
@@ -29,7 +29,7 @@ test "a damaged try is left out and reported, and the others are kept" {
   mint_numbers(tab, "9 9")
   expect tab.texts(css(".subject")) == ["Try 3, 2 coins"]
   tab.reload()
-  expect tries(tab) == ["Try 1", "3 coins", "Try 2", "2 coins", "Try 3", "2 coins"]
+  expect tries(tab) == tries_of([3, 2, 2])
 }
 
 const whole_tries: List<Text> = [`{"coins":["1","2","3"],"seed":11}`, `{"coins":["007"],"seed":22}`]
@@ -59,7 +59,7 @@ test "whatever is wrong with a try, and wherever it is, the others keep their co
       "attempts",
       logbook_of(whole_tries[..place] + [damaged] + whole_tries[place..]),
     )
-    expect tries(tab) == ["Try 1", "3 coins", "Try 2", "1 coin"]
+    expect tries(tab) == tries_of([3, 1])
     expect notices(tab) == ["1 try couldn't be read."]
     tab.click("Mint the coins")
     saved = tab.stored(:local, "attempts") else panic("nothing was saved")
@@ -80,12 +80,7 @@ test "a logbook that's cut short keeps the tries before the cut, and says that i
     (",", "Part of the logbook couldn't be read."),
   )
   tab = open_logbook(`{"all":[` + whole_tries[0] + kept)
-  expect tries(tab) == ["Try 1", "3 coins"] and notices(tab) == [notice]
-}
-
-fn erase(tab: BrowserTab) {
-  tab.click("Start a new class")
-  tab.click("Erase")
+  expect tries(tab) == tries_of([3]) and notices(tab) == [notice]
 }
 
 // Whether the text is anywhere in the storage that outlasts the tab.
@@ -186,12 +181,12 @@ test "rolling again and redrawing keep every try" {
   wait(4s)
   tab.click(each("Roll again", "Redraw the page's batch"))
   tab.reload()
-  expect tries(tab) == ["Try 1", "3 coins", "Try 2", "2 coins"]
+  expect tries(tab) == tries_of([3, 2])
 }
 
 // Opens a try of three coins, and gives the card's subject and then the page's coins.
 fn open_try(tab: BrowserTab, number: Int) -> List<Text> {
-  tab.click(css(".entry", showing: "Try {number}"))
+  choose_try(tab, "Try {number}")
   var seen = tab.texts(css(".subject"))
   for _ in 0..3 {
     tab.press_in(css(".drawn canvas"), "right")
@@ -216,14 +211,13 @@ test "each try keeps its range and its page's batch, and an old one opens withou
   expect tab.texts(css(".subject")) == ["Try 3, 3 coins from 01 to 06"]
   tab.reload()
   expect tab.browser_messages() == ["Leave site?"] and fields_of(tab) == ["01", "50"]
-  expect tries(tab)
-    == ["Try 1", "3 coins", "Try 2", "3 coins", "1 to 6", "Try 3", "3 coins", "01 to 06"]
+  expect tries(tab) == ["Try 1, 3 coins", "Try 2, 3 coins, 1 to 6", "Try 3, 3 coins, 01 to 06"]
   expect [1, 2, 3].map(number => open_try(tab, number)) == before
 
   saved = tab.stored(:local, "attempts") else panic("nothing was saved")
   tab.store(:local, "attempts", saved.cut_text(`,"from":"01"`).0)
   tab.reload()
-  expect notices(tab) == ["1 try couldn't be read."] and tab.count(css(".entry")) == 3
+  expect notices(tab) == ["1 try couldn't be read."] and tries(tab).size == 2
   expect [1, 2].map(number => open_try(tab, number)) == before[..2]
 }
 
@@ -231,7 +225,7 @@ test "numbers confined to the 700s are caught, and a saved coin outside the rang
   set_time_limit(2m)
   tab = open_still_page(width: 320)
   state_range(tab, "000", "999")
-  mint_numbers(tab, example.numbers.words().list().map(number => "7{number[1..]}").join(" "))
+  mint_numbers(tab, example_numbers().map(number => "7{number[1..]}").join(" "))
   expect tab.texts(css("[aria-current=true] .result > *")) == ["Counterfeit", "28 tarnished"]
   expect tab.texts(css(".habit h3"))[..2] == ["Favors 700 to 799", "Favors staying the same size"]
 

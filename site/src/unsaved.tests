@@ -2,15 +2,9 @@
 import random
 import test_tabs { BrowserTab, css }
 import ./attempts { read_attempts }
-import ./visits { mint_numbers, open_still_page }
+import ./visits { erase, mint_numbers, open_still_page, tries, tries_of }
 
 with test_tabs
-
-// No two tries in a test have the same number of coins.
-fn listed_sizes(tab: BrowserTab) -> List<Int> {
-  tab.texts(css("li + li .entry .name small"))
-    .map(size => size.cut(' ').0.to_int() else panic("{size}"))
-}
 
 // Tab A has saved `11 11` and failed to save `22 22 22`, and there's room again.
 fn tabs_after_a_failed_save() -> (BrowserTab, BrowserTab) {
@@ -22,31 +16,26 @@ fn tabs_after_a_failed_save() -> (BrowserTab, BrowserTab) {
   (a, b)
 }
 
-fn erase(tab: BrowserTab) {
-  tab.click("Start a new class")
-  tab.click("Erase")
-}
-
 test "once there's room, a mint saves the stored tries, then the unsaved ones, then the new one" {
   set_time_limit(2m)
   (a, b) = tabs_after_a_failed_save()
   expect a.is_visible("Your changes couldn't be saved on this device.")
   mint_numbers(b, "3 3 3 3")
   mint_numbers(a, "4 4 4 4 4")
-  expect listed_sizes(a) == [2, 4, 3, 5] and listed_sizes(b) == [2, 4, 3, 5]
+  expect tries(a) == tries_of([2, 4, 3, 5]) and tries(b) == tries_of([2, 4, 3, 5])
   expect not a.is_visible("Your changes couldn't be saved on this device.")
   a.reload()
-  expect a.browser_messages().is_empty() and listed_sizes(a) == [2, 4, 3, 5]
+  expect a.browser_messages().is_empty() and tries(a) == tries_of([2, 4, 3, 5])
 }
 
 test "another tab's erase takes the stored tries for good, and leaves the unsaved ones" {
   set_time_limit(2m)
   (a, b) = tabs_after_a_failed_save()
   erase(b)
-  expect listed_sizes(a) == [3] and a.stored_keys(:local).is_empty()
+  expect tries(a) == tries_of([3]) and a.stored_keys(:local).is_empty()
   mint_numbers(a, "4 4 4 4 4")
   a.reload()
-  expect listed_sizes(a) == [3, 5] and a.stored_keys(:local) == ["attempts"]
+  expect tries(a) == tries_of([3, 5]) and a.stored_keys(:local) == ["attempts"]
   expect a.stored(:local, "attempts")?.contains(`"11"`) == false
 }
 
@@ -57,7 +46,7 @@ test "a save or an erase that the tab didn't hear of counts all the same" {
     each((none, [3]), (`{"all":[{"coins":["3","3","3","3"],"seed":1}]}`, [4, 3]))
   a.store(:local, "attempts", saved, is_heard: false)
   a.click(each("Mint the coins", "Redraw the page's batch"))
-  expect listed_sizes(a) == sizes and stored_sizes(a) == sizes
+  expect tries(a) == tries_of(sizes) and stored_sizes(a) == sizes
 }
 
 test "an unsaved try that another tab saves is no longer asked about, and can be erased for good" {
@@ -65,11 +54,11 @@ test "an unsaved try that another tab saves is no longer asked about, and can be
   (a, b) = tabs_after_a_failed_save()
   a.type("The class's numbers", "")
   mint_numbers(b, "22 22 22")
-  expect listed_sizes(a) == [2, 3]
+  expect tries(a) == tries_of([2, 3])
   if each(false, true) {
     erase(b)
     mint_numbers(a, "4 4 4 4 4")
-    expect listed_sizes(a) == [5] and stored_sizes(a) == [5]
+    expect tries(a) == tries_of([5]) and stored_sizes(a) == [5]
   }
 
   a.reload()
@@ -85,7 +74,7 @@ test "the browser still asks about an unsaved try after another tab's save or er
   expect a.browser_messages() == ["Leave site?"]
 }
 
-// The sizes of the tries that are in storage.
+// The sizes of the tries that are in storage. No two tries in a test have the same number of coins.
 fn stored_sizes(tab: BrowserTab) -> List<Int> {
   saved = tab.stored(:local, "attempts") else return []
   read_attempts(saved).all.map(attempt => attempt.coins.size)
@@ -147,6 +136,7 @@ test "whatever two tabs do, no save loses a stored try, brings back an erased on
     }
 
     expect stored_sizes(tab) == model.stored
-    expect listed_sizes(tabs[0]) == model.listed(0) and listed_sizes(tabs[1]) == model.listed(1)
+    expect tries(tabs[0]) == tries_of(model.listed(0))
+      and tries(tabs[1]) == tries_of(model.listed(1))
   }
 }

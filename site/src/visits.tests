@@ -38,3 +38,28 @@ pub fn mint_numbers(tab: BrowserTab, numbers: Str) {
 }
 
 pub fn choose_sorting(tab: BrowserTab, title: Str) { tab.click(css("[role=tab]", showing: title)) }
+
+pub fn choose_try(tab: BrowserTab, name: Str) { tab.click(css(".entry", showing: name)) }
+
+pub fn erase(tab: BrowserTab) {
+  tab.click("Start a new class")
+  tab.click("Erase")
+}
+
+// The tries that the logbook lists after the example, as in "Try 2, 3 coins, 1 to 6".
+pub fn tries(tab: BrowserTab) -> List<Text> {
+  var entries = List<List<Text>>()
+  names = tab.texts(css(".entry .name strong"))
+  for part in tab.texts(css(".entry .name > *")) {
+    if names.has(part) { entries.push([]) }
+    entries[entries.size - 1].push(part)
+  }
+
+  expect entries[0] == ["Example class", "200 coins", "000 to 999"]
+  entries[1..].map(parts => parts.join(", "))
+}
+
+// What `tries` gives for tries of these sizes, if none has a range.
+pub fn tries_of(sizes: [Int]) -> List<Text> {
+  List.filled_by(sizes.size, at => "Try {at + 1}, {sizes[at].with_noun("coin", "coins")}")
+}
