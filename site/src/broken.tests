@@ -2,7 +2,9 @@
 import test_tabs { BrowserTab, css, wait }
 import ./batches { die_pairs, even_digits, example_numbers, with_doubles }
 import ./example
-import ./visits { choose_try, erase, mint_numbers, open_rolling_page, open_still_page, state_range }
+import ./visits {
+  choose_try, erase, mint_numbers, open_phone_page, open_quick_page, open_rolling_page, state_range,
+}
 
 with test_tabs
 
@@ -22,7 +24,7 @@ fn count_habits(tab: BrowserTab) -> Int {
 }
 
 test "reversing the numbers breaks the habits that go by their order, and so does going back" {
-  tab = open_still_page(width: 320)
+  tab = open_quick_page()
   mint_numbers(tab, example.numbers)
   expect count_habits(tab) == 11 and lines(tab).is_empty()
   mint_numbers(tab, example_numbers().reversed().join(" "))
@@ -38,7 +40,7 @@ test "going too far the other way breaks a habit" {
     else => number
   })
 
-  tab = open_still_page(width: 320)
+  tab = open_quick_page()
   mint_numbers(tab, example.numbers)
   mint_numbers(tab, swapped.join(" "))
   expect count_habits(tab) == 7
@@ -54,14 +56,14 @@ test "a lone broken habit is named even if it was folded, and with none there's 
     ("372", "Habits broken since Try 1: 0 of 11."),
   )
 
-  tab = open_still_page(width: 320)
+  tab = open_quick_page()
   mint_numbers(tab, example.numbers)
   mint_numbers(tab, "{example.numbers} {added}")
   expect lines(tab) == [line]
 }
 
 test "a habit of size is named by the range, and Try 1 isn't compared with the example" {
-  tab = open_still_page(width: 320)
+  tab = open_phone_page()
   state_range(tab, "000", "999")
   mint_numbers(tab, example_numbers().map(number => "7{number[1..]}").join(" "))
   expect count_habits(tab) == 28 and lines(tab).is_empty()
@@ -77,7 +79,7 @@ test "a habit of size is named by the range, and Try 1 isn't compared with the e
 }
 
 test "a try that passes has broken every habit, and leaves none for the next to break" {
-  tab = open_still_page(width: 320)
+  tab = open_quick_page()
   state_range(tab, "1", "6")
   mint_numbers(tab, "1 2 3 4 5 6 ".repeat(12))
   mint_numbers(tab, die_pairs())
@@ -89,7 +91,7 @@ test "a try that passes has broken every habit, and leaves none for the next to 
 }
 
 test "there's no line after a try with another range, whatever came before that" {
-  tab = open_still_page(width: 320)
+  tab = open_quick_page()
   state_range(tab, "1", "6")
   mint_numbers(tab, die_pairs() + "3 ".repeat(16))
   state_range(tab, "", "")
@@ -102,7 +104,7 @@ test "there's no line after a try with another range, whatever came before that"
 }
 
 test "a try that's too small to judge has no line, and the one after it looks further back" {
-  tab = open_still_page(width: 320)
+  tab = open_quick_page()
   mint_numbers(tab, example.numbers)
   mint_numbers(tab, example_numbers()[..69].join(" "))
   expect tab.texts(css(".stamp")) == ["No verdict"] and lines(tab).is_empty()
@@ -126,7 +128,7 @@ test "a much shorter try is told how many coins it needs, and gets no count of h
     (181, "Habits broken since Try 1: 2 of 15. The strongest was “Avoids stepping down by 1”."),
   )
 
-  tab = open_still_page(width: 320)
+  tab = open_quick_page()
   state_range(tab, "000", "999")
   mint_numbers(tab, "{example.numbers} 372")
   expect line_after(tab, example_numbers()[..coins]) == [line]
@@ -140,7 +142,7 @@ test "exactly nine tenths as many coins are enough, and under seventy get neithe
     (69, []),
   )
 
-  tab = open_still_page(width: 320)
+  tab = open_quick_page()
   mint_numbers(tab, example.numbers)
   expect line_after(tab, example_numbers()[..coins]) == expected
 }
@@ -153,14 +155,14 @@ test "shorter numbers break no habit that they leave no room for" {
   )
 
   ends = example_numbers().map(number => "{number[3 - digits..]}")
-  tab = open_still_page(width: 320)
+  tab = open_quick_page()
   mint_numbers(tab, example.numbers)
   expect line_after(tab, if is_reversed { ends.reversed() } else { ends }) == [line]
 }
 
 test "a missing digit isn't a broken habit when its chance range has come to start at 0" {
   set_time_limit(2m)
-  tab = open_still_page(width: 320)
+  tab = open_quick_page()
   state_range(tab, "000", "999")
   mint_numbers(tab, example_numbers()[..75].join(" "))
   expect tab.has_text(css("tbody tr:first-child"), "1 to 17")
@@ -169,7 +171,7 @@ test "a missing digit isn't a broken habit when its chance range has come to sta
 }
 
 test "nor does a try that passes break a habit that it couldn't have shown" {
-  tab = open_still_page(width: 320)
+  tab = open_quick_page()
   mint_numbers(tab, with_doubles(0))
   expect line_after(tab, even_digits()) == ["Habits broken since Try 1: 0 of 2."]
   expect tab.texts(css(".stamp")) == ["Passed"]
@@ -179,7 +181,7 @@ test "a try that was minted too early doesn't cost the next its line, whatever i
   set_time_limit(2m)
   reversed = example_numbers().reversed()
   (from, to, early) = each(("", "", reversed[..40].join(" ")), ("1", "6", "1 2 3"))
-  tab = open_still_page(width: 320)
+  tab = open_quick_page()
   mint_numbers(tab, example.numbers)
   state_range(tab, from, to)
   mint_numbers(tab, early)
@@ -192,7 +194,7 @@ test "a try that was minted too early doesn't cost the next its line, whatever i
 
 test "a try that has a verdict is never passed over, though its range is another" {
   set_time_limit(2m)
-  tab = open_still_page(width: 320)
+  tab = open_quick_page()
   mint_numbers(tab, example.numbers)
   state_range(tab, "000", "999")
   mint_numbers(tab, "{example.numbers} 372")
@@ -234,7 +236,7 @@ const doubles_line =
   "Habits broken since Try 1: 2 of 2. The strongest was “Favors all-different digits”."
 
 test "comparing two tries changes neither, and saves nothing" {
-  tab = open_still_page(width: 320)
+  tab = open_quick_page()
   mint_numbers(tab, with_doubles(0))
   first_card = tab.texts(css("#card"))
   mint_numbers(tab, with_doubles(21))
@@ -248,7 +250,7 @@ test "comparing two tries changes neither, and saves nothing" {
 }
 
 test "numbers that are minted again go by their own place in the logbook, and not by the latest" {
-  tab = open_still_page(width: 320)
+  tab = open_quick_page()
   for doubles in [0, 21, 60, 21] { mint_numbers(tab, with_doubles(doubles)) }
 
   expect lines(tab) == [doubles_line]
@@ -257,7 +259,7 @@ test "numbers that are minted again go by their own place in the logbook, and no
 }
 
 test "the tries on either side of a damaged one are compared, by their new numbers" {
-  tab = open_still_page(width: 320)
+  tab = open_quick_page()
   for numbers in [with_doubles(0), "654321 ".repeat(70), with_doubles(21)] {
     mint_numbers(tab, numbers)
   }
@@ -269,7 +271,7 @@ test "the tries on either side of a damaged one are compared, by their new numbe
 }
 
 test "a try is compared with one from another tab, until that tab erases them" {
-  (first, second) = (open_still_page(width: 320), open_still_page(width: 320))
+  (first, second) = (open_quick_page(), open_quick_page())
   mint_numbers(first, with_doubles(0))
   mint_numbers(second, with_doubles(21))
   expect lines(first).is_empty() and lines(second) == [doubles_line]

@@ -4,7 +4,7 @@ import ./attempts { Attempt, Attempts }
 import ./batches { batch_of, range_of, even_digits, with_doubles }
 import ./coins { draw_from, draw_like }
 import ./example
-import ./visits { mint_numbers, open_rolling_page, open_still_page, state_range }
+import ./visits { mint_numbers, open_quick_page, open_rolling_page, open_still_page, state_range }
 
 with test_tabs
 
@@ -152,7 +152,7 @@ test "if the page's own batch tarnishes, that's called a false alarm" {
 }
 
 test "random numbers from a wide range pass all five sortings" {
-  tab = open_still_page(width: 320)
+  tab = open_quick_page()
   state_range(tab, "000", "999")
   mint_numbers(tab, draw_from(range_of("000", "999"), 200, 1).join(" "))
   expect tab.has_text(css(".summary"), "these five sortings found no habit")

@@ -2,8 +2,8 @@ import random
 import test_tabs { BrowserTab, css }
 import ./batches { example_numbers }
 import ./visits {
-  choose_sorting, choose_try, erase, fields_of, mint_numbers, open_rolling_page, open_still_page,
-  paste_numbers, state_range, tries,
+  choose_sorting, choose_try, erase, fields_of, mint_numbers, open_phone_page, open_quick_page,
+  open_rolling_page, open_still_page, paste_numbers, state_range, tries,
 }
 
 with test_tabs
@@ -135,7 +135,7 @@ test "it warns of a spreadsheet's rows, which are minted as before and aren't un
   set_time_limit(2m)
   numbers = example_numbers()
   rows = List.filled_by(10, row => List.filled_by(20, column => numbers[10 * column + row]))
-  tab = open_still_page(width: 320)
+  tab = open_phone_page()
   state_range(tab, "000", "999")
   mint_numbers(tab, rows.map(row => row.join("\t")).join("\n"))
   expect tab.texts(css("form .warning")) == [rows_warning(10)]
@@ -147,7 +147,7 @@ test "it warns of a spreadsheet's rows, which are minted as before and aren't un
 }
 
 test "a row's numbers needn't be in the range, and the warning stands beside any other" {
-  tab = open_still_page(width: 320)
+  tab = open_quick_page()
   paste_numbers(tab, "1\t372\n2\t849\n3\t517")
   expect tab.texts(css("form .warning")) == [rows_warning(3)]
   state_range(tab, "100", "999")
@@ -156,7 +156,7 @@ test "a row's numbers needn't be in the range, and the warning stands beside any
 }
 
 test "it takes two rows, each with a tab and two numbers" {
-  tab = open_still_page(width: 320)
+  tab = open_quick_page()
   paste_numbers(tab, "372\t849\n517\t263")
   expect tab.texts(css("form .warning")) == [rows_warning(2)]
   for text in ["372\t849\t517", "Ann\t372\nBo\t849", "372 849\n517 263"] {
@@ -181,7 +181,7 @@ const cells: List<(Text, Int)> = [
 test "whatever a sheet holds, the warning counts the lines that have a tab and two numbers" {
   set_time_limit(2m)
   var rng = random.new(1), counts = Set<Int>()
-  tab = open_still_page(width: 320)
+  tab = open_quick_page()
   if each(false, true) { state_range(tab, "300", "399") }
   for _ in 0..30 {
     var sheet = "", rows = 0
@@ -204,7 +204,7 @@ test "whatever a sheet holds, the warning counts the lines that have a tab and t
 
 test "it says what's wrong with the fields, and won't mint" {
   set_time_limit(2m)
-  tab = open_still_page(width: 320)
+  tab = open_quick_page()
   expect fields_of(tab) == ["", ""]
   paste_numbers(tab, "5 6")
   digits = "1 to 6 digits and nothing else. For no range, leave both blank."
@@ -225,7 +225,7 @@ test "it says what's wrong with the fields, and won't mint" {
 }
 
 test "the same coins are another try with another range, and over ten numbers have five sortings" {
-  tab = open_still_page(width: 320)
+  tab = open_quick_page()
   state_range(tab, "1", "10")
   mint_numbers(tab, "5 6")
   expect tab.texts(css(".subject")) == ["Try 1, 2 coins from 1 to 10"]
@@ -239,7 +239,7 @@ test "the same coins are another try with another range, and over ten numbers ha
 }
 
 test "it warns of numbers outside the range, and of those that it would write differently" {
-  tab = open_still_page(width: 320)
+  tab = open_quick_page()
   state_range(tab, "001", "120")
   paste_numbers(tab, "007 000 38 121 120 0099")
   expect tab.is_visible("4 numbers. A verdict needs 66 more.")
@@ -260,7 +260,7 @@ test "a changed range or a number outside it is unminted work, but a number writ
     ("1 2", "1", "", true),
     ("1 2", "", "", true),
   )
-  tab = open_still_page(width: 320)
+  tab = open_quick_page()
   state_range(tab, "1", "6")
   mint_numbers(tab, text)
   state_range(tab, from, to)
@@ -275,7 +275,7 @@ test "each of the card's buttons sets the fields to the shown try's range, or bl
     ("1 ".repeat(70), "Edit these numbers"),
     ("1 ".repeat(3), "Add more numbers"),
   )
-  tab = open_still_page(width: 320)
+  tab = open_quick_page()
   mint_numbers(tab, numbers)
   state_range(tab, "01", "6")
   tab.click("Mint the coins")
@@ -291,7 +291,7 @@ test "each of the card's buttons sets the fields to the shown try's range, or bl
 test "a range that hasn't been minted with the box's coins isn't replaced without asking" {
   set_time_limit(2m)
   numbers = "1, ".repeat(70)
-  tab = open_still_page(width: 320)
+  tab = open_quick_page()
   mint_numbers(tab, numbers)
   state_range(tab, "1", "6")
   tab.click("Try to fool it")
@@ -306,7 +306,7 @@ test "a range that hasn't been minted with the box's coins isn't replaced withou
 
 test "editing a try doesn't add a number that only the fields were keeping out" {
   set_time_limit(2m)
-  tab = open_still_page(width: 320)
+  tab = open_quick_page()
   mint_numbers(tab, "1 2")
   state_range(tab, "1", "6")
   mint_numbers(tab, "1 2 9")
@@ -317,7 +317,7 @@ test "editing a try doesn't add a number that only the fields were keeping out" 
 }
 
 test "starting a new class leaves the fields" {
-  tab = open_still_page(width: 320)
+  tab = open_quick_page()
   state_range(tab, "1", "6")
   mint_numbers(tab, "1 2")
   erase(tab)

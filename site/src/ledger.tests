@@ -1,6 +1,8 @@
 import test_tabs { BrowserTab, css }
 import ./batches { die_pairs }
-import ./visits { choose_sorting, mint_numbers, open_rolling_page, open_still_page, state_range }
+import ./visits {
+  choose_sorting, mint_numbers, open_quick_page, open_rolling_page, open_still_page, state_range,
+}
 
 with test_tabs
 
@@ -80,7 +82,7 @@ test "all of the largest batch lands in each sorting, on both sides" {
 
 test "an even die passes when its range is stated, and the trays that it can't fill aren't judged" {
   set_time_limit(3m)
-  tab = open_still_page(width: 320)
+  tab = open_quick_page()
   state_range(tab, "1", "6")
   mint_numbers(tab, die_pairs())
   expect tab.texts(css(".subject, .stamp")) == ["Try 1, 72 coins from 1 to 6", "Passed"]
@@ -114,7 +116,7 @@ test "an even die passes when its range is stated, and the trays that it can't f
 
 test "counting from 1 to 25 fills its uneven Size trays as chance would, but not its Jumps" {
   set_time_limit(2m)
-  tab = open_still_page(width: 320)
+  tab = open_quick_page()
   state_range(tab, "1", "25")
   mint_numbers(tab, List.filled_by(100, at => "{1 + at % 25}").join(" "))
   expect tab.count(css("[aria-current=true] .squares > *")) == 42

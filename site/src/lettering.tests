@@ -6,7 +6,9 @@ import ./batches { six_digit_numbers }
 import ./cabinet { Point, rim }
 import ./counter { Side }
 import ./paint/pen { Lettering, Pen }
-import ./visits { choose_sorting, mint_numbers, open_rolling_page, open_still_page, state_range }
+import ./visits {
+  choose_sorting, mint_numbers, open_quick_page, open_rolling_page, phone_width, state_range,
+}
 
 with test_tabs, Lettering = InklessLettering {}
 
@@ -72,7 +74,7 @@ test "each plate shows its own tray's name, count and range, on both canvases" {
       "|7–35|7–35|7–35|7–35|7–35|7–35|7–35|7–35|7–35|7–35",
     ),
   )
-  tab = open_still_page(width: 320)
+  tab = open_quick_page()
   choose_sorting(tab, title)
   expect last_frame(:invented).lines() == [names, counts, ranges]
   expect last_frame(:drawn).lines() == [names, ledger_counts_for_page(tab), ranges]
@@ -80,7 +82,7 @@ test "each plate shows its own tray's name, count and range, on both canvases" {
 
 test "the plates count all of the largest batch" {
   set_time_limit(3m)
-  tab = open_still_page(width: 320)
+  tab = open_quick_page()
   mint_numbers(tab, "007 ".repeat(900) + "12 ".repeat(101))
   frame = last_frame(:invented)
   expect frame.press == "1000"
@@ -90,7 +92,7 @@ test "the plates count all of the largest batch" {
 
 test "a small batch's coins keep their zeros, and its plates have no ranges or arrows" {
   set_time_limit(3m)
-  tab = open_still_page(width: 320)
+  tab = open_quick_page()
   mint_numbers(tab, "0007 7 007 070 07")
   choose_sorting(tab, "Repeated digits")
   frame = last_frame(:invented)
@@ -131,7 +133,7 @@ fn middles_of_trays(side: Side) -> List<F64> {
 }
 
 // A wide page letters every coin of the example, and on a busy machine that can take longer than a
-// load may. So these tests open a narrow page, and set its width just before they read it.
+// load may. So these tests open a quick page, and set its width just before they read it.
 fn set_width(tab: BrowserTab, width: Int) {
   tab.resize(width, 1000, pixel_ratio: 2.0)
   wait(100ms)
@@ -139,7 +141,7 @@ fn set_width(tab: BrowserTab, width: Int) {
 
 test "both canvases have a wide No repeat tray for the example, and four equal ones for six digits" {
   set_time_limit(3m)
-  tab = open_still_page(width: 320)
+  tab = open_quick_page()
   choose_sorting(tab, "Repeated digits")
   set_width(tab, 1280)
   for side in Side.all {
@@ -153,10 +155,10 @@ test "both canvases have a wide No repeat tray for the example, and four equal o
 
 test "Size and Jumps have room for their plates' figures, even with six digits on a phone" {
   set_time_limit(3m)
-  tab = open_still_page(width: 320)
+  tab = open_quick_page()
   state_range(tab, "100000", "999999")
   mint_numbers(tab, "100000 190000 ".repeat(500))
-  set_width(tab, each(320, 1280))
+  set_width(tab, each(phone_width, 1280))
   starts: List<(Text, Text)> = [
     ("Size", "100000–189999 ▲500 70–132 190000–279999 ▲500 70–132 280000–369999 ▼0 70–132"),
     ("Jumps", "1st 1 0 ▼0 70–132 1 ▲999 141–221 2 ▼0 122–200"),

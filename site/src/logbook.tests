@@ -1,8 +1,8 @@
 import test_tabs { BrowserTab, css }
 import ./batches { with_doubles }
 import ./visits {
-  choose_sorting, choose_try, erase, fields_of, mint_numbers, open_rolling_page, open_still_page,
-  paste_numbers, state_range, tries, tries_of,
+  choose_sorting, choose_try, erase, fields_of, mint_numbers, open_quick_page, open_rolling_page,
+  open_still_page, paste_numbers, state_range, tries, tries_of,
 }
 
 with test_tabs
@@ -126,7 +126,7 @@ test "redrawing in another tab doesn't bring an erased try back" {
 
 test "the example's numbers without its range are a try, which shows Last digit in place of Size" {
   set_time_limit(2m)
-  tab = open_still_page(width: 320)
+  tab = open_quick_page()
   choose_sorting(tab, "Jumps")
   tab.click("Edit these numbers")
   expect fields_of(tab) == ["000", "999"]

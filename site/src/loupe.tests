@@ -1,5 +1,5 @@
 import test_tabs { css }
-import ./visits { mint_numbers, open_still_page, state_range }
+import ./visits { mint_numbers, open_quick_page, open_still_page, state_range }
 
 with test_tabs
 
@@ -19,7 +19,7 @@ test "the arrow keys go through the coins in order, and stop at the ends" {
 
 test "with a range, a coin is as it was typed, and has a size and a jump" {
   set_time_limit(2m)
-  tab = open_still_page(width: 320)
+  tab = open_quick_page()
   state_range(tab, "001", "120")
   mint_numbers(tab, "007 000 38 121 120 0099")
   expect tab.texts(css(".stamp")) == ["No verdict"]

@@ -1,6 +1,6 @@
 import test_tabs { css, wait }
 import ./batches { batch_of, range_of }
-import ./visits { mint_numbers, open_still_page, state_range }
+import ./visits { mint_numbers, open_quick_page, open_still_page, state_range }
 
 with test_tabs
 
@@ -18,7 +18,7 @@ test "a trial that's started twice shows a hundred batches, and counts its false
 
 test "the explanation is true of the shown try, whatever the fields say" {
   set_time_limit(2m)
-  tab = open_still_page(width: 320)
+  tab = open_quick_page()
   cases: List<(Text, Text, List<Text>)> = [
     ("", "", ["ten-sided die", "1 time in 1,000", "no step to judge", "With 24 trays"]),
     (
@@ -40,7 +40,7 @@ test "the explanation is true of the shown try, whatever the fields say" {
 test "the trial uses the shown try's range, and is cleared when that changes" {
   set_time_limit(2m)
   (from, to, batches) = each(("", "", "200 coins."), ("1", "6", "200 coins from 1 to 6."))
-  tab = open_still_page(width: 320)
+  tab = open_quick_page()
   tab.click("Assay 100 random batches")
   state_range(tab, from, to)
   mint_numbers(tab, "5 6")

@@ -2,7 +2,7 @@
 import test_tabs { BrowserTab, TabStorageArea, css, wait }
 import ./batches { example_numbers }
 import ./visits {
-  choose_try, erase, fields_of, mint_numbers, open_rolling_page, open_still_page, state_range,
+  choose_try, erase, fields_of, mint_numbers, open_quick_page, open_rolling_page, state_range,
   tries, tries_of,
 }
 
@@ -11,7 +11,7 @@ with test_tabs
 const one_damaged = `{"all":[{"coins":["1","2","3"],"seed":1},{"coins":["4","x"],"seed":2},{"coins":["007","8"],"seed":3}]}`
 
 fn open_logbook(saved: Str) -> BrowserTab {
-  tab = open_still_page(width: 320)
+  tab = open_quick_page()
   tab.store(:local, "attempts", saved)
   tab.reload()
   tab
@@ -50,7 +50,7 @@ fn logbook_of(saved_tries: [Text]) -> Text { `{"all":[` + saved_tries.join(",") 
 
 test "whatever is wrong with a try, and wherever it is, the others keep their coins and seeds" {
   set_time_limit(2m)
-  tab = open_still_page(width: 320)
+  tab = open_quick_page()
   place = each(0..=whole_tries.size)
   tab.type("The class's numbers", "9 9")
   for damaged in damaged_tries {
@@ -123,7 +123,7 @@ test "while any try is stored, however it got there, an erase is offered and rem
     ("attempts.unread", cut_short),
     ("attempts.replaced", cut_short),
   )
-  tab = open_still_page(width: 320)
+  tab = open_quick_page()
   tab.store(:local, "another page's", "kept")
   for (mints_first, is_full) in [(false, false), (true, false), (false, true), (true, true)] {
     tab.store(:local, key, text)
@@ -139,7 +139,7 @@ test "while any try is stored, however it got there, an erase is offered and rem
 }
 
 test "the offer to erase follows what another tab leaves and removes" {
-  (first, second) = (open_still_page(width: 320), open_still_page(width: 320))
+  (first, second) = (open_quick_page(), open_quick_page())
   first.store(:local, "attempts.unread", cut_short)
   expect first.is_visible("Start a new class")
   second.reload()
@@ -149,7 +149,7 @@ test "the offer to erase follows what another tab leaves and removes" {
 
 test "a try that couldn't be saved is erased too, and no later save brings any back" {
   set_time_limit(2m)
-  (first, second) = (open_still_page(width: 320), open_still_page(width: 320))
+  (first, second) = (open_quick_page(), open_quick_page())
   if each(false, true) { mint_numbers(first, "654321") }
   first.set_storage_full(true)
   mint_numbers(first, "987654")
@@ -163,7 +163,7 @@ test "a try that couldn't be saved is erased too, and no later save brings any b
 }
 
 test "after an erase there's nothing unsaved to ask about, even if storage is full" {
-  tab = open_still_page(width: 320)
+  tab = open_quick_page()
   if each(false, true) { mint_numbers(tab, "654321") }
   tab.set_storage_full(true)
   mint_numbers(tab, "987654")
@@ -223,7 +223,7 @@ test "each try keeps its range and its page's batch, and an old one opens withou
 
 test "numbers confined to the 700s are caught, and a saved coin outside the range damages its try" {
   set_time_limit(2m)
-  tab = open_still_page(width: 320)
+  tab = open_quick_page()
   state_range(tab, "000", "999")
   mint_numbers(tab, example_numbers().map(number => "7{number[1..]}").join(" "))
   expect tab.texts(css("[aria-current=true] .result > *")) == ["Counterfeit", "28 tarnished"]

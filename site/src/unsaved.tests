@@ -2,13 +2,13 @@
 import random
 import test_tabs { BrowserTab, css }
 import ./attempts { read_attempts }
-import ./visits { erase, mint_numbers, open_still_page, tries, tries_of }
+import ./visits { erase, mint_numbers, open_quick_page, tries, tries_of }
 
 with test_tabs
 
 // Tab A has saved `11 11` and failed to save `22 22 22`, and there's room again.
 fn tabs_after_a_failed_save() -> (BrowserTab, BrowserTab) {
-  (a, b) = (open_still_page(width: 320), open_still_page(width: 320))
+  (a, b) = (open_quick_page(), open_quick_page())
   mint_numbers(a, "11 11")
   a.set_storage_full(true)
   mint_numbers(a, "22 22 22")
@@ -103,7 +103,7 @@ test "whatever two tabs do, no save loses a stored try, brings back an erased on
   set_time_limit(3m)
   var rng = random.new(each(0..6)), is_full = false
   var model = Model { unsaved: [[], []], shown: [none, none] }
-  tabs = [open_still_page(width: 320), open_still_page(width: 320)]
+  tabs = [open_quick_page(), open_quick_page()]
   for _ in 0..30 {
     at = rng.below(2)
     tab = tabs[at]

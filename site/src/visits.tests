@@ -1,6 +1,8 @@
 // Steps that the page tests share.
 import test_tabs { BrowserTab, css, open_blank_tab, wait }
 
+pub const phone_width = 320
+
 // With reduced motion the coins land at once.
 pub fn open_still_page(width: Int = 1280) -> BrowserTab {
   tab = open_blank_tab()
@@ -10,6 +12,13 @@ pub fn open_still_page(width: Int = 1280) -> BrowserTab {
   wait(100ms)
   tab
 }
+
+// For a test of what fits on the narrowest phone.
+pub fn open_phone_page() -> BrowserTab { open_still_page(width: phone_width) }
+
+// For a test that doesn't depend on the width. A narrow page is quicker, since its coins are mostly
+// too small to letter.
+pub fn open_quick_page() -> BrowserTab { open_still_page(width: 320) }
 
 pub fn open_rolling_page() -> BrowserTab {
   tab = open_blank_tab()
