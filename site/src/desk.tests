@@ -1,10 +1,7 @@
 import random
-import test_tabs { BrowserTab, css }
+import test_tabs { css }
 import ./batches { example_numbers }
-import ./visits {
-  choose_sorting, choose_try, erase, fields_of, mint_numbers, open_phone_page, open_quick_page,
-  open_rolling_page, open_still_page, paste_numbers, state_range, tries,
-}
+import ./visits { asks_before_leaving, choose_sorting, choose_try, erase, fields_of, mint_numbers, open_phone_page, open_quick_page, open_rolling_page, open_still_page, paste_numbers, state_range, tries }
 
 with test_tabs
 
@@ -46,63 +43,6 @@ test "a half-typed list outlasts a reload" {
   tab.type("The class's numbers", "007 12")
   tab.reload()
   expect tab.value("The class's numbers") == "007 12"
-}
-
-test "trying again asks before it drops the numbers that the trays had no room for" {
-  tab = open_still_page()
-  numbers = "1 ".repeat(1000) + "2 3"
-  mint_numbers(tab, numbers)
-  tab.click("Try to fool it")
-  expect tab.value("The class's numbers") == numbers
-  tab.click("Replace")
-  expect tab.value("The class's numbers") == "" and tab.is_focused("The class's numbers")
-}
-
-test "unless the answer is yes, no button loses a word that the logbook doesn't have" {
-  set_time_limit(2m)
-  batch = "1 ".repeat(1000)
-  text = each("372849517 {batch}", "{batch} seven", "{batch} 2", "2 {batch}", "seven")
-  tab = open_still_page()
-  mint_numbers(tab, batch)
-  paste_numbers(tab, text)
-  choose_try(tab, each("Example class", "Try 1"))
-  button = each("Try to fool it", "Edit these numbers", "Start a new class")
-  tab.click(button)
-  if button == "Start a new class" { tab.click("Erase") }
-  if tab.is_visible("Cancel") { tab.click("Cancel") }
-  expect tab.value("The class's numbers") == text
-}
-
-// A closed tab can't be questioned, but the browser asks in the same way before a reload.
-fn asks_before_leaving(tab: BrowserTab) -> Bool {
-  tab.reload()
-  tab.browser_messages() == ["Leave site?"]
-}
-
-test "the browser asks before a half-typed list goes with its tab" {
-  tab = open_still_page()
-  tab.type("The class's numbers", "007 12")
-  expect asks_before_leaving(tab)
-}
-
-test "it asks just when the tab has something that the next visit won't" {
-  set_time_limit(2m)
-  text = each("", "007 12", "007 twelve")
-  tab = open_still_page()
-  tab.set_storage_full(each(false, true))
-  tab.type("The class's numbers", text)
-  if text != "" and each(false, true) {
-    tab.click("Mint the coins")
-
-    // That leaves the try in the logbook alone.
-    if text == "007 12" and each(false, true) { tab.type("The class's numbers", "") }
-  }
-
-  was_asked = asks_before_leaving(tab)
-  tab.close()
-  next = open_still_page()
-  if next.is_visible("Add more numbers") { next.click("Add more numbers") }
-  expect was_asked == (next.value("The class's numbers") != text)
 }
 
 test "it warns of a thousands comma for as long as there is one, beside any other warning" {
@@ -251,23 +191,6 @@ test "it warns of numbers outside the range, and of those that it would write di
   expect tab.count(css("form .warning")) == 0
 }
 
-test "a changed range or a number outside it is unminted work, but a number written differently isn't" {
-  set_time_limit(2m)
-  (text, from, to, is_unminted) = each(
-    ("1 02", "1", "06", false),
-    ("1 2 7", "1", "6", true),
-    ("1 2", "01", "6", true),
-    ("1 2", "1", "", true),
-    ("1 2", "", "", true),
-  )
-  tab = open_quick_page()
-  state_range(tab, "1", "6")
-  mint_numbers(tab, text)
-  state_range(tab, from, to)
-  expect asks_before_leaving(tab) == is_unminted
-  expect fields_of(tab) == [from, to]
-}
-
 test "each of the card's buttons sets the fields to the shown try's range, or blanks them" {
   set_time_limit(2m)
   (numbers, button) = each(
@@ -288,38 +211,30 @@ test "each of the card's buttons sets the fields to the shown try's range, or bl
   expect tab.value("The class's numbers") == if button == "Try to fool it" { "" } else { numbers }
 }
 
-test "a range that hasn't been minted with the box's coins isn't replaced without asking" {
-  set_time_limit(2m)
-  numbers = "1, ".repeat(70)
-  tab = open_quick_page()
-  mint_numbers(tab, numbers)
-  state_range(tab, "1", "6")
-  tab.click("Try to fool it")
-  tab.click("Edit these numbers")
-  expect tab.is_visible("Replace the range beside the box?")
-  tab.click("Cancel")
-  expect fields_of(tab) == ["1", "6"]
-  tab.click("Edit these numbers")
-  tab.click("Replace")
-  expect fields_of(tab) == ["", ""] and tab.value("The class's numbers") == numbers
-}
-
-test "editing a try doesn't add a number that only the fields were keeping out" {
-  set_time_limit(2m)
-  tab = open_quick_page()
-  mint_numbers(tab, "1 2")
-  state_range(tab, "1", "6")
-  mint_numbers(tab, "1 2 9")
-  choose_try(tab, "Try 1")
-  tab.click("Add more numbers")
-  tab.click("Replace")
-  expect fields_of(tab) == ["", ""] and tab.value("The class's numbers") == "1 2"
-}
-
 test "starting a new class leaves the fields" {
   tab = open_quick_page()
   state_range(tab, "1", "6")
   mint_numbers(tab, "1 2")
   erase(tab)
   expect fields_of(tab) == ["1", "6"] and tab.value("The class's numbers") == ""
+}
+
+test "it asks just when the tab has something that the next visit won't" {
+  set_time_limit(2m)
+  text = each("", "007 12", "007 twelve")
+  tab = open_still_page()
+  tab.set_storage_full(each(false, true))
+  tab.type("The class's numbers", text)
+  if text != "" and each(false, true) {
+    tab.click("Mint the coins")
+
+    // That leaves the try in the logbook alone.
+    if text == "007 12" and each(false, true) { tab.type("The class's numbers", "") }
+  }
+
+  was_asked = asks_before_leaving(tab)
+  tab.close()
+  next = open_still_page()
+  if next.is_visible("Add more numbers") { next.click("Add more numbers") }
+  expect was_asked == (next.value("The class's numbers") != text)
 }

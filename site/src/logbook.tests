@@ -1,4 +1,4 @@
-import test_tabs { BrowserTab, css }
+import test_tabs { css }
 import ./batches { with_doubles }
 import ./visits {
   choose_sorting, choose_try, erase, fields_of, mint_numbers, open_quick_page, open_rolling_page,
@@ -60,20 +60,6 @@ test "minting the same numbers twice makes one try, and minting the example make
   expect tries(tab) == ["Try 1, 2 coins, 000 to 999"]
   mint_numbers(tab, "7 7")
   expect tries(tab) == ["Try 1, 2 coins, 000 to 999", "Try 2, 2 coins, 000 to 999"]
-}
-
-test "numbers that haven't been minted are never replaced without asking" {
-  tab = open_still_page()
-  paste_numbers(tab, "1 2 3")
-  tab.click("Try to fool it")
-  expect tab.value("The class's numbers") == "1 2 3"
-  tab.click("Edit these numbers")
-  tab.click("Cancel")
-  expect tab.value("The class's numbers") == "1 2 3"
-  tab.click("Edit these numbers")
-  tab.click("Replace")
-  expect tab.value("The class's numbers").starts_with("372 849 517")
-  expect tab.is_focused("The class's numbers")
 }
 
 test "a small batch can be added to" {

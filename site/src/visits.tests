@@ -72,3 +72,9 @@ pub fn tries(tab: BrowserTab) -> List<Text> {
 pub fn tries_of(sizes: [Int]) -> List<Text> {
   List.filled_by(sizes.size, at => "Try {at + 1}, {sizes[at].with_noun("coin", "coins")}")
 }
+
+// A closed tab can't be questioned, but the browser asks in the same way before a reload.
+pub fn asks_before_leaving(tab: BrowserTab) -> Bool {
+  tab.reload()
+  tab.browser_messages() == ["Leave site?"]
+}
