@@ -45,3 +45,6 @@ pub fn with_doubles(doubles: Int) -> Text {
 pub fn six_digit_numbers() -> Text {
   "123456 ".repeat(30) + "121345 ".repeat(45) + "112345 ".repeat(16) + "111234 ".repeat(9)
 }
+
+// A saved logbook that ends inside its first try.
+pub const cut_short = `{"all":[{"coins":["654321"`

@@ -1,7 +1,10 @@
 import random
 import test_tabs { css }
 import ./batches { example_numbers }
-import ./visits { asks_before_leaving, choose_sorting, choose_try, erase, fields_of, mint_numbers, open_phone_page, open_quick_page, open_rolling_page, open_still_page, paste_numbers, state_range, tries }
+import ./visits {
+  asks_before_leaving, choose_sorting, choose_try, erase, fields_of, mint_numbers, open_phone_page,
+  open_quick_page, open_rolling_page, open_still_page, paste_numbers, state_range, tries,
+}
 
 with test_tabs
 
@@ -217,24 +220,4 @@ test "starting a new class leaves the fields" {
   mint_numbers(tab, "1 2")
   erase(tab)
   expect fields_of(tab) == ["1", "6"] and tab.value("The class's numbers") == ""
-}
-
-test "it asks just when the tab has something that the next visit won't" {
-  set_time_limit(2m)
-  text = each("", "007 12", "007 twelve")
-  tab = open_still_page()
-  tab.set_storage_full(each(false, true))
-  tab.type("The class's numbers", text)
-  if text != "" and each(false, true) {
-    tab.click("Mint the coins")
-
-    // That leaves the try in the logbook alone.
-    if text == "007 12" and each(false, true) { tab.type("The class's numbers", "") }
-  }
-
-  was_asked = asks_before_leaving(tab)
-  tab.close()
-  next = open_still_page()
-  if next.is_visible("Add more numbers") { next.click("Add more numbers") }
-  expect was_asked == (next.value("The class's numbers") != text)
 }

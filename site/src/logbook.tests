@@ -91,16 +91,6 @@ test "two tabs share a logbook, and each keeps its own batch on the counter" {
   expect second.texts(css(".subject")) == ["Unsaved try, 2 coins"]
 }
 
-test "the counter still works when its storage is damaged or full" {
-  tab = open_still_page()
-  tab.store(:local, "attempts", `{"all":[{"coins":["x"],"seed":1}]}`)
-  tab.reload()
-  expect tries(tab).is_empty()
-  tab.set_storage_full(true)
-  mint_numbers(tab, with_doubles(10))
-  expect tab.texts(css(".stamp")) == ["Passed"]
-}
-
 test "redrawing in another tab doesn't bring an erased try back" {
   (first, second) = (open_still_page(), open_still_page())
   mint_numbers(second, "4 5")

@@ -1,9 +1,9 @@
 // These tests look at the browser's storage, and at what the logbook makes of it.
-import test_tabs { BrowserTab, TabStorageArea, css, wait }
-import ./batches { example_numbers }
+import test_tabs { BrowserTab, css, wait }
+import ./batches { cut_short, example_numbers }
 import ./visits {
-  choose_try, erase, fields_of, mint_numbers, open_quick_page, open_rolling_page, state_range,
-  tries, tries_of,
+  choose_try, erase, fields_of, is_stored, mint_numbers, notices, open_quick_page,
+  open_rolling_page, state_range, tries, tries_of,
 }
 
 with test_tabs
@@ -16,8 +16,6 @@ fn open_logbook(saved: Str) -> BrowserTab {
   tab.reload()
   tab
 }
-
-fn notices(tab: BrowserTab) -> List<Text> { tab.texts(css("[aria-label=Logbook] .warning")) }
 
 test "a damaged try is left out and reported, and the others are kept" {
   tab = open_logbook(one_damaged)
@@ -83,14 +81,6 @@ test "a logbook that's cut short keeps the tries before the cut, and says that i
   expect tries(tab) == tries_of([3]) and notices(tab) == [notice]
 }
 
-// Whether the text is anywhere in the storage that outlasts the tab.
-fn is_stored(tab: BrowserTab, text: Str) -> Bool {
-  lasting: List<TabStorageArea> = [:local, :device, :unsent]
-  lasting.any(
-    area => tab.stored_keys(area).any(key => tab.stored(area, key)?.contains(text) == true)
-  )
-}
-
 test "an erase leaves nothing of a logbook that was damaged" {
   tab = open_logbook(one_damaged)
   mint_numbers(tab, "9 9")
@@ -99,8 +89,6 @@ test "an erase leaves nothing of a logbook that was damaged" {
   expect tries(tab).is_empty() and notices(tab).is_empty()
   expect not is_stored(tab, "007")
 }
-
-const cut_short = `{"all":[{"coins":["654321"`
 
 test "a logbook that can't be read at all says so, and stays until it's erased" {
   tab = open_logbook(cut_short)
@@ -113,31 +101,6 @@ test "a logbook that can't be read at all says so, and stays until it's erased" 
   expect notices(tab).is_empty() and not is_stored(tab, "654321")
 }
 
-test "while any try is stored, however it got there, an erase is offered and removes it" {
-  set_time_limit(2m)
-  (key, text): (Str, Str) = each(
-    ("attempts", `{"all":[{"coins":["654321"],"seed":1}]}`),
-    ("attempts", `{"all":[{"coins":["654321"],"seed":1,"from_a_later_page":true}]}`),
-    ("attempts", `{"all":[{"coins":["654321","x"],"seed":1}]}`),
-    ("attempts", cut_short),
-    ("attempts.unread", cut_short),
-    ("attempts.replaced", cut_short),
-  )
-  tab = open_quick_page()
-  tab.store(:local, "another page's", "kept")
-  for (mints_first, is_full) in [(false, false), (true, false), (false, true), (true, true)] {
-    tab.store(:local, key, text)
-    tab.reload()
-    tab.set_storage_full(is_full)
-    if mints_first { mint_numbers(tab, "987654") }
-    erase(tab)
-    expect not is_stored(tab, "654321") and not is_stored(tab, "987654") and is_stored(tab, "kept")
-    expect tries(tab).is_empty() and notices(tab).is_empty()
-    expect not tab.is_visible("Start a new class")
-    tab.set_storage_full(false)
-  }
-}
-
 test "the offer to erase follows what another tab leaves and removes" {
   (first, second) = (open_quick_page(), open_quick_page())
   first.store(:local, "attempts.unread", cut_short)
@@ -145,32 +108,6 @@ test "the offer to erase follows what another tab leaves and removes" {
   second.reload()
   erase(second)
   expect not first.is_visible("Start a new class")
-}
-
-test "a try that couldn't be saved is erased too, and no later save brings any back" {
-  set_time_limit(2m)
-  (first, second) = (open_quick_page(), open_quick_page())
-  if each(false, true) { mint_numbers(first, "654321") }
-  first.set_storage_full(true)
-  mint_numbers(first, "987654")
-  mint_numbers(second, "3 4")
-  erase(first)
-  expect tries(first).is_empty()
-  first.set_storage_full(false)
-  mint_numbers(second, "5 6")
-  mint_numbers(first, "1 2")
-  expect not is_stored(first, `"654321"`) and not is_stored(first, `"987654"`)
-}
-
-test "after an erase there's nothing unsaved to ask about, even if storage is full" {
-  tab = open_quick_page()
-  if each(false, true) { mint_numbers(tab, "654321") }
-  tab.set_storage_full(true)
-  mint_numbers(tab, "987654")
-  tab.set_storage_full(each(false, true))
-  erase(tab)
-  tab.reload()
-  expect tab.browser_messages().is_empty()
 }
 
 test "rolling again and redrawing keep every try" {

@@ -1,4 +1,5 @@
-// These tests check that the page asks before unminted work is lost.
+// These tests check that the page asks before unminted work is lost. full_storage.tests does the
+// same for a try that couldn't be saved.
 import test_tabs { css }
 import ./visits {
   asks_before_leaving, choose_try, fields_of, mint_numbers, open_quick_page, open_still_page,

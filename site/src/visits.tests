@@ -1,5 +1,5 @@
 // Steps that the page tests share.
-import test_tabs { BrowserTab, css, open_blank_tab, wait }
+import test_tabs { BrowserTab, TabStorageArea, css, open_blank_tab, wait }
 
 pub const phone_width = 320
 
@@ -77,4 +77,14 @@ pub fn tries_of(sizes: [Int]) -> List<Text> {
 pub fn asks_before_leaving(tab: BrowserTab) -> Bool {
   tab.reload()
   tab.browser_messages() == ["Leave site?"]
+}
+
+pub fn notices(tab: BrowserTab) -> List<Text> { tab.texts(css("[aria-label=Logbook] .warning")) }
+
+// Whether the text is anywhere in the storage that outlasts the tab.
+pub fn is_stored(tab: BrowserTab, text: Str) -> Bool {
+  lasting: List<TabStorageArea> = [:local, :device, :unsent]
+  lasting.any(
+    area => tab.stored_keys(area).any(key => tab.stored(area, key)?.contains(text) == true)
+  )
 }

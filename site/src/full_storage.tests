@@ -1,10 +1,96 @@
-// These tests follow a tab whose save has failed, while another tab goes on using the logbook.
+// These tests fill the browser's storage, so that a tab's save fails. In most of them, another tab
+// goes on using the logbook.
 import random
 import test_tabs { BrowserTab, css }
 import ./attempts { read_attempts }
-import ./visits { erase, mint_numbers, open_quick_page, tries, tries_of }
+import ./batches { cut_short, with_doubles }
+import ./visits {
+  asks_before_leaving, erase, is_stored, mint_numbers, notices, open_quick_page, open_still_page,
+  tries, tries_of,
+}
 
 with test_tabs
+
+test "the counter still works when its storage is damaged or full" {
+  tab = open_still_page()
+  tab.store(:local, "attempts", `{"all":[{"coins":["x"],"seed":1}]}`)
+  tab.reload()
+  expect tries(tab).is_empty()
+  tab.set_storage_full(true)
+  mint_numbers(tab, with_doubles(10))
+  expect tab.texts(css(".stamp")) == ["Passed"]
+}
+
+test "it asks just when the tab has something that the next visit won't" {
+  set_time_limit(2m)
+  text = each("", "007 12", "007 twelve")
+  tab = open_still_page()
+  tab.set_storage_full(each(false, true))
+  tab.type("The class's numbers", text)
+  if text != "" and each(false, true) {
+    tab.click("Mint the coins")
+
+    // That leaves the try in the logbook alone.
+    if text == "007 12" and each(false, true) { tab.type("The class's numbers", "") }
+  }
+
+  was_asked = asks_before_leaving(tab)
+  tab.close()
+  next = open_still_page()
+  if next.is_visible("Add more numbers") { next.click("Add more numbers") }
+  expect was_asked == (next.value("The class's numbers") != text)
+}
+
+test "while any try is stored, however it got there, an erase is offered and removes it" {
+  set_time_limit(2m)
+  (key, text): (Str, Str) = each(
+    ("attempts", `{"all":[{"coins":["654321"],"seed":1}]}`),
+    ("attempts", `{"all":[{"coins":["654321"],"seed":1,"from_a_later_page":true}]}`),
+    ("attempts", `{"all":[{"coins":["654321","x"],"seed":1}]}`),
+    ("attempts", cut_short),
+    ("attempts.unread", cut_short),
+    ("attempts.replaced", cut_short),
+  )
+  tab = open_quick_page()
+  tab.store(:local, "another page's", "kept")
+  for (mints_first, is_full) in [(false, false), (true, false), (false, true), (true, true)] {
+    tab.store(:local, key, text)
+    tab.reload()
+    tab.set_storage_full(is_full)
+    if mints_first { mint_numbers(tab, "987654") }
+    erase(tab)
+    expect not is_stored(tab, "654321") and not is_stored(tab, "987654") and is_stored(tab, "kept")
+    expect tries(tab).is_empty() and notices(tab).is_empty()
+    expect not tab.is_visible("Start a new class")
+    tab.set_storage_full(false)
+  }
+}
+
+test "a try that couldn't be saved is erased too, and no later save brings any back" {
+  set_time_limit(2m)
+  (first, second) = (open_quick_page(), open_quick_page())
+  if each(false, true) { mint_numbers(first, "654321") }
+  first.set_storage_full(true)
+  mint_numbers(first, "987654")
+  mint_numbers(second, "3 4")
+  erase(first)
+  expect tries(first).is_empty()
+  first.set_storage_full(false)
+  mint_numbers(second, "5 6")
+  mint_numbers(first, "1 2")
+  expect not is_stored(first, `"654321"`) and not is_stored(first, `"987654"`)
+}
+
+test "after an erase there's nothing unsaved to ask about, even if storage is full" {
+  tab = open_quick_page()
+  if each(false, true) { mint_numbers(tab, "654321") }
+  tab.set_storage_full(true)
+  mint_numbers(tab, "987654")
+  tab.set_storage_full(each(false, true))
+  erase(tab)
+  tab.reload()
+  expect tab.browser_messages().is_empty()
+}
 
 // Tab A has saved `11 11` and failed to save `22 22 22`, and there's room again.
 fn tabs_after_a_failed_save() -> (BrowserTab, BrowserTab) {
