@@ -221,3 +221,30 @@ test "starting a new class leaves the fields" {
   erase(tab)
   expect fields_of(tab) == ["1", "6"] and tab.value("The class's numbers") == ""
 }
+
+test "the warnings keep their order, and a mistake in the fields takes the range's two away" {
+  set_time_limit(2m)
+  tab = open_quick_page()
+  state_range(tab, "001", "500")
+  paste_numbers(tab, "7\t1,000\n8\tx 600\n" + List.filled(1000, "123").join(" "))
+  of_the_text: List<Text> = [
+    rows_warning(2),
+    "“1,000” is read as 1 and 000. Remove the comma if one number was meant.",
+    "Set aside: “x”. A number is 1 to 6 digits and nothing else.",
+  ]
+  expect tab.is_visible("1,000 numbers. That's enough for a verdict.")
+  expect tab.texts(css("form .warning"))
+    == of_the_text + [
+      "Set aside as outside the range 001 to 500: “000”, “600”.",
+      "3 numbers are written differently from the range's way: “7” would be “007”. Numbers are minted as typed, which can skew Repeated digits.",
+      "The trays hold 1,000 coins, which leaves out the last 3 numbers.",
+    ]
+
+  tab.type("To", "")
+  advice = "To needs 1 to 6 digits and nothing else. For no range, leave both blank."
+  left_over = "The trays hold 1,000 coins, which leaves out the last 5 numbers."
+  expect tab.is_disabled("Mint the coins")
+  expect tab.texts(css("form .warning")) == [advice] + of_the_text + [left_over]
+  expect tab.attribute("To", "aria-describedby") == "range-mistake"
+  expect tab.texts(css("#range-mistake")) == [advice]
+}

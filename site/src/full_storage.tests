@@ -4,10 +4,8 @@ import random
 import test_tabs { BrowserTab, css }
 import ./attempts { read_attempts }
 import ./batches { cut_short, with_doubles }
-import ./visits {
-  asks_before_leaving, erase, is_stored, mint_numbers, notices, open_quick_page, open_still_page,
-  tries, tries_of,
-}
+import ./example
+import ./visits { asks_before_leaving, erase, is_stored, mint_numbers, notices, open_logbook, open_quick_page, open_still_page, state_range, tries, tries_of }
 
 with test_tabs
 
@@ -21,7 +19,31 @@ test "the counter still works when its storage is damaged or full" {
   expect tab.texts(css(".stamp")) == ["Passed"]
 }
 
-test "it asks just when the tab has something that the next visit won't" {
+test "a notice of damage outlasts a failed save, and goes when a redraw saves the unsaved try" {
+  tab = open_logbook(`{"all":[{"coins":["1","2","3"],"seed":1},{"coins":["4","x"],"seed":2}]}`)
+  tab.set_storage_full(true)
+  mint_numbers(tab, "9 9")
+  expect tries(tab) == tries_of([3, 2]) and notices(tab) == ["1 try couldn't be read."]
+  tab.set_storage_full(false)
+  tab.click("Redraw the page's batch")
+  expect notices(tab).is_empty()
+  expect not asks_before_leaving(tab) and tries(tab) == tries_of([3, 2])
+}
+
+test "neither minting the example nor redrawing it saves an unsaved try" {
+  tab = open_quick_page()
+  tab.set_storage_full(true)
+  mint_numbers(tab, "9 9")
+  tab.set_storage_full(false)
+  state_range(tab, "000", "999")
+  mint_numbers(tab, example.numbers)
+  tab.click("Redraw the page's batch")
+  expect tab.texts(css(".subject")) == ["Example class, 200 coins from 000 to 999"]
+  expect tries(tab) == tries_of([2]) and tab.stored_keys(:local).is_empty()
+  expect asks_before_leaving(tab)
+}
+
+test "the browser asks just when the tab has something that the next visit won't" {
   set_time_limit(2m)
   text = each("", "007 12", "007 twelve")
   tab = open_still_page()

@@ -1,8 +1,7 @@
 import test_tabs { BrowserTab, css }
-import ./batches { die_pairs }
-import ./visits {
-  choose_sorting, mint_numbers, open_quick_page, open_rolling_page, open_still_page, state_range,
-}
+import ./batches { die_pairs, example_numbers }
+import ./example
+import ./visits { choose_sorting, mint_numbers, open_quick_page, open_rolling_page, open_still_page, state_range, tries, tries_of }
 
 with test_tabs
 
@@ -132,4 +131,31 @@ test "counting from 1 to 25 fills its uneven Size trays as chance would, but not
   expect column(tab, 4) == "92, 0, 8, 0"
   choose_sorting(tab, "Jumps")
   expect tab.texts(css("tbody tr:nth-child(2) > *"))[..4] == ["Jump of 0", "10.3", "2 to 21", "▲60"]
+}
+
+test "with a range, a missing last digit is flagged at 73 coins, and not at 72" {
+  set_time_limit(2m)
+  tab = open_quick_page()
+  state_range(tab, "000", "999")
+  mint_numbers(tab, example_numbers()[..72].join(" "))
+  expect tab.texts(css("[aria-current=true] .result small")) == ["3 tarnished"]
+  expect tab.texts(css("tbody tr:first-child > *"))[..4] == ["Ends on 0", "7.2", "0 to 17", "0"]
+  expect tab.count(css("tbody tr:first-child > :nth-child(4) .flagged")) == 0
+
+  mint_numbers(tab, example_numbers()[..73].join(" "))
+  expect tab.texts(css("[aria-current=true] .result small")) == ["4 tarnished"]
+  expect tab.texts(css("tbody tr:first-child > *"))[..4] == ["Ends on 0", "7.3", "1 to 17", "▼0"]
+  expect tab.texts(css("tbody tr:first-child > :nth-child(4) .flagged")) == ["▼0"]
+  expect tab.texts(css("#card .broken")) == ["Habits broken since Try 1: 0 of 3."]
+}
+
+test "minting a try again draws the page's batch afresh, and saves it" {
+  tab = open_quick_page()
+  mint_numbers(tab, example.numbers)
+  first = column(tab, 5)
+  tab.click("Mint the coins")
+  second = column(tab, 5)
+  expect tries(tab) == tries_of([200]) and second != first
+  tab.reload()
+  expect column(tab, 5) == second
 }

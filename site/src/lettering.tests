@@ -6,9 +6,7 @@ import ./batches { six_digit_numbers }
 import ./cabinet { Point, rim }
 import ./counter { Side }
 import ./paint/pen { Lettering, Pen }
-import ./visits {
-  choose_sorting, mint_numbers, open_quick_page, open_rolling_page, phone_width, state_range,
-}
+import ./visits { choose_sorting, mint_numbers, open_phone_page, open_quick_page, open_rolling_page, phone_width, state_range, tries }
 
 with test_tabs, Lettering = InklessLettering {}
 
@@ -177,4 +175,19 @@ test "Size and Jumps have room for their plates' figures, even with six digits o
     expect read.starts_with(start)
     expect marks.all(mark => mark.room >= 6.0 * F64(mark.text.bytes.count(byte => byte.is_digit())))
   }
+}
+
+test "on a phone, a small batch's Jumps plates have just a name and a count, and no sorting loses it" {
+  set_time_limit(3m)
+  tab = open_phone_page()
+  state_range(tab, "000", "999")
+  mint_numbers(tab, "005 150 999")
+  choose_sorting(tab, "Jumps")
+  expect last_frame(:invented).lines() == ["1st|0|1|2|3|4|5|6|7|8|9", "1|0|1|0|0|0|0|0|0|1|0"]
+  for title in ["Last digit", "Repeated digits", "Steps between neighbors", "Size"] {
+    choose_sorting(tab, title)
+  }
+
+  tab.reload()
+  expect tries(tab) == ["Try 1, 3 coins, 000 to 999"]
 }

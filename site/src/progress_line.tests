@@ -160,6 +160,14 @@ test "shorter numbers break no habit that they leave no room for" {
   expect line_after(tab, if is_reversed { ends.reversed() } else { ends }) == [line]
 }
 
+test "without a range, numbers that are too short to have a triple do break a liking for triples" {
+  numbers = example_numbers() + List.filled(12, "777")
+  tab = open_quick_page()
+  mint_numbers(tab, numbers.join(" "))
+  expect line_after(tab, numbers.map(number => "{number[2..]}"))
+    == ["Habits broken since Try 1: 1 of 11. It was “Favors triples, like 444”."]
+}
+
 test "a missing digit isn't a broken habit when its chance range has come to start at 0" {
   set_time_limit(2m)
   tab = open_quick_page()

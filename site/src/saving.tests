@@ -1,21 +1,11 @@
 // These tests look at the browser's storage, and at what the logbook makes of it.
 import test_tabs { BrowserTab, css, wait }
 import ./batches { cut_short, example_numbers }
-import ./visits {
-  choose_try, erase, fields_of, is_stored, mint_numbers, notices, open_quick_page,
-  open_rolling_page, state_range, tries, tries_of,
-}
+import ./visits { choose_try, erase, fields_of, is_stored, mint_numbers, notices, open_logbook, open_quick_page, open_rolling_page, state_range, tries, tries_of }
 
 with test_tabs
 
 const one_damaged = `{"all":[{"coins":["1","2","3"],"seed":1},{"coins":["4","x"],"seed":2},{"coins":["007","8"],"seed":3}]}`
-
-fn open_logbook(saved: Str) -> BrowserTab {
-  tab = open_quick_page()
-  tab.store(:local, "attempts", saved)
-  tab.reload()
-  tab
-}
 
 test "a damaged try is left out and reported, and the others are kept" {
   tab = open_logbook(one_damaged)

@@ -88,3 +88,10 @@ pub fn is_stored(tab: BrowserTab, text: Str) -> Bool {
     area => tab.stored_keys(area).any(key => tab.stored(area, key)?.contains(text) == true)
   )
 }
+
+pub fn open_logbook(saved: Str) -> BrowserTab {
+  tab = open_quick_page()
+  tab.store(:local, "attempts", saved)
+  tab.reload()
+  tab
+}
