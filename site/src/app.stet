@@ -6,7 +6,7 @@ import ./card { Card }
 import ./counter
 import ./desk { Desk }
 import ./ledger { Ledger }
-import ./logbook { Logbook }
+import ./logbook_panel { LogbookPanel }
 import ./machine { Machine }
 import ./method { Method }
 import ./paint/pen { CanvasLettering, Lettering }
@@ -48,7 +48,7 @@ view Page() {
     <div class="reports">
       <Card/>
       <div class="stack">
-        <Logbook/>
+        <LogbookPanel/>
         <Ledger/>
       </div>
     </div>

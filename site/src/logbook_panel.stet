@@ -1,4 +1,4 @@
-// The list of tries, which shows whether the class is getting better at it.
+// The panel that lists the logbook's tries, and shows whether the class is getting better at it.
 import icons { Icon }
 import widgets/dialog
 import ./assay { Assay }
@@ -30,7 +30,7 @@ fn notice_of(damage: Damage) -> Text {
   }
 }
 
-pub view Logbook() {
+pub view LogbookPanel() {
   <section class="panel" aria-label="Logbook">
     <header>
       <h2>"Logbook"</h2>
