@@ -1,11 +1,11 @@
 import icons { Icon }
 import widgets/dialog
 import widgets/tabs
-import ./attempts { Attempts }
 import ./card { Card }
 import ./counter
 import ./desk { Desk }
 import ./ledger { Ledger }
+import ./logbook { Logbook }
 import ./logbook_panel { LogbookPanel }
 import ./machine { Machine }
 import ./method { Method }
@@ -16,22 +16,22 @@ import ./wording { explanation_of, title_of, why_unjudged }
 with Lettering = CanvasLettering {}
 
 // Erasing a class's tries can't be undone, so no handler may do it without asking.
-claim before counter.erase_attempts() { dialog.confirm(accept: "Erase") returned true }
+claim before counter.erase_logbook() { dialog.confirm(accept: "Erase") returned true }
 
-// Nor may one lose a try in some other way. The logbook's only other write is of the listing, which
-// is proved to have every try that it has seen in storage.
+// Nor may one lose a try in some other way. The logbook's only other write is of the tab's own,
+// which is proved to have every try that it has seen in storage.
 claim never uses Storage.set except [
-  counter.erase_attempts,
-  counter.save_listing,
+  counter.erase_logbook,
+  counter.save_logbook,
   desk.set_draft,
   desk.set_fields,
 ]
 
 // So a save has to look first, or it could undo another tab's save or erase.
-claim before counter.save_listing() { counter.look_at_storage() called }
+claim before counter.save_logbook() { counter.look_at_storage() called }
 
 // Only minting records a try, so nothing else brings back one that was erased.
-claim never uses Attempts.record except [counter.mint]
+claim never uses Logbook.record except [counter.mint]
 
 view Page() {
   <main class="dark">

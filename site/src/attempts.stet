@@ -1,4 +1,4 @@
-// The record of a class's tries at fooling the counter.
+// One try at fooling the counter. `try` is a word of Stet's, so the code calls it an attempt.
 import json { Json }
 import ./coins { Batch, Coin, are_inside }
 import ./ranges { Range, Stated, read_range }
@@ -30,101 +30,4 @@ pub fn Attempt.is_of(self, batch: Batch) -> Bool {
 
 pub spec fn Attempt.is_same_try(self, other: Attempt) -> Bool {
   @coins == other.coins and @range() == other.range()
-}
-
-// What couldn't be read: a number of tries, a part whose tries can't be counted, or all of it.
-pub type Damage = tries(count: Int) | some_part | everything
-
-// `damage` is what was found as the record was read, so it isn't saved.
-pub data Attempts { all: List<Attempt> = [], damage: Damage? = none }
-pub Attempts is Json { skip damage }
-
-// Reads a saved record, and keeps every try in it that's whole.
-pub fn read_attempts(text: Str) -> Attempts {
-  // A list whose name is damaged decodes as an empty one, though its numbers are still there.
-  if json.try_decode<Attempts>(text) is some(intact)
-      and not (intact.all.is_empty() and text.bytes.any(byte => byte.is_digit())) {
-    return intact
-  }
-
-  if listed_tries(text) is some(listed) { return read_each(listed) }
-
-  found = read_each(braced_tries(text))
-  if found.all.is_empty() { return Attempts { damage: :everything } }
-  Attempts { ..found, damage: found.damage else :some_part }
-}
-
-fn read_each(tries: [Text]) -> Attempts {
-  // No try goes missing without being counted, and there's no notice unless one has.
-  claim match result.damage {
-    some(:tries(count)) => count > 0 and result.all.size + count == tries.size
-    else => result.damage is none and result.all.size == tries.size
-  }
-
-  all = tries.filter_map(text => json.try_decode<Attempt>(text))
-  unread = tries.size - all.size
-  Attempts { all, damage: if unread > 0 { :tries(unread) } else { none } }
-}
-
-fn listed_tries(text: Str) -> List<Text>? {
-  saved = json.parse(text) catch _ { return none }
-  (try saved.at("all").as_list()).map(item => item.json())
-}
-
-// A try has no braces inside it, so it can be found even where the JSON round it is broken.
-fn braced_tries(text: Str) -> List<Text> {
-  var pieces = List<Text>(), piece = ""
-  for char in text.chars {
-    if char == '{' { pieces.push(replace(edit piece, "")) }
-    piece.push_char(char)
-    if char == '}' { pieces.push(replace(edit piece, "")) }
-  }
-
-  pieces.push(piece)
-  pieces.filter(found => found.contains(`"coins"`))
-}
-
-// Minting the same numbers a second time isn't a new try, unless their range is different.
-pub fn Attempts.record(edit self, attempt: Attempt) {
-  claim @all.has(attempt)
-  claim @all.size
-    == old @all.size + if old @all.any(other => other.is_same_try(attempt)) { 0 } else { 1 }
-
-  // No earlier try loses its numbers, its range or its place.
-  claim every at in 0..old @all.size { @all[at].is_same_try((old @all)[at]) }
-
-  // Nor does any other try lose the batch that the page drew for it.
-  claim every at, other in old @all { other.is_same_try(attempt) or @all[at] == other }
-
-  if @number_of(attempt.batch()) is some(number) {
-    @all[number - 1] = attempt
-  } else {
-    @all.push(attempt)
-  }
-}
-
-// Gives a try its new seed, unless another tab has erased it.
-pub fn Attempts.redraw(edit self, attempt: Attempt) {
-  claim @all.has(attempt) == old @all.any(other => other.is_same_try(attempt))
-  claim @all.size == old @all.size
-  claim every at, other in old @all {
-    @all[at] == other or (other.is_same_try(attempt) and @all[at] == attempt)
-  }
-
-  if @number_of(attempt.batch()) is some(number) { @all[number - 1] = attempt }
-}
-
-// Tries are numbered from 1.
-pub fn Attempts.number_of(self, batch: Batch) -> Int? {
-  claim (result is none) == every attempt in @all {
-    attempt.coins != batch.coins or attempt.range() != batch.range
-  }
-
-  claim if result is some(number) {
-    1 <= number <= @all.size
-      and @all[number - 1].coins == batch.coins
-      and @all[number - 1].range() == batch.range
-  }
-
-  @all.find_where(attempt => attempt.is_of(batch)).map(at => at + 1)
 }

@@ -1,9 +1,10 @@
 import json
 import test_tabs { css }
-import ./attempts { Attempt, Attempts }
+import ./attempts { Attempt }
 import ./batches { batch_of, range_of, even_digits, with_doubles }
 import ./coins { draw_from, draw_like }
 import ./example
+import ./logbook { Logbook }
 import ./visits { mint_numbers, open_quick_page, open_rolling_page, open_still_page, state_range }
 
 with test_tabs
@@ -142,7 +143,7 @@ test "if the page's own batch tarnishes, that's called a false alarm" {
 
   tab = open_still_page()
   expect tab.is_visible("The page's own batch went through the same assay, and passed.")
-  tab.store(:local, "attempts", json.encode(Attempts {
+  tab.store(:local, "attempts", json.encode(Logbook {
     all: [Attempt { coins: batch.coins, seed }],
   }))
 

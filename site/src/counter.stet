@@ -1,13 +1,14 @@
 // What's on the counter now: two batches, and the sorting that they're in.
 import storage
 import ./assay { Assay }
-import ./attempts { Attempt, Attempts, read_attempts }
+import ./attempts { Attempt }
 import ./coins { Batch, draw_like, read_numbers }
 import ./example
-import ./listing { Listing }
+import ./logbook { Logbook, read_logbook }
 import ./progress { progress_between, try_before }
 import ./rolling { Run }
 import ./sortings { Sorting }
+import ./tab_logbook { TabLogbook }
 
 pub type Side = invented | drawn
 
@@ -22,27 +23,27 @@ const saved_key = "attempts"
 
 // A slot whose save has failed holds on to that value, and stops following storage. So one slot
 // only writes, and another with the same key only reads.
-live writer = storage.slot(saved_key, Attempts {}, from_text: text => read_attempts(text))
+live writer = storage.slot(saved_key, Logbook {}, from_text: text => read_logbook(text))
 
 live reader = storage.slot(
   saved_key,
-  Attempts {},
-  from_text: text => read_attempts(text),
+  Logbook {},
+  from_text: text => read_logbook(text),
   on.outside_change: look_at_storage(),
 )
 
-var listing = Listing(@reader.value)
-pub live attempts = @listing.attempts
-pub live has_failed_to_save = @listing.has_unsaved()
+var tab = TabLogbook(@reader.value)
+pub live logbook = @tab.logbook
+pub live has_failed_to_save = @tab.has_unsaved()
 
 // A tab that was frozen may not have heard of the latest save or erase.
 fn look_at_storage() {
   @reader.read_again()
-  @listing.catch_up(@reader.value)
+  @tab.catch_up(@reader.value)
 }
 
 // app.stet lets this write to storage, so it should do nothing else.
-fn save_listing() { @writer.set(@listing.attempts) }
+fn save_logbook() { @writer.set(@tab.logbook) }
 
 // When a save replaces text that wasn't fully read, the slot keeps a copy of it, under a key such
 // as "attempts.unread".
@@ -55,16 +56,16 @@ live other_tabs = storage.watch(saved_key, on.outside_change: look_for_copies())
 
 fn look_for_copies() { @has_copies = not keys_of_copies().is_empty() }
 
-pub live has_something_to_erase = @attempts != Attempts {} or @has_copies
+pub live has_something_to_erase = @logbook != Logbook {} or @has_copies
 
-var shown: Attempt = @attempts.all.last() else example_attempt
+var shown: Attempt = @logbook.all.last() else example_attempt
 pub var sorting = Sorting.last_digit
 
 pub live invented = Assay(@shown.batch())
 pub live range = @invented.batch.range
 pub live drawn = Assay(draw_like(@shown.batch(), @shown.seed))
 
-pub live earlier_try = try_before(@invented.batch, @attempts, example_attempt.batch())
+pub live earlier_try = try_before(@invented.batch, @logbook, example_attempt.batch())
 
 pub live progress = if @earlier_try is some(earlier) {
   progress_between(Assay(earlier.batch), @invented)
@@ -88,19 +89,19 @@ pub live run = Run {
 
 pub fn name_of(batch: Batch) -> Text {
   if example_attempt.is_of(batch) { return "Example class" }
-  if @attempts.number_of(batch) is some(number) { "Try {number}" } else { "Unsaved try" }
+  if @logbook.number_of(batch) is some(number) { "Try {number}" } else { "Unsaved try" }
 }
 
-pub fn is_on_record(batch: Batch) -> Bool {
-  example_attempt.is_of(batch) or @attempts.number_of(batch) is not none
+pub fn is_in_logbook(batch: Batch) -> Bool {
+  example_attempt.is_of(batch) or @logbook.number_of(batch) is not none
 }
 
 pub fn mint(batch: Batch) {
   attempt = Attempt(batch, new_seed())
   if not example_attempt.is_of(batch) {
     look_at_storage()
-    @listing.record(attempt)
-    save_listing()
+    @tab.record(attempt)
+    save_logbook()
   }
 
   @sorting = :last_digit
@@ -110,9 +111,9 @@ pub fn mint(batch: Batch) {
 pub fn draw_again() {
   attempt = Attempt { ..@shown, seed: new_seed() }
   look_at_storage()
-  if @attempts.number_of(attempt.batch()) is not none {
-    @listing.redraw(attempt)
-    save_listing()
+  if @logbook.number_of(attempt.batch()) is not none {
+    @tab.redraw(attempt)
+    save_logbook()
   }
 
   show(attempt)
@@ -120,13 +121,13 @@ pub fn draw_again() {
 
 pub fn new_seed() -> Int { Random.below(1_000_000_000) }
 
-pub fn erase_attempts() {
+pub fn erase_logbook() {
   // Full storage may refuse an empty logbook, but it never refuses to remove one.
   for key in keys_of_copies() + [saved_key] { _ = Storage.set(:local, key, none) }
 
   // The slot holds on to what it failed to save, and says so, until it's given something else.
-  if @writer.has_failed { @writer.set(Attempts {}) }
-  @listing = Listing(Attempts {})
+  if @writer.has_failed { @writer.set(Logbook {}) }
+  @tab = TabLogbook(Logbook {})
   look_for_copies()
   show(example_attempt)
 }

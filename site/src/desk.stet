@@ -28,7 +28,7 @@ live mintable: Batch? = if @stated is :wrong(_) or @reading.coins.is_empty() {
   Batch { coins: @reading.coins, range: @stated.range() }
 }
 
-live is_minted = @mintable is some(batch) and counter.is_on_record(batch)
+live is_minted = @mintable is some(batch) and counter.is_in_logbook(batch)
 
 // The logbook only keeps coins, so what was set aside or left over is in the box alone.
 live has_unminted_work = not @draft.value.is_blank()

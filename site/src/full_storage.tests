@@ -2,10 +2,13 @@
 // goes on using the logbook.
 import random
 import test_tabs { BrowserTab, css }
-import ./attempts { read_attempts }
 import ./batches { cut_short, with_doubles }
 import ./example
-import ./visits { asks_before_leaving, erase, is_stored, mint_numbers, notices, open_logbook, open_quick_page, open_still_page, state_range, tries, tries_of }
+import ./logbook { read_logbook }
+import ./visits {
+  asks_before_leaving, erase, is_stored, mint_numbers, notices, open_logbook, open_quick_page,
+  open_still_page, state_range, tries, tries_of,
+}
 
 with test_tabs
 
@@ -185,7 +188,7 @@ test "the browser still asks about an unsaved try after another tab's save or er
 // The sizes of the tries that are in storage. No two tries in a test have the same number of coins.
 fn stored_sizes(tab: BrowserTab) -> List<Int> {
   saved = tab.stored(:local, "attempts") else return []
-  read_attempts(saved).all.map(attempt => attempt.coins.size)
+  read_logbook(saved).all.map(attempt => attempt.coins.size)
 }
 
 // The logbook as README.md gives it, with each try known by its size. Each tab has the tries that

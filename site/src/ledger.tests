@@ -1,7 +1,10 @@
 import test_tabs { BrowserTab, css }
 import ./batches { die_pairs, example_numbers }
 import ./example
-import ./visits { choose_sorting, mint_numbers, open_quick_page, open_rolling_page, open_still_page, state_range, tries, tries_of }
+import ./visits {
+  choose_sorting, mint_numbers, open_quick_page, open_rolling_page, open_still_page, state_range,
+  tries, tries_of,
+}
 
 with test_tabs
 

@@ -6,7 +6,10 @@ import ./batches { six_digit_numbers }
 import ./cabinet { Point, rim }
 import ./counter { Side }
 import ./paint/pen { Lettering, Pen }
-import ./visits { choose_sorting, mint_numbers, open_phone_page, open_quick_page, open_rolling_page, phone_width, state_range, tries }
+import ./visits {
+  choose_sorting, mint_numbers, open_phone_page, open_quick_page, open_rolling_page, phone_width,
+  state_range, tries,
+}
 
 with test_tabs, Lettering = InklessLettering {}
 

@@ -2,9 +2,10 @@
 import icons { Icon }
 import widgets/dialog
 import ./assay { Assay }
-import ./attempts { Attempt, Damage }
+import ./attempts { Attempt }
 import ./counter
 import ./desk
+import ./logbook { Damage }
 import ./wording { name_of_range, stamp_for }
 
 action start_new_class() {
@@ -18,7 +19,7 @@ action start_new_class() {
     is_destructive: true,
   ) {
     desk.begin_next_try(none)
-    counter.erase_attempts()
+    counter.erase_logbook()
   }
 }
 
@@ -38,12 +39,12 @@ pub view LogbookPanel() {
         <button class="small ghost" on.click={start_new_class()}>"Start a new class"</button>
       }
     </header>
-    if counter.attempts.damage is some(damage) {
+    if counter.logbook.damage is some(damage) {
       <p class="warning" role="status">{notice_of(damage)}</p>
     }
     <ol>
       <Entry attempt={counter.example_attempt}/>
-      for at, attempt in counter.attempts.all key at { <Entry attempt={attempt}/> }
+      for at, attempt in counter.logbook.all key at { <Entry attempt={attempt}/> }
     </ol>
     <p class="note">
       "Each try is kept here, in this browser. A square stands for a tray, and is crossed out if that tray tarnished."

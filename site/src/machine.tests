@@ -1,11 +1,12 @@
 // These tests read the canvas back. The example's counts were made apart from the page.
 import json
 import test_tabs { BrowserTab, TestColor, css, wait }
-import ./attempts { Attempt, Attempts }
+import ./attempts { Attempt }
 import ./batches { batch_of, range_of, six_digit_numbers }
 import ./cabinet { Bin, Point }
 import ./coins { Batch, draw_like }
 import ./example
+import ./logbook { Logbook }
 import ./paint/coin { Metal }
 import ./sortings { Sorting }
 import ./visits { choose_sorting, mint_numbers, open_rolling_page, open_still_page }
@@ -85,7 +86,7 @@ test "with six-digit numbers, 30 coins with no repeat stand higher than 9 triple
   set_time_limit(120s)
   batch = batch_of(six_digit_numbers())
   tab = open_still_page()
-  tab.store(:local, "attempts", json.encode(Attempts {
+  tab.store(:local, "attempts", json.encode(Logbook {
     all: [Attempt { coins: batch.coins, seed: 1 }],
   }))
 

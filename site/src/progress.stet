@@ -1,24 +1,25 @@
 // Compares a try with an earlier one, to find which habits the class has broken.
 import ./assay { Assay, Habit, Lean, Tally, is_strongest_first, min_coins }
-import ./attempts { Attempt, Attempts }
+import ./attempts { Attempt }
 import ./coins { Batch }
+import ./logbook { Logbook }
 
 pub data NumberedTry { number: Int, batch: Batch }
 
 // The try to compare `shown` with, which is the nearest earlier one that has a verdict. Minting
 // never records the example, but a logbook that's read from storage could still have it.
-pub fn try_before(shown: Batch, attempts: Attempts, example: Batch) -> NumberedTry? {
+pub fn try_before(shown: Batch, logbook: Logbook, example: Batch) -> NumberedTry? {
   claim (result is not none)
-    == (attempts.number_of(shown) is some(own) and shown != example and any at in 0..own - 1 {
-      is_nearest_judged(at, own - 1, attempts.all)
-        and attempts.all[at].range() == shown.range
-        and not attempts.all[at].is_of(example)
+    == (logbook.number_of(shown) is some(own) and shown != example and any at in 0..own - 1 {
+      is_nearest_judged(at, own - 1, logbook.all)
+        and logbook.all[at].range() == shown.range
+        and not logbook.all[at].is_of(example)
     })
 
   claim if result is some(earlier) {
-    attempts.number_of(shown) is some(own)
-      and is_nearest_judged(earlier.number - 1, own - 1, attempts.all)
-      and attempts.all[earlier.number - 1].is_of(earlier.batch)
+    logbook.number_of(shown) is some(own)
+      and is_nearest_judged(earlier.number - 1, own - 1, logbook.all)
+      and logbook.all[earlier.number - 1].is_of(earlier.batch)
   }
 
   // No try is held against itself, the example, or trays that mean something else.
@@ -26,7 +27,7 @@ pub fn try_before(shown: Batch, attempts: Attempts, example: Batch) -> NumberedT
     earlier.batch != shown and earlier.batch != example and earlier.batch.range == shown.range
   }
 
-  before = attempts.all[..(try attempts.number_of(shown)) - 1]
+  before = logbook.all[..(try logbook.number_of(shown)) - 1]
   nearest = try before.find_last_where(attempt => attempt.coins.size >= min_coins)
   batch = before[nearest].batch()
   if batch.range != shown.range or batch == example or shown == example { return none }

@@ -9,19 +9,19 @@ fn seventy(number: Str, range: Range? = none) -> Batch {
 
 // The number of the try that each one is compared with.
 fn numbers_before(batches: [Batch], example: Batch = seventy("0")) -> List<Int?> {
-  attempts = Attempts { all: batches.map(batch => Attempt(batch, 1)) }
-  batches.map(batch => try_before(batch, attempts, example)?.number)
+  logbook = Logbook { all: batches.map(batch => Attempt(batch, 1)) }
+  batches.map(batch => try_before(batch, logbook, example)?.number)
 }
 
-test "a try is compared with the one just before it, and one that isn't on record with none" {
-  attempts = Attempts { all: ["1", "2", "3"].map(text => Attempt(seventy(text), 1)) }
+test "a try is compared with the one just before it, and one that isn't in the logbook with none" {
+  logbook = Logbook { all: ["1", "2", "3"].map(text => Attempt(seventy(text), 1)) }
   example = seventy("0")
-  expect try_before(seventy("1"), attempts, example) is none
-  expect try_before(seventy("2"), attempts, example)
+  expect try_before(seventy("1"), logbook, example) is none
+  expect try_before(seventy("2"), logbook, example)
     == NumberedTry { number: 1, batch: seventy("1") }
-  expect try_before(seventy("3"), attempts, example)
+  expect try_before(seventy("3"), logbook, example)
     == NumberedTry { number: 2, batch: seventy("2") }
-  expect try_before(seventy("4"), each(attempts, Attempts {}), example) is none
+  expect try_before(seventy("4"), each(logbook, Logbook {}), example) is none
 }
 
 test "the two need the same range, written the same way" {
@@ -69,9 +69,9 @@ test "tries that are too small to judge change no other's comparison, wherever t
 
   judged = all.filter(attempt => attempt.coins.size >= 70)
   for attempt in judged {
-    earlier = try_before(attempt.batch(), Attempts { all }, batch_of("9"))
+    earlier = try_before(attempt.batch(), Logbook { all }, batch_of("9"))
     expect earlier?.batch
-      == try_before(attempt.batch(), Attempts { all: judged }, batch_of("9"))?.batch
+      == try_before(attempt.batch(), Logbook { all: judged }, batch_of("9"))?.batch
     if earlier is some(found) { expect all[found.number - 1].is_of(found.batch) }
   }
 }

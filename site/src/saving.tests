@@ -1,7 +1,10 @@
 // These tests look at the browser's storage, and at what the logbook makes of it.
 import test_tabs { BrowserTab, css, wait }
 import ./batches { cut_short, example_numbers }
-import ./visits { choose_try, erase, fields_of, is_stored, mint_numbers, notices, open_logbook, open_quick_page, open_rolling_page, state_range, tries, tries_of }
+import ./visits {
+  choose_try, erase, fields_of, is_stored, mint_numbers, notices, open_logbook, open_quick_page,
+  open_rolling_page, state_range, tries, tries_of,
+}
 
 with test_tabs
 
