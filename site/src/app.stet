@@ -4,6 +4,7 @@ import widgets/tabs
 import ./card { Card }
 import ./counter
 import ./desk { Desk }
+import ./keeper
 import ./ledger { Ledger }
 import ./logbook { Logbook }
 import ./logbook_panel { LogbookPanel }
@@ -11,24 +12,25 @@ import ./machine { Machine }
 import ./method { Method }
 import ./paint/pen { CanvasLettering, Lettering }
 import ./sortings { Sorting, sortings_for }
+import ./tab_logbook { TabLogbook }
 import ./wording { explanation_of, title_of, why_unjudged }
 
 with Lettering = CanvasLettering {}
 
 // Erasing a class's tries can't be undone, so no handler may do it without asking.
-claim before counter.erase_logbook() { dialog.confirm(accept: "Erase") returned true }
+claim before keeper.erase() { dialog.confirm(accept: "Erase") returned true }
 
-// Nor may one lose a try in some other way. The logbook's only other write is of the tab's own,
-// which is proved to have every try that it has seen in storage.
-claim never uses Storage.set except [
-  counter.erase_logbook,
-  counter.save_logbook,
-  desk.set_draft,
-  desk.set_fields,
-]
+// Nor may one lose a try in some other way. Whatever is saved has every try that its own handler
+// has just found in storage, so it can't wipe the logbook or undo another tab's save.
+claim before keeper.write(next) {
+  any keeper.read_stored() returned stored { next.has_every_try_of(stored) }
+}
 
-// So a save has to look first, or it could undo another tab's save or erase.
-claim before counter.save_logbook() { counter.look_at_storage() called }
+claim never uses Storage.set except [keeper.erase, keeper.write, desk.set_draft, desk.set_fields]
+
+// The tries that couldn't be saved are only in the tab's logbook, so only an erase starts that
+// afresh.
+claim never uses TabLogbook.new except [keeper.tab, keeper.erase]
 
 // Only minting records a try, so nothing else brings back one that was erased.
 claim never uses Logbook.record except [counter.mint]

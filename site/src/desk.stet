@@ -8,6 +8,7 @@ import ./coins { Batch, max_coins, max_digits, read_numbers }
 import ./commas { first_suspect }
 import ./counter
 import ./grids { count_rows }
+import ./keeper
 import ./ranges { Mistake, Range, read_fields }
 import ./wording { name_of_range }
 
@@ -39,7 +40,7 @@ live has_unminted_work = not @draft.value.is_blank()
 
 // The box goes with its tab, and so does a try that couldn't be saved.
 task guard_work {
-  run while @has_unminted_work or counter.has_failed_to_save
+  run while @has_unminted_work or keeper.has_failed_to_save
 
   await router.ask_before_leaving("Leave, and lose the numbers that aren't saved?")
 }

@@ -99,3 +99,9 @@ pub fn Logbook.number_of(self, batch: Batch) -> Int? {
 
   @all.find_where(attempt => attempt.is_of(batch)).map(at => at + 1)
 }
+
+// Each of the other's tries is here too, in its own place.
+pub spec fn Logbook.has_every_try_of(self, other: Logbook) -> Bool {
+  other.all.size <= @all.size
+    and every at in 0..other.all.size { @all[at].is_same_try(other.all[at]) }
+}

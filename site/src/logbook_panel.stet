@@ -5,6 +5,7 @@ import ./assay { Assay }
 import ./attempts { Attempt }
 import ./counter
 import ./desk
+import ./keeper
 import ./logbook { Damage }
 import ./wording { name_of_range, stamp_for }
 
@@ -19,7 +20,8 @@ action start_new_class() {
     is_destructive: true,
   ) {
     desk.begin_next_try(none)
-    counter.erase_logbook()
+    keeper.erase()
+    counter.show(counter.example_attempt)
   }
 }
 
@@ -35,16 +37,16 @@ pub view LogbookPanel() {
   <section class="panel" aria-label="Logbook">
     <header>
       <h2>"Logbook"</h2>
-      if counter.has_something_to_erase {
+      if keeper.has_something_to_erase {
         <button class="small ghost" on.click={start_new_class()}>"Start a new class"</button>
       }
     </header>
-    if counter.logbook.damage is some(damage) {
+    if keeper.logbook.damage is some(damage) {
       <p class="warning" role="status">{notice_of(damage)}</p>
     }
     <ol>
       <Entry attempt={counter.example_attempt}/>
-      for at, attempt in counter.logbook.all key at { <Entry attempt={attempt}/> }
+      for at, attempt in keeper.logbook.all key at { <Entry attempt={attempt}/> }
     </ol>
     <p class="note">
       "Each try is kept here, in this browser. A square stands for a tray, and is crossed out if that tray tarnished."

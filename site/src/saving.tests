@@ -2,8 +2,8 @@
 import test_tabs { BrowserTab, css, wait }
 import ./batches { cut_short, example_numbers }
 import ./visits {
-  choose_try, erase, fields_of, is_stored, mint_numbers, notices, open_logbook, open_quick_page,
-  open_rolling_page, state_range, tries, tries_of,
+  choose_sorting, choose_try, erase, fields_of, is_stored, mint_numbers, notices, open_logbook,
+  open_quick_page, open_rolling_page, paste_numbers, state_range, tries, tries_of,
 }
 
 with test_tabs
@@ -112,6 +112,31 @@ test "rolling again and redrawing keep every try" {
   tab.click(each("Roll again", "Redraw the page's batch"))
   tab.reload()
   expect tries(tab) == tries_of([3, 2])
+}
+
+test "nor does any other control remove a stored try" {
+  set_time_limit(3m)
+  tab = open_quick_page()
+  state_range(tab, "000", "999")
+  mint_numbers(tab, example_numbers()[..70].join(" "))
+  saved = tab.stored(:local, "attempts") else panic("nothing was saved")
+  for title in ["Repeated digits", "Steps between neighbors", "Size", "Jumps", "Last digit"] {
+    choose_sorting(tab, title)
+  }
+
+  tab.press_in(css(".invented canvas"), "right")
+  tab.click(css(".habit:first-child button"))
+  for button in ["Try to fool it", "Edit these numbers", "Start a new class", "Cancel"] {
+    tab.click(button)
+  }
+
+  for name in ["Example class", "Try 1"] { choose_try(tab, name) }
+
+  state_range(tab, "1", "6")
+  paste_numbers(tab, "1 2")
+  tab.click("Assay 100 random batches")
+  expect tab.stored(:local, "attempts") == saved
+  expect tries(tab) == ["Try 1, 70 coins, 000 to 999"]
 }
 
 // Opens a try of three coins, and gives the card's subject and then the page's coins.

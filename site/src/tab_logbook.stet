@@ -23,8 +23,17 @@ pub fn TabLogbook.has_unsaved(self) -> Bool { @logbook.all != @stored }
 
 fn TabLogbook.unsaved_tries(self) -> [Attempt] { @logbook.all[@stored.size..] }
 
-pub fn TabLogbook.record(edit self, attempt: Attempt) { @logbook.record(attempt) }
-pub fn TabLogbook.redraw(edit self, attempt: Attempt) { @logbook.redraw(attempt) }
+pub fn TabLogbook.record(edit self, attempt: Attempt) {
+  claim @stored == old @stored
+
+  @logbook.record(attempt)
+}
+
+pub fn TabLogbook.redraw(edit self, attempt: Attempt) {
+  claim @stored == old @stored
+
+  @logbook.redraw(attempt)
+}
 
 // Takes in what's stored now, whichever tab saved or erased it.
 pub fn TabLogbook.catch_up(edit self, now: Logbook) {
