@@ -1,8 +1,8 @@
 // What's on the counter now: two batches, and the sorting that they're in.
 import ./assay { Assay }
 import ./attempts { Attempt }
-import ./coins { Batch, draw_like, read_numbers }
-import ./example
+import ./coins { Batch, draw_like }
+import ./example { is_example }
 import ./keeper
 import ./progress { progress_between, try_before }
 import ./rolling { Run }
@@ -10,21 +10,14 @@ import ./sortings { Sorting }
 
 pub type Side = invented | drawn
 
-pub const example_attempt = Attempt {
-  coins: read_numbers(example.numbers).coins,
-  seed: 1,
-  from: "000",
-  to: "999",
-}
-
-var shown: Attempt = keeper.logbook.all.last() else example_attempt
+var shown: Attempt = keeper.logbook.all.last() else example.attempt
 pub var sorting = Sorting.last_digit
 
 pub live invented = Assay(@shown.batch())
 pub live range = @invented.batch.range
 pub live drawn = Assay(draw_like(@shown.batch(), @shown.seed))
 
-pub live earlier_try = try_before(@invented.batch, keeper.logbook, example_attempt.batch())
+pub live earlier_try = try_before(@invented.batch, keeper.logbook)
 
 pub live progress = if @earlier_try is some(earlier) {
   progress_between(Assay(earlier.batch), @invented)
@@ -47,17 +40,17 @@ pub live run = Run {
 }
 
 pub fn name_of(batch: Batch) -> Text {
-  if example_attempt.is_of(batch) { return "Example class" }
+  if is_example(batch) { return "Example class" }
   if keeper.logbook.number_of(batch) is some(number) { "Try {number}" } else { "Unsaved try" }
 }
 
 pub fn is_in_logbook(batch: Batch) -> Bool {
-  example_attempt.is_of(batch) or keeper.logbook.number_of(batch) is not none
+  is_example(batch) or keeper.logbook.number_of(batch) is not none
 }
 
 pub fn mint(batch: Batch) {
   attempt = Attempt(batch, new_seed())
-  if not example_attempt.is_of(batch) { keeper.record(attempt) }
+  if not is_example(batch) { keeper.record(attempt) }
   @sorting = :last_digit
   show(attempt)
 }

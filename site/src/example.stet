@@ -1,3 +1,7 @@
+// The class that the page opens with.
+import ./attempts { Attempt }
+import ./coins { Batch, read_numbers }
+
 // These two hundred numbers were made up for the page, in the way that a class might invent them.
 pub const numbers = """
   372 849 517 263 938 147 685 729 453 816 297 534 761 183 947 628 359 712 486 273
@@ -11,3 +15,13 @@ pub const numbers = """
   420 851 697 143 926 357 782 513 248 679 831 467 192 753 624 987 338 571 829 163
   747 294 615 837 458 923 176 547 389 762 813 274 957 631 428 179 843 566 727 394
   """
+
+pub const attempt = Attempt {
+  coins: read_numbers(numbers).coins,
+  seed: 1,
+  from: "000",
+  to: "999",
+}
+
+// The same numbers with another range, or with none, are a try of the class's own.
+pub fn is_example(batch: Batch) -> Bool { attempt.is_of(batch) }

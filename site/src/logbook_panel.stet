@@ -5,6 +5,7 @@ import ./assay { Assay }
 import ./attempts { Attempt }
 import ./counter
 import ./desk
+import ./example
 import ./keeper
 import ./logbook { Damage }
 import ./wording { name_of_range, stamp_for }
@@ -21,7 +22,7 @@ action start_new_class() {
   ) {
     desk.begin_next_try(none)
     keeper.erase()
-    counter.show(counter.example_attempt)
+    counter.show(example.attempt)
   }
 }
 
@@ -45,7 +46,7 @@ pub view LogbookPanel() {
       <p class="warning" role="status">{notice_of(damage)}</p>
     }
     <ol>
-      <Entry attempt={counter.example_attempt}/>
+      <Entry attempt={example.attempt}/>
       for at, attempt in keeper.logbook.all key at { <Entry attempt={attempt}/> }
     </ol>
     <p class="note">

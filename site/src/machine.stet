@@ -4,13 +4,14 @@ import icons { Icon }
 import ./assay { Assay, Verdict }
 import ./cabinet
 import ./counter { Side }
+import ./example { is_example }
 import ./loupe { Loupe }
 import ./paint/scene { Scene }
 import ./wording { stamp_for }
 
 fn heading_of(side: Side) -> Str {
   match side {
-    :invented if counter.invented.batch == counter.example_attempt.batch() => "An invented example"
+    :invented if is_example(counter.invented.batch) => "An invented example"
     :invented => "Invented by the class"
     :drawn => "Drawn by the page"
   }

@@ -4,6 +4,7 @@ import ./assay { Assay, Verdict, can_be_judged, min_coins }
 import ./chance { tail_odds }
 import ./coins { Batch, draw_from, draw_like }
 import ./counter
+import ./example
 import ./ranges { Range }
 import ./sortings { sortings_for }
 import ./wording { describe_coins, name_of_range }
@@ -50,7 +51,7 @@ pub view Method() {
 
 // It has as many coins as the example, and without a range they're as long as the example's too.
 fn draw_for_trial(range: Range?, seed: Int) -> Batch {
-  coins = counter.example_attempt.coins
+  coins = example.attempt.coins
   asked = range else return draw_like(Batch { coins }, seed)
   Batch { coins: draw_from(asked, coins.size, seed), range }
 }
@@ -78,7 +79,7 @@ view Trial(range: Range?) {
   <p id="trial-result" role="status">
     if @verdicts.size == trial_batches {
       accused = @verdicts.count(verdict => verdict == :flagged)
-      "{accused.with_noun("false alarm", "false alarms")} in {trial_batches} batches of {describe_coins(counter.example_attempt.coins.size, range)}."
+      "{accused.with_noun("false alarm", "false alarms")} in {trial_batches} batches of {describe_coins(example.attempt.coins.size, range)}."
     }
   </p>
 }

@@ -2,18 +2,19 @@
 import ./assay { Assay, Habit, Lean, Tally, is_strongest_first, min_coins }
 import ./attempts { Attempt }
 import ./coins { Batch }
+import ./example { is_example }
 import ./logbook { Logbook }
 
 pub data NumberedTry { number: Int, batch: Batch }
 
 // The try to compare `shown` with, which is the nearest earlier one that has a verdict. Minting
 // never records the example, but a logbook that's read from storage could still have it.
-pub fn try_before(shown: Batch, logbook: Logbook, example: Batch) -> NumberedTry? {
+pub fn try_before(shown: Batch, logbook: Logbook) -> NumberedTry? {
   claim (result is not none)
-    == (logbook.number_of(shown) is some(own) and shown != example and any at in 0..own - 1 {
+    == (logbook.number_of(shown) is some(own) and not is_example(shown) and any at in 0..own - 1 {
       is_nearest_judged(at, own - 1, logbook.all)
         and logbook.all[at].range() == shown.range
-        and not logbook.all[at].is_of(example)
+        and not is_example(logbook.all[at].batch())
     })
 
   claim if result is some(earlier) {
@@ -24,13 +25,13 @@ pub fn try_before(shown: Batch, logbook: Logbook, example: Batch) -> NumberedTry
 
   // No try is held against itself, the example, or trays that mean something else.
   claim if result is some(earlier) {
-    earlier.batch != shown and earlier.batch != example and earlier.batch.range == shown.range
+    earlier.batch != shown and not is_example(earlier.batch) and earlier.batch.range == shown.range
   }
 
   before = logbook.all[..(try logbook.number_of(shown)) - 1]
   nearest = try before.find_last_where(attempt => attempt.coins.size >= min_coins)
   batch = before[nearest].batch()
-  if batch.range != shown.range or batch == example or shown == example { return none }
+  if batch.range != shown.range or is_example(batch) or is_example(shown) { return none }
   NumberedTry { number: nearest + 1, batch }
 }
 

@@ -8,20 +8,17 @@ fn seventy(number: Str, range: Range? = none) -> Batch {
 }
 
 // The number of the try that each one is compared with.
-fn numbers_before(batches: [Batch], example: Batch = seventy("0")) -> List<Int?> {
+fn numbers_before(batches: [Batch]) -> List<Int?> {
   logbook = Logbook { all: batches.map(batch => Attempt(batch, 1)) }
-  batches.map(batch => try_before(batch, logbook, example)?.number)
+  batches.map(batch => try_before(batch, logbook)?.number)
 }
 
 test "a try is compared with the one just before it, and one that isn't in the logbook with none" {
   logbook = Logbook { all: ["1", "2", "3"].map(text => Attempt(seventy(text), 1)) }
-  example = seventy("0")
-  expect try_before(seventy("1"), logbook, example) is none
-  expect try_before(seventy("2"), logbook, example)
-    == NumberedTry { number: 1, batch: seventy("1") }
-  expect try_before(seventy("3"), logbook, example)
-    == NumberedTry { number: 2, batch: seventy("2") }
-  expect try_before(seventy("4"), each(logbook, Logbook {}), example) is none
+  expect try_before(seventy("1"), logbook) is none
+  expect try_before(seventy("2"), logbook) == NumberedTry { number: 1, batch: seventy("1") }
+  expect try_before(seventy("3"), logbook) == NumberedTry { number: 2, batch: seventy("2") }
+  expect try_before(seventy("4"), each(logbook, Logbook {})) is none
 }
 
 test "the two need the same range, written the same way" {
@@ -36,8 +33,9 @@ test "the two need the same range, written the same way" {
 }
 
 test "the example is never compared, even if it's in the logbook" {
-  batches = ["1", "2", "3", "4"].map(text => seventy(text))
-  expect numbers_before(batches, example: seventy("2")) == [none, none, none, 3]
+  var batches = ["1", "2", "3", "4"].map(text => seventy(text, range: range_of("000", "999")))
+  batches[1] = example.attempt.batch()
+  expect numbers_before(batches) == [none, none, none, 3]
 }
 
 test "tries of under seventy coins are passed over, and the other conditions go by the next" {
@@ -53,7 +51,17 @@ test "tries of under seventy coins are passed over, and the other conditions go 
     seventy("6"),
   ]
   expect numbers_before(batches) == [none, none, 2, none, 2, none, none, none]
-  expect numbers_before(batches, example: seventy("1")).all(number => number is none)
+}
+
+test "the example isn't passed over, or compared, when it's the nearest that has a verdict" {
+  range = range_of("000", "999")
+  batches = [
+    seventy("1", range: range),
+    example.attempt.batch(),
+    batch_of("7 ".repeat(69), range: range),
+    seventy("3", range: range),
+  ]
+  expect numbers_before(batches).all(number => number is none)
 }
 
 type Coins = Int where 1 <= it <= 140
@@ -69,9 +77,8 @@ test "tries that are too small to judge change no other's comparison, wherever t
 
   judged = all.filter(attempt => attempt.coins.size >= 70)
   for attempt in judged {
-    earlier = try_before(attempt.batch(), Logbook { all }, batch_of("9"))
-    expect earlier?.batch
-      == try_before(attempt.batch(), Logbook { all: judged }, batch_of("9"))?.batch
+    earlier = try_before(attempt.batch(), Logbook { all })
+    expect earlier?.batch == try_before(attempt.batch(), Logbook { all: judged })?.batch
     if earlier is some(found) { expect all[found.number - 1].is_of(found.batch) }
   }
 }
