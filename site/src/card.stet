@@ -117,21 +117,20 @@ view Gauge(habit: Habit) {
 }
 
 view HabitsBroken() {
-  earlier = counter.earlier_try else return
-  progress = counter.progress else return
+  report = counter.progress_report else return
 
   <p class="broken">
-    match progress {
+    match report.progress {
       :counted(habits, broken) => {
-        "Habits broken since Try {earlier.number}: {broken.size} of {habits}."
+        "Habits broken since Try {report.earlier_number}: {broken.size} of {habits}."
         if broken.first() is some(strongest) {
           subject = if broken.size == 1 { "It" } else { "The strongest" }
-          " {subject} was “{name_of_habit(strongest, earlier.batch.range)}”."
+          " {subject} was “{name_of_habit(strongest, counter.range)}”."
         }
       }
       :too_short(coins_needed) => {
-        had = earlier.batch.coins.size.with_noun("coin", "coins")
-        "Try {earlier.number} had {had}. To compare habits, this try needs at least {coins_needed}."
+        had = report.earlier_coins.with_noun("coin", "coins")
+        "Try {report.earlier_number} had {had}. To compare habits, this try needs at least {coins_needed}."
       }
     }
   </p>

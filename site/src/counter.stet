@@ -4,7 +4,7 @@ import ./attempts { Attempt }
 import ./coins { Batch, draw_like }
 import ./example { is_example }
 import ./keeper
-import ./progress { progress_between, try_before }
+import ./progress { number_to_compare_with, report_progress }
 import ./rolling { Run }
 import ./sortings { Sorting }
 
@@ -17,10 +17,12 @@ pub live invented = Assay(@shown.batch())
 pub live range = @invented.batch.range
 pub live drawn = Assay(draw_like(@shown.batch(), @shown.seed))
 
-pub live earlier_try = try_before(@invented.batch, keeper.logbook)
+// These two stay the same through most saves, which spares assaying the earlier try again.
+live earlier_number = number_to_compare_with(@invented.batch, keeper.logbook)
+live earlier_batch = @earlier_number.map(number => keeper.logbook.batch_of(number))
 
-pub live progress = if @earlier_try is some(earlier) {
-  progress_between(Assay(earlier.batch), @invented)
+pub live progress_report = if @earlier_number is some(number) and @earlier_batch is some(batch) {
+  report_progress(number, batch, @invented)
 } else {
   none
 }

@@ -100,6 +100,13 @@ pub fn Logbook.number_of(self, batch: Batch) -> Int? {
   @all.find_where(attempt => attempt.is_of(batch)).map(at => at + 1)
 }
 
+pub fn Logbook.batch_of(self, number: Int) -> Batch {
+  require 1 <= number <= @all.size
+  claim @all[number - 1].is_of(result)
+
+  @all[number - 1].batch()
+}
+
 // Each of the other's tries is here too, in its own place.
 pub spec fn Logbook.has_every_try_of(self, other: Logbook) -> Bool {
   other.all.size <= @all.size

@@ -5,11 +5,10 @@ import ./coins { Batch }
 import ./example { is_example }
 import ./logbook { Logbook }
 
-pub data NumberedTry { number: Int, batch: Batch }
-
-// The try to compare `shown` with, which is the nearest earlier one that has a verdict. Minting
-// never records the example, but a logbook that's read from storage could still have it.
-pub fn try_before(shown: Batch, logbook: Logbook) -> NumberedTry? {
+// The number of the try to compare `shown` with, which is the nearest earlier one that has a
+// verdict. Minting never records the example, but a logbook that's read from storage could still
+// have it.
+pub fn number_to_compare_with(shown: Batch, logbook: Logbook) -> Int? {
   claim (result is not none)
     == (logbook.number_of(shown) is some(own) and not is_example(shown) and any at in 0..own - 1 {
       is_nearest_judged(at, own - 1, logbook.all)
@@ -17,22 +16,21 @@ pub fn try_before(shown: Batch, logbook: Logbook) -> NumberedTry? {
         and not is_example(logbook.all[at].batch())
     })
 
-  claim if result is some(earlier) {
-    logbook.number_of(shown) is some(own)
-      and is_nearest_judged(earlier.number - 1, own - 1, logbook.all)
-      and logbook.all[earlier.number - 1].is_of(earlier.batch)
+  claim if result is some(number) {
+    logbook.number_of(shown) is some(own) and is_nearest_judged(number - 1, own - 1, logbook.all)
   }
 
   // No try is held against itself, the example, or trays that mean something else.
-  claim if result is some(earlier) {
-    earlier.batch != shown and not is_example(earlier.batch) and earlier.batch.range == shown.range
+  claim if result is some(number) {
+    earlier = logbook.batch_of(number)
+    earlier != shown and not is_example(earlier) and earlier.range == shown.range
   }
 
   before = logbook.all[..(try logbook.number_of(shown)) - 1]
   nearest = try before.find_last_where(attempt => attempt.coins.size >= min_coins)
   batch = before[nearest].batch()
   if batch.range != shown.range or is_example(batch) or is_example(shown) { return none }
-  NumberedTry { number: nearest + 1, batch }
+  nearest + 1
 }
 
 // The try at `at` has a verdict, and none has from there up to the one at `own`.
@@ -45,6 +43,14 @@ spec fn is_nearest_judged(at: Int, own: Int, all: [Attempt]) -> Bool {
 // Of the earlier try's `habits`, those that are `broken`, with the strongest first. A much shorter
 // try gets no count, since the same habits would fit inside its chance ranges.
 pub type Progress = counted(habits: Int, broken: List<Habit>) | too_short(coins_needed: Int)
+
+// All that the card needs for its line.
+pub data ProgressReport { earlier_number: Int, earlier_coins: Int, progress: Progress }
+
+pub fn report_progress(earlier_number: Int, earlier: Batch, later: Assay) -> ProgressReport? {
+  progress = try progress_between(Assay(earlier), later)
+  ProgressReport { earlier_number, earlier_coins: earlier.coins.size, progress }
+}
 
 // A batch that's too small to judge tarnishes no tray, but that doesn't show that it broke a habit.
 pub fn progress_between(earlier: Assay, later: Assay) -> Progress? {

@@ -10,15 +10,16 @@ fn seventy(number: Str, range: Range? = none) -> Batch {
 // The number of the try that each one is compared with.
 fn numbers_before(batches: [Batch]) -> List<Int?> {
   logbook = Logbook { all: batches.map(batch => Attempt(batch, 1)) }
-  batches.map(batch => try_before(batch, logbook)?.number)
+  batches.map(batch => number_to_compare_with(batch, logbook))
 }
 
 test "a try is compared with the one just before it, and one that isn't in the logbook with none" {
   logbook = Logbook { all: ["1", "2", "3"].map(text => Attempt(seventy(text), 1)) }
-  expect try_before(seventy("1"), logbook) is none
-  expect try_before(seventy("2"), logbook) == NumberedTry { number: 1, batch: seventy("1") }
-  expect try_before(seventy("3"), logbook) == NumberedTry { number: 2, batch: seventy("2") }
-  expect try_before(seventy("4"), each(logbook, Logbook {})) is none
+  expect number_to_compare_with(seventy("1"), logbook) is none
+  expect number_to_compare_with(seventy("2"), logbook) == 1
+  expect number_to_compare_with(seventy("3"), logbook) == 2
+  expect [1, 2].map(number => logbook.batch_of(number)) == [seventy("1"), seventy("2")]
+  expect number_to_compare_with(seventy("4"), each(logbook, Logbook {})) is none
 }
 
 test "the two need the same range, written the same way" {
@@ -64,6 +65,10 @@ test "the example isn't passed over, or compared, when it's the nearest that has
   expect numbers_before(batches).all(number => number is none)
 }
 
+fn batch_before(shown: Batch, logbook: Logbook) -> Batch? {
+  logbook.batch_of(try number_to_compare_with(shown, logbook))
+}
+
 type Coins = Int where 1 <= it <= 140
 
 test "tries that are too small to judge change no other's comparison, wherever they are" (
@@ -75,11 +80,10 @@ test "tries that are too small to judge change no other's comparison, wherever t
     all.push(Attempt(batch_of("{at} ".repeat(coins), range: range), 1))
   }
 
-  judged = all.filter(attempt => attempt.coins.size >= 70)
-  for attempt in judged {
-    earlier = try_before(attempt.batch(), Logbook { all })
-    expect earlier?.batch == try_before(attempt.batch(), Logbook { all: judged })?.batch
-    if earlier is some(found) { expect all[found.number - 1].is_of(found.batch) }
+  (whole, judged) =
+    (Logbook { all }, Logbook { all: all.filter(attempt => attempt.coins.size >= 70) })
+  for attempt in judged.all {
+    expect batch_before(attempt.batch(), whole) == batch_before(attempt.batch(), judged)
   }
 }
 
