@@ -4,15 +4,11 @@ import router
 import storage
 import widgets/dialog
 import ./assay { min_coins }
-import ./coins { Batch, max_coins, max_digits, read_numbers }
-import ./commas { first_suspect }
+import ./coins { Batch, read_numbers }
 import ./counter
-import ./grids { count_rows }
 import ./keeper
-import ./ranges { Mistake, Range, read_fields }
-import ./wording { name_of_range }
-
-const words_quoted = 5
+import ./ranges { Range, read_fields }
+import ./warnings
 
 // Two hundred numbers take a while to type, so they outlast a reload.
 live draft = storage.slot("draft", "", area: :session)
@@ -21,7 +17,6 @@ live to_field = storage.slot("to", "", area: :session)
 
 live stated = read_fields(@from_field.value, @to_field.value)
 live reading = read_numbers(@draft.value, range: @stated.range())
-live sheet_rows = count_rows(@draft.value)
 
 live mintable: Batch? = if @stated is :wrong(_) or @reading.coins.is_empty() {
   none
@@ -107,25 +102,6 @@ fn progress(count: Int) -> Text {
   }
 }
 
-fn quote(words: [Text]) -> Text {
-  quoted = words.first_items(words_quoted).map(word => "“{shorten(word)}”").join(", ")
-  if words.size > words_quoted { "{quoted} and {words.size - words_quoted} more" } else { quoted }
-}
-
-fn shorten(word: Str) -> Text {
-  if word.char_count() > 12 { "{word.first_chars(12)}…" } else { word }
-}
-
-fn advice_for(mistake: Mistake) -> Text {
-  digits = "1 to {max_digits} digits and nothing else. For no range, leave both blank."
-  match mistake {
-    :bad_from => "From needs {digits}"
-    :bad_to => "To needs {digits}"
-    :bad_from_and_to => "From and To each need {digits}"
-    :not_rising => "To needs to be greater than From."
-  }
-}
-
 pub view Desk() {
   <form on.submit={mint()}>
     <textarea
@@ -144,30 +120,7 @@ pub view Desk() {
         <Icon name={icons.coins}/>"Mint the coins"
       </button>
     </div>
-    if @stated is :wrong(mistake) {
-      <p id="range-mistake" class="warning" role="status">{advice_for(mistake)}</p>
-    }
-    if @sheet_rows >= 2 {
-      <p class="warning" role="status">
-        "{@sheet_rows.with_commas()} rows of a spreadsheet are read across, one after another. If the numbers were invented down the columns, paste one column at a time, and leave out any row numbers."
-      </p>
-    }
-    if first_suspect(@draft.value) is some(suspect) {
-      <p class="warning" role="status">
-        "“{suspect.stretch}” is read as {suspect.left} and {suspect.right}. Remove the comma if one number was meant."
-      </p>
-    }
-    if not @reading.set_aside.is_empty() {
-      <p class="warning" role="status">
-        "Set aside: {quote(@reading.set_aside)}. A number is 1 to {max_digits} digits and nothing else."
-      </p>
-    }
-    <RangeWarnings/>
-    if @reading.left_over > 0 {
-      <p class="warning" role="status">
-        "The trays hold {max_coins.with_commas()} coins, which leaves out the last {@reading.left_over.with_noun("number", "numbers")}."
-      </p>
-    }
+    <Warnings/>
   </form>
 }
 
@@ -202,18 +155,20 @@ view Field(label: Str, text: Str, is_wrong: Bool, on.type: Text) {
   </label>
 }
 
-view RangeWarnings() {
-  range = @stated.range() else return
-  unlike = @reading.coins.filter(coin => range.rewrite(coin) != coin)
+view Warnings() {
+  // These two go through the whole box, so they aren't worked out again when only a field changes.
+  live about_rows = warnings.about_rows(@draft.value)
+  live about_comma = warnings.about_comma(@draft.value)
 
-  if not @reading.outside.is_empty() {
-    <p class="warning" role="status">
-      "Set aside as outside the range {name_of_range(range)}: {quote(@reading.outside)}."
-    </p>
-  }
-  if unlike.first() is some(first) {
-    <p class="warning" role="status">
-      "{unlike.size.with_noun("number is", "numbers are")} written differently from the range's way: “{first}” would be “{range.rewrite(first)}”. Numbers are minted as typed, which can skew Repeated digits."
-    </p>
-  }
+  <Warning id="range-mistake" text={warnings.about_fields(@stated)}/>
+  <Warning text={@about_rows}/>
+  <Warning text={@about_comma}/>
+  <Warning text={warnings.about_set_aside(@reading)}/>
+  <Warning text={warnings.about_outside(@reading, @stated.range())}/>
+  <Warning text={warnings.about_writing(@reading, @stated.range())}/>
+  <Warning text={warnings.about_left_over(@reading)}/>
+}
+
+view Warning(text: Text?, ...p) {
+  if text is some(warning) { <p class="warning" role="status" ...>{warning}</p> }
 }

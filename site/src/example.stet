@@ -16,12 +16,7 @@ pub const numbers = """
   747 294 615 837 458 923 176 547 389 762 813 274 957 631 428 179 843 566 727 394
   """
 
-pub const attempt = Attempt {
-  coins: read_numbers(numbers).coins,
-  seed: 1,
-  from: "000",
-  to: "999",
-}
+pub const attempt = Attempt { coins: read_numbers(numbers).coins, seed: 1, from: "000", to: "999" }
 
 // The same numbers with another range, or with none, are a try of the class's own.
 pub fn is_example(batch: Batch) -> Bool { attempt.is_of(batch) }
