@@ -4,6 +4,7 @@ import widgets/tabs
 import ./card { Card }
 import ./counter
 import ./desk { Desk }
+import ./draft
 import ./keeper
 import ./ledger { Ledger }
 import ./logbook { Logbook }
@@ -26,7 +27,7 @@ claim before keeper.write(next) {
   any keeper.read_stored() returned stored { next.has_every_try_of(stored) }
 }
 
-claim never uses Storage.set except [keeper.erase, keeper.write, desk.set_draft, desk.set_fields]
+claim never uses Storage.set except [keeper.erase, keeper.write, draft.set_text, draft.set_fields]
 
 // The tries that couldn't be saved are only in the tab's logbook, so only an erase starts that
 // afresh.

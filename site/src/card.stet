@@ -1,8 +1,8 @@
 // The assay card, which gives the class its verdict and names its strongest habits.
 import ./assay { Assay, Habit, min_coins }
 import ./counter
-import ./desk
 import ./sortings { Sorting }
+import ./unminted
 import ./wording { describe_coins, how_often, name_of_habit, stamp_for }
 
 pub view Card() {
@@ -150,12 +150,14 @@ view Comparison(assay: Assay) {
 view NextSteps(assay: Assay) {
   <footer class="row">
     if assay.verdict() is some(verdict) {
-      <button class="primary" on.click={desk.begin_next_try(copy assay.batch)}>
+      <button class="primary" on.click={unminted.begin_next_try(copy assay.batch)}>
         if verdict == :passed { "Fool it again" } else { "Try to fool it" }
       </button>
-      <button on.click={desk.edit_numbers(assay.batch)}>"Edit these numbers"</button>
+      <button on.click={unminted.edit_numbers(assay.batch)}>"Edit these numbers"</button>
     } else {
-      <button class="primary" on.click={desk.edit_numbers(assay.batch)}>"Add more numbers"</button>
+      <button class="primary" on.click={unminted.edit_numbers(assay.batch)}>
+        "Add more numbers"
+      </button>
     }
   </footer>
 }

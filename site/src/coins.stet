@@ -49,7 +49,7 @@ pub fn read_numbers(text: Str, range: Range? = none) -> Reading {
     == words.filter(word => is_one_to_six_digits(word) and not was_asked_for(word, range))
   claim result.set_aside == words.filter(word => not is_one_to_six_digits(word))
 
-  mint(words_in(text), range)
+  sift_words(words_in(text), range)
 }
 
 spec fn was_asked_for(number: [u8], range: Range?) -> Bool {
@@ -119,7 +119,7 @@ pub proof fn unseen_marks_change_nothing(
   prove with_plain_gaps(marked) == with_plain_gaps(plain)
 }
 
-fn mint(words: [Text], range: Range?) -> Reading {
+fn sift_words(words: [Text], range: Range?) -> Reading {
   // The coins are the range's numbers, exactly as they were typed and in the same order.
   claim result.coins
     == words.filter(word => is_number(word) and was_asked_for(word, range)).first_items(max_coins)

@@ -17,7 +17,7 @@ textarea::placeholder { font-family: var(--font-sans); }
 .actions { display: flex; align-items: center; justify-content: space-between; gap: 1rem; }
 
 p { margin: 0; font-size: 0.9rem; overflow-wrap: anywhere; }
-#progress { color: var(--muted-foreground); }
+#count { color: var(--muted-foreground); }
 
 @media (max-width: 30rem) {
   form { grid-template-columns: minmax(0, 1fr); }

@@ -4,10 +4,10 @@ import widgets/dialog
 import ./assay { Assay }
 import ./attempts { Attempt }
 import ./counter
-import ./desk
 import ./example
 import ./keeper
 import ./logbook { Damage }
+import ./unminted
 import ./wording { name_of_range, stamp_for }
 
 action start_new_class() {
@@ -20,7 +20,7 @@ action start_new_class() {
     accept: "Erase",
     is_destructive: true,
   ) {
-    desk.begin_next_try(none)
+    unminted.begin_next_try(none)
     keeper.erase()
     counter.show(example.attempt)
   }
