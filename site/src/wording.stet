@@ -1,5 +1,5 @@
 // The page's names for sortings, trays, habits and verdicts.
-import ./assay { Habit, Lean, Tally, Verdict }
+import ./assay { Habit, Lean, Verdict }
 import ./chance { Certainty, certainty_of }
 import ./ranges { Range }
 import ./sortings { Digit, Repeat, Sorting, Step, Tray, ends_of_size }
@@ -23,14 +23,14 @@ pub fn explanation_of(sorting: Sorting, range: Range?) -> Str {
   }
 }
 
-table label_of(kind: Repeat) -> Str {
+pub table label_of(kind: Repeat) -> Str {
   :no_repeat => "No repeat"
   :split     => "Split"
   :double    => "Double"
   :triple    => "Triple"
 }
 
-fn signed(step: Step) -> Text {
+pub fn signed(step: Step) -> Text {
   if step > 0 { "+{step}" } else if step < 0 { "−{-step}" } else { "0" }
 }
 
@@ -44,31 +44,23 @@ pub fn describe_coins(count: Int, range: Range?) -> Text {
   if range is some(asked) { "{coins} from {name_of_range(asked)}" } else { coins }
 }
 
-fn name_of_size(size: Digit, range: Range?) -> Text {
-  asked = range else panic("only a range has sizes")
-  (first, last) = ends_of_size(size, asked)
-  if first == last { asked.write(first) } else { "{asked.write(first)} to {asked.write(last)}" }
-}
+// A span keeps its ends apart, so that a narrow plate can give each a line.
+pub type Name = whole(Text) | span(first: Text, last: Text)
 
-// The three lines on the front of a tray.
-pub data Plate { name: Text, count: Text, range: Text }
-
-pub fn plate_for(tally: Tally, range: Range?, landed: Int, have_all_landed: Bool) -> Plate {
-  Plate {
-    name: engraving_of(tally.pile.tray, range),
-    count: if have_all_landed { "{arrow_for(tally.lean())}{landed}" } else { "{landed}" },
-    range: tally.chance.map(chance => "{chance.low}–{chance.high}") else "",
+pub fn Name.across(self) -> Text {
+  match self {
+    :whole(name) => name
+    :span(first, last) => "{first} to {last}"
   }
 }
 
-fn engraving_of(tray: Tray, range: Range?) -> Text {
-  match tray {
-    :ending(digit) => "{digit}"
-    :repeat(kind) => label_of(kind)
-    :step(step) => signed(step)
-    :size(size) => name_of_size(size, range)
-    :jump(trays) => "{trays}"
-    :first_coin | :before_jumps => "1st"
+pub fn name_of_size(size: Digit, range: Range?) -> Name {
+  asked = range else panic("only a range has sizes")
+  (first, last) = ends_of_size(size, asked)
+  if first == last {
+    :whole(asked.write(first))
+  } else {
+    :span(asked.write(first), asked.write(last))
   }
 }
 
@@ -77,7 +69,7 @@ pub fn name_of_tray(tray: Tray, range: Range?) -> Text {
     :ending(digit) => "Ends on {digit}"
     :repeat(kind) => label_of(kind)
     :step(step) => "Step of {signed(step)}"
-    :size(size) => name_of_size(size, range)
+    :size(size) => name_of_size(size, range).across()
     :jump(trays) => "Jump of {trays}"
     :first_coin | :before_jumps => "First coin"
   }
@@ -107,6 +99,8 @@ pub table arrow_for(lean: Lean?) -> Str {
   none            => ""
 }
 
+pub fn with_arrow(count: Int, lean: Lean?) -> Text { "{arrow_for(lean)}{count}" }
+
 pub fn name_of_habit(habit: Habit, range: Range?) -> Text {
   verb = if habit.lean == :too_many { "Favors" } else { "Avoids" }
   match habit.tray {
@@ -118,7 +112,7 @@ pub fn name_of_habit(habit: Habit, range: Range?) -> Text {
     :step(0) => "{verb} the same ending twice in a row"
     :step(5) => "{verb} stepping by 5"
     :step(step) => "{verb} stepping {if step > 0 { "up" } else { "down" }} by {step.abs()}"
-    :size(size) => "{verb} {name_of_size(size, range)}"
+    :size(size) => "{verb} {name_of_size(size, range).across()}"
     :jump(0) => "{verb} staying the same size"
     :jump(trays) => "{verb} jumping {trays.with_noun("tray", "trays")}"
     :first_coin | :before_jumps => panic("the first coin's tray is never judged")

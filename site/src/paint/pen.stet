@@ -60,7 +60,7 @@ pub fn letter(pen: Pen, text: Str, center: Point, room: F64, color: Str) {
   Lettering.write(pen, text, center, room)
 }
 
-pub fn letter_lines(pen: Pen, lines: [Str], center: Point, spacing: F64, room: F64, color: Str) {
+pub fn letter_lines(pen: Pen, lines: [Text], center: Point, spacing: F64, room: F64, color: Str) {
   for at, text in lines {
     drop = (F64(at) - F64(lines.size - 1) / 2.0) * spacing
     letter(pen, text, Point { ..center, y: center.y + drop }, room, color)

@@ -3,8 +3,8 @@ import browser
 import ../assay { Tally }
 import ../cabinet { Bin, Point, height }
 import ../coins { Batch }
+import ../plates { plate_for }
 import ../rolling { Run }
-import ../wording { plate_for }
 import ./coin { Metal, choose_coin_font, paint_coin }
 import ./pen { Pen, ring }
 import ./press { paint_press, paint_rails }

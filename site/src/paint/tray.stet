@@ -5,7 +5,7 @@ import random
 import ../assay { Tally }
 import ../cabinet { Bin, Point, height, long_name_extra, rim, stacked_extra }
 import ../chance { Chance }
-import ../wording { Plate }
+import ../plates { Plate }
 import ./pen { Pen, disc, letter, letter_lines, line, sans, serif, shade, slab, trace_path }
 
 const plate_bottom = height - 8.0
@@ -83,10 +83,10 @@ pub fn engrave_plate(pen: Pen, bin: Bin, plate: Plate) {
   name_height = if bin.plate.has_long_name { 24.0 + long_name_extra } else { 24.0 }
   center = Point { x: bin.middle(), y: plate_top(bin) + name_height / 2.0 + 1.0 }
   if bin.plate.has_long_name {
-    engrave_long_name(pen, plate.name, center, bin.width - 2.0, name_height - 4.0)
+    engrave_long_name(pen, plate, center, bin.width - 2.0, name_height - 4.0)
   } else {
     pen.font = "bold 18px {serif}"
-    letter(pen, plate.name, center, bin.width - 5.0, name_ink)
+    letter(pen, plate.name.across(), center, bin.width - 5.0, name_ink)
   }
 
   top = plate_top(bin) + name_height
@@ -98,21 +98,19 @@ pub fn engrave_plate(pen: Pen, bin: Bin, plate: Plate) {
 }
 
 // "700 to 799" gets a line for each word. Longer numbers may have to be turned on their side.
-fn engrave_long_name(pen: Pen, name: Str, center: Point, across: F64, down: F64) {
-  words = name.words().list()
+fn engrave_long_name(pen: Pen, plate: Plate, center: Point, across: F64, down: F64) {
+  words = plate.name_down()
   if words.all(word => F64(word.size) * narrowest_digit <= across) {
     pen.font = "bold 15px {serif}"
     return letter_lines(pen, words, center, 16.0, across, name_ink)
   }
 
-  (first, rest) = name.cut(' ')
-  lines: List<Str> = if rest is some(second) { [first, second] } else { [first] }
   pen.save()
   pen.translate(center.x, center.y)
   pen.rotate(-pi / 2.0)
   pen.translate(-center.x, 1.0 - center.y)
   pen.font = "bold 13px {serif}"
-  letter_lines(pen, lines, center, min(across / 2.0, 14.0), down, name_ink)
+  letter_lines(pen, plate.name_sideways(), center, min(across / 2.0, 14.0), down, name_ink)
   pen.restore()
 }
 
@@ -121,21 +119,18 @@ fn engrave_figures(pen: Pen, bin: Bin, plate: Plate, top: F64) {
   pen.fill_style = "#17110a"
   slab(pen, x - min(room, 46.0) / 2.0, top, min(room, 46.0), 18.0)
   pen.font = "bold 12px {sans}"
-  letter(pen, plate.count, Point { x, y: top + 10.0 }, room - 2.0, "#fff3d6")
+  letter(pen, plate.count_across(), Point { x, y: top + 10.0 }, room - 2.0, "#fff3d6")
   pen.font = "11px {sans}"
-  letter(pen, plate.range, Point { x, y: top + 28.0 }, room, "#101a30")
+  letter(pen, plate.limits_across(), Point { x, y: top + 28.0 }, room, "#101a30")
 }
 
 // Any arrow goes over the count, and the chance range reads downward.
 fn stack_figures(pen: Pen, bin: Bin, plate: Plate, top: F64) {
   (x, room) = (bin.middle(), bin.width - 2.0)
-  digits_at = plate.count.bytes.find_where(byte => byte.is_digit()) else panic("that isn't a count")
-  count = [plate.count[..digits_at], plate.count[digits_at..]].filter(part => not part.is_empty())
-  range = plate.range.replace("–", " to ")
   pen.fill_style = "#17110a"
   slab(pen, x - room / 2.0, top, room, 29.0)
   pen.font = "bold 12px {sans}"
-  letter_lines(pen, count, Point { x, y: top + 15.0 }, 12.0, room - 1.0, "#fff3d6")
+  letter_lines(pen, plate.count_down(), Point { x, y: top + 15.0 }, 12.0, room - 1.0, "#fff3d6")
   pen.font = "11px {sans}"
-  letter_lines(pen, range.words().list(), Point { x, y: top + 49.0 }, 11.0, room, "#101a30")
+  letter_lines(pen, plate.limits_down(), Point { x, y: top + 49.0 }, 11.0, room, "#101a30")
 }
