@@ -5,7 +5,9 @@ import ./batches { batch_of, range_of, even_digits, with_doubles }
 import ./coins { draw_from, draw_like }
 import ./example
 import ./logbook { Logbook }
-import ./visits { mint_numbers, open_quick_page, open_rolling_page, open_still_page, state_range }
+import ./visits {
+  choose_sorting, mint_numbers, open_quick_page, open_rolling_page, open_still_page, state_range,
+}
 
 with test_tabs
 
@@ -150,6 +152,12 @@ test "if the page's own batch tarnishes, that's called a false alarm" {
   tab.reload()
   expect tab.texts(css(".verdict")) == ["Passed", "False alarm"]
   expect tab.has_text(css(".comparison"), "tarnished 1 tray. That's a false alarm")
+
+  // The ledger flags that tray in the page's column alone.
+  habit = Assay(draw_like(batch, seed)).habits()[0]
+  choose_sorting(tab, wording.title_of(habit.tray.sorting()))
+  expect tab.count(css("tbody .flagged")) == 1
+  expect tab.count(css("tbody tr > :nth-child(5) .flagged")) == 1
 }
 
 test "random numbers from a wide range pass all five sortings" {

@@ -1,19 +1,22 @@
 // The figures on the trays, as a table that a screen reader can read too.
 import fields
 import extra/data_table
-import ./assay { Lean, Tally }
+import ./assay { Tally }
 import ./counter
-import ./wording { arrow_for, name_of_tray, title_of }
+import ./wording { name_of_tray, title_of, with_arrow }
 
-data Row { tray: Text, expected: Text, range: Text, invented: Text, drawn: Text }
+data Row { tray: Text, expected: Text, range: Text, invented: Count, drawn: Count }
+data Count { text: Text, is_flagged: Bool }
+
 pub Row is fields.Fields
+pub Count is fields.Fields
 
 const columns = [
   data_table.column("tray", "Tray", sortable: false),
   data_table.column("expected", "Expected", sortable: false, numeric: true),
   data_table.column("range", "Chance range", sortable: false, numeric: true),
-  data_table.column("invented", "Class", sortable: false, numeric: true),
-  data_table.column("drawn", "Page", sortable: false, numeric: true),
+  data_table.column("invented.text", "Class", sortable: false, numeric: true),
+  data_table.column("drawn.text", "Page", sortable: false, numeric: true),
 ]
 
 live rows = {
@@ -28,14 +31,14 @@ fn row_for(invented: Tally, drawn: Tally) -> Row {
     tray: name_of_tray(invented.pile.tray, counter.range),
     expected: invented.chance.map(chance => chance.expected.to_fixed(1)) else "–",
     range: invented.chance.map(chance => "{chance.low} to {chance.high}") else "Not judged",
-    invented: describe_count(invented),
-    drawn: describe_count(drawn),
+    invented: count_for(invented),
+    drawn: count_for(drawn),
   }
 }
 
-fn describe_count(tally: Tally) -> Text {
-  if not counter.is_revealed { return "…" }
-  "{arrow_for(tally.lean())}{tally.count()}"
+fn count_for(tally: Tally) -> Count {
+  if not counter.is_revealed { return Count { text: "…", is_flagged: false } }
+  Count { text: with_arrow(tally.count(), tally.lean()), is_flagged: tally.lean() is not none }
 }
 
 pub view Ledger() {
@@ -45,10 +48,16 @@ pub view Ledger() {
     <h2>"Ledger: {title_of(counter.sorting).lower_ascii()}"</h2>
     <data_table.Table table={@table} label="Coins in each tray" cards={false}>
       view cell(row, field) {
-        text = @table.cell_text(row, field)
-        is_flagged = Lean.all.any(lean => text.starts_with(arrow_for(lean)))
-        <span class.flagged={is_flagged}>{text}</span>
+        match field {
+          "invented.text" => <CountCell count={row.invented}/>
+          "drawn.text" => <CountCell count={row.drawn}/>
+          else => <span>{@table.cell_text(row, field)}</span>
+        }
       }
     </data_table.Table>
   </section>
+}
+
+view CountCell(count: Count) {
+  <span class.flagged={count.is_flagged}>{count.text}</span>
 }
