@@ -39,7 +39,7 @@ spec fn Tally.is_right_for(self, batch: Batch) -> Bool {
   @pile.is_right_for(batch)
     and (@chance is none)
       == (batch.coins.size < 70
-        or @pile.tray is :first_coin | :before_jumps
+        or @pile.tray is :first_coin(_)
         or certainty_of(@pile.tray, batch.range) is not none)
     and if @chance is some(chance) {
       chance_for(@pile.tray, batch) returns _ and identical(chance, chance_for(@pile.tray, batch))
@@ -48,7 +48,7 @@ spec fn Tally.is_right_for(self, batch: Batch) -> Bool {
 
 // Whether the tray is judged, given enough coins.
 pub fn can_be_judged(tray: Tray, range: Range?) -> Bool {
-  not tray.is_for_first_coin() and certainty_of(tray, range) is none
+  tray is not :first_coin(_) and certainty_of(tray, range) is none
 }
 
 spec fn piles_in(sorting: Sorting, batch: Batch) -> List<Pile> {
@@ -183,8 +183,8 @@ pub fn Assay.habits(self) -> List<Habit> {
     any tally in @tallies { tally.pile.tray == habit.tray and tally.lean() == habit.lean }
   }
 
-  // The card has no name for these trays.
-  claim every habit in result { habit.tray is not :first_coin | :before_jumps }
+  // The card has no name for such a tray.
+  claim every habit in result { habit.tray is not :first_coin(_) }
 
   @tallies
     .filter_map(tally => tally.habit())

@@ -22,6 +22,12 @@ test "a small batch gets no verdict, however blatant it is" {
   expect assay_of("777 ".repeat(70)).verdict() == :flagged
 }
 
+test "the first coin is alone in its tray of Steps and of Jumps, and isn't judged there" {
+  sorting = each(Sorting.steps, Sorting.jumps)
+  tally = Assay(batch_of("123 ".repeat(200), range: range_of("000", "999"))).tallies_for(sorting)[0]
+  expect tally.pile == Pile { tray: :first_coin(sorting), places: [0] } and tally.chance is none
+}
+
 test "the rarest habit comes first, even when the odds are too small for a float" {
   habits = assay_of("777 ".repeat(each(70, 1000))).habits()
   expect habits.first_items(3).map(habit => habit.tray) == [:repeat(:triple), :ending(7), :step(0)]

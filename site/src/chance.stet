@@ -4,7 +4,7 @@ import ./census { count_endings, count_repeats, count_sizes }
 import ./coins { Batch, max_digits }
 import ./neighbors { Pairing }
 import ./ranges { Range }
-import ./sortings { Repeat, Tray, jump_between, step_between }
+import ./sortings { OrdinaryTray, Repeat, jump_between, step_between }
 
 // Not far below this, a float begins to lose digits, and then rounds to 0.
 const smallest_precise = 1e-290
@@ -25,9 +25,9 @@ pub type Landing =
 // The chance range runs from `low` to `high`, and includes both.
 pub data Chance { low: Int, high: Int, expected: F64, landing: Landing } where 0 <= low <= high
 
-pub fn chance_for(tray: Tray, batch: Batch) -> Chance {
+pub fn chance_for(tray: OrdinaryTray, batch: Batch) -> Chance {
   (coins, tail) = (batch.coins.size, 1.0 / F64(tail_odds(batch.range)))
-  if batch.range is some(range) and not tray.is_for_first_coin() {
+  if batch.range is some(range) {
     return match ways_into(tray, range) {
       :numbers(count) => chance_of_singles(List.filled(coins, F64(count) / F64(range.size())), tail)
       :pairs(pairing) => chance_of_pairs(pairing, coins, tail)
@@ -66,7 +66,7 @@ fn chance_of_pairs(take pairing: Pairing, coins: Int, tail: F64) -> Chance {
 // Which of a range's numbers land in a tray, or which pairs of them do.
 type Ways = numbers(count: Int) | pairs(Pairing)
 
-fn ways_into(tray: Tray, range: Range) -> Ways {
+fn ways_into(tray: OrdinaryTray, range: Range) -> Ways {
   match tray {
     :ending(digit) => :numbers(count_endings(digit, range))
     :repeat(kind) => :numbers(count_repeats(kind, range))
@@ -77,18 +77,17 @@ fn ways_into(tray: Tray, range: Range) -> Ways {
     :jump(trays) => :pairs(
       Pairing(size => count_sizes(size, range), (from, to) => jump_between(from, to) == trays)
     )
-    :first_coin | :before_jumps => panic("the first coin's tray goes by place, and not by number")
+    :first_coin(_) => panic("that isn't an ordinary tray")
   }
 }
 
 // Why chance has no say in a tray's count: none of the range's numbers land there, or all do.
 pub type Certainty = no_number | every_number
 
-pub fn certainty_of(tray: Tray, range: Range?) -> Certainty? {
+pub fn certainty_of(tray: OrdinaryTray, range: Range?) -> Certainty? {
   claim if range is none { result is none }
 
   asked = try range
-  if tray.is_for_first_coin() { return none }
   (ways, all) = match ways_into(tray, asked) {
     :numbers(count) => (count, asked.size())
     :pairs(pairing) => (pairing.ways(), asked.size() * asked.size())
@@ -98,7 +97,7 @@ pub fn certainty_of(tray: Tray, range: Range?) -> Certainty? {
 }
 
 // A class can't move a chance range by its choice of digits.
-pub proof fn digits_dont_matter(tray: Tray, batch: Batch, twins: Batch) {
+pub proof fn digits_dont_matter(tray: OrdinaryTray, batch: Batch, twins: Batch) {
   require twins.is_twin_of(batch)
   claim if chance_for(tray, batch) returns chance and chance_for(tray, twins) returns twin {
     identical(chance, twin)
@@ -156,12 +155,12 @@ fn log_of_sum(first: F64, second: F64) -> F64 {
 }
 
 // The probability that a random coin of `length` digits, at this place, lands in the tray.
-fn share_of(tray: Tray, place: Int, length: Int) -> F64 {
+fn share_of(tray: OrdinaryTray, place: Int, length: Int) -> F64 {
   match tray {
     :ending(_) => 0.1
     :repeat(kind) => F64(numbers_with(kind, length)) / F64(10.pow(length))
     :step(_) => if place == 0 { 0.0 } else { 0.1 }
-    :first_coin | :before_jumps => if place == 0 { 1.0 } else { 0.0 }
+    :first_coin(_) => panic("that isn't an ordinary tray")
     :size(_) | :jump(_) => panic("only a range has sizes")
   }
 }

@@ -1,8 +1,8 @@
 import ./batches { batch_of, range_of }
 import ./coins { Coin }
-import ./sortings { Digit, Sorting, Step, sortings_for }
+import ./sortings { Digit, Sorting, Step, Tray, sortings_for }
 
-fn range_for(tray: Tray, text: Str) -> (Int, Int) {
+fn range_for(tray: OrdinaryTray, text: Str) -> (Int, Int) {
   chance = chance_for(tray, batch_of(text))
   (chance.low, chance.high)
 }
@@ -12,7 +12,6 @@ test "the ranges for two hundred numbers of three digits" {
   text = "123 ".repeat(200)
   expect range_for(:ending(7), text) == (8, 34)
   expect range_for(:step(0), text) == (8, 34)
-  expect range_for(:first_coin, text) == (1, 1)
   expect Repeat.all.map(kind => range_for(:repeat(kind), text))
     == [(124, 163), (7, 32), (20, 54), (0, 8)]
 }
@@ -59,7 +58,7 @@ test "over all the trays, chance falls outside the ranges less than 1 time in 20
 ) {
   batch = batch_of(lengths.map(length => "1".repeat(1 + length % 6)).join(" "))
   var outside = 0.0
-  for tray in sortings_for(none).flat_map(sorting => sorting.trays()) {
+  for tray in sortings_for(none).flat_map(sorting => sorting.ordinary_trays()) {
     chance = chance_for(tray, batch)
     :singly(_, odds) = chance.landing else panic("without a range, each coin lands by itself")
     outside += 1.0 - odds[chance.low..chance.high + 1].sum()

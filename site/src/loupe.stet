@@ -3,13 +3,19 @@ import ./coins { Batch }
 import ./sortings { sortings_for }
 import ./wording { name_of_tray }
 
+// A name that two sortings share is only given once.
+fn names_of_trays(batch: Batch, place: Int) -> List<Text> {
+  var names = List<Text>()
+  for sorting in sortings_for(batch.range) {
+    names.push_unique(name_of_tray(sorting.tray_for(batch, place), batch.range))
+  }
+
+  names
+}
+
 pub view Loupe(batch: Batch, place: Int) {
   coins = batch.coins
   coin = coins.get(place) else return
-  trays = sortings_for(batch.range).map(sorting => sorting.tray_for(batch, place))
-
-  // The first coin's two trays have one name, which is only given once.
-  names = trays.filter(tray => tray != :before_jumps).map(tray => name_of_tray(tray, batch.range))
 
   <div class="loupe">
     <span class="coin" class.long={coin.size > 4}>{coin}</span>
@@ -18,7 +24,7 @@ pub view Loupe(batch: Batch, place: Int) {
         "Coin {place + 1} of {coins.size}"
         if place > 0 { ", after {coins[place - 1]}" }
       </strong>
-      <span>{names.join(" · ")}</span>
+      <span>{names_of_trays(batch, place).join(" · ")}</span>
     </p>
   </div>
 }

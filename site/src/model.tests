@@ -42,7 +42,7 @@ fn count_in(tray: Tray, numbers: [Text], asked: [Text] = []) -> Int {
     :jump(trays) => List
       .filled_by(gaps.size, at => size_of(values[at + 1], asked) - size_of(values[at], asked))
       .count(move => move == trays or move == -trays)
-    :first_coin | :before_jumps => 1
+    :first_coin(_) => 1
   }
 }
 
@@ -78,7 +78,7 @@ fn odds_of_sum(first: [F64], second: [F64]) -> List<F64> {
 }
 
 fn odds_in(tray: Tray, numbers: [Text]) -> List<F64> {
-  if tray == :first_coin { return binomial(1, 1.0) }
+  if tray is :first_coin(_) { return binomial(1, 1.0) }
   if tray is :step(_) { return binomial(numbers.size - 1, 0.1) }
   :repeat(kind) = tray else return binomial(numbers.size, 0.1)
   var odds: List<F64> = [0.0]
@@ -248,7 +248,7 @@ fn odds_of_pairs(tray: Tray, coins: Int, asked: [Text]) -> List<F64> {
 
 fn odds_from_range(tray: Tray, coins: Int, asked: [Text]) -> List<F64> {
   match tray {
-    :first_coin | :before_jumps => binomial(1, 1.0)
+    :first_coin(_) => binomial(1, 1.0)
     :step(_) | :jump(_) => odds_of_pairs(tray, coins, asked)
     else => binomial(coins, F64(count_in(tray, asked, asked: asked)) / F64(asked.size))
   }

@@ -23,7 +23,7 @@ fn engraving_of(tray: Tray, range: Range?) -> Name {
     :step(step) => :whole(signed(step))
     :size(size) => name_of_size(size, range)
     :jump(trays) => :whole("{trays}")
-    :first_coin | :before_jumps => :whole("1st")
+    :first_coin(_) => :whole("1st")
   }
 }
 

@@ -25,38 +25,51 @@ pub fn sortings_for(range: Range?) -> List<Sorting> {
   Sorting.all.filter(sorting => sorting.applies_to(range))
 }
 
-// The first coin has no neighbor to step or jump from, so it has a tray to itself in each.
+// These go by a coin and the one before it. The first coin has none before it, so each of them
+// gives it a tray to itself, which is never judged.
+pub type NeighborSorting = Sorting where it is :steps | :jumps
+
 pub type Tray =
   | ending(Digit)
   | repeat(Repeat)
   | step(Step)
-  | first_coin
   | size(Digit)
   | jump(Digit)
-  | before_jumps
+  | first_coin(NeighborSorting)
 
-pub fn Tray.is_for_first_coin(self) -> Bool { self is :first_coin | :before_jumps }
+// A tray that a coin lands in for its digits, and not for its place. Only these have odds.
+pub type OrdinaryTray = Tray where it is not :first_coin(_)
 
 pub fn Sorting.trays(self) -> List<Tray> {
   claim every wanted: Tray {
     result.count(tray => tray == wanted) == if wanted.sorting() == self { 1 } else { 0 }
   }
 
+  ordinary: List<Tray> = @ordinary_trays()
+  if NeighborSorting.of(self) is some(sorting) {
+    [Tray.first_coin(sorting)] + ordinary
+  } else {
+    ordinary
+  }
+}
+
+pub fn Sorting.ordinary_trays(self) -> List<OrdinaryTray> {
   match self {
     :last_digit => List.filled_by(10, digit => Tray.ending(digit))
     :repeats => [:repeat(:no_repeat), :repeat(:split), :repeat(:double), :repeat(:triple)]
-    :steps => List.filled_by(11, at => if at == 0 { Tray.first_coin } else { Tray.step(at - 5) })
+    :steps => List.filled_by(10, at => Tray.step(at - 4))
     :size => List.filled_by(10, size => Tray.size(size))
-    :jumps => List.filled_by(11, at => if at == 0 { Tray.before_jumps } else { Tray.jump(at - 1) })
+    :jumps => List.filled_by(10, trays => Tray.jump(trays))
   }
 }
 
 pub table Tray.sorting(self) -> Sorting {
-  :ending(_)                => :last_digit
-  :repeat(_)                => :repeats
-  :step(_) or :first_coin   => :steps
-  :size(_)                  => :size
-  :jump(_) or :before_jumps => :jumps
+  :ending(_)           => :last_digit
+  :repeat(_)           => :repeats
+  :step(_)             => :steps
+  :size(_)             => :size
+  :jump(_)             => :jumps
+  :first_coin(sorting) => sorting
 }
 
 // What each tray is for, in terms of the digits that were typed. A coin's place is its position in
@@ -77,7 +90,7 @@ pub spec fn Tray.is_for(self, batch: Batch, place: Int) -> Bool {
     :jump(trays) => place > 0
       and batch.range is some(range)
       and (tenth_of(coin, range) - tenth_of(coins[place - 1], range)).abs() == trays
-    :first_coin | :before_jumps => place == 0
+    :first_coin(_) => place == 0
   }
 }
 
@@ -115,10 +128,9 @@ pub fn Sorting.tray_for(self, batch: Batch, place: Int) -> Tray {
   match self {
     :last_digit => :ending(last_digit(coins[place]))
     :repeats => :repeat(repeat_in(coins[place]))
-    :steps if place == 0 => :first_coin
+    :steps | :jumps if place == 0 => :first_coin(self)
     :steps => :step(step_between(last_digit(coins[place - 1]), last_digit(coins[place])))
     :size => :size(size_at(batch, place))
-    :jumps if place == 0 => :before_jumps
     :jumps => :jump(jump_between(size_at(batch, place - 1), size_at(batch, place)))
   }
 }

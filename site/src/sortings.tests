@@ -21,7 +21,8 @@ test "a number goes by its longest run, and leading zeros count" {
 
 test "a step goes the shorter way round the dial, from one last digit to the next" {
   expect trays_for(:steps, "47 18 8 39 100 9 04 19 25") == [
-    :first_coin, :step(1), :step(0), :step(1), :step(1), :step(-1), :step(5), :step(5), :step(-4),
+    :first_coin(:steps), :step(1), :step(0), :step(1), :step(1), :step(-1), :step(5), :step(5),
+    :step(-4),
   ]
 }
 
@@ -48,5 +49,5 @@ test "size goes by value, and a jump by how far apart two sizes are" {
   (text, range) = ("007 38 120 0099 97", range_of("001", "120"))
   expect trays_for(:size, text, range: range) == [:size(0), :size(3), :size(9), :size(8), :size(8)]
   expect trays_for(:jumps, text, range: range)
-    == [:before_jumps, :jump(3), :jump(6), :jump(1), :jump(0)]
+    == [:first_coin(:jumps), :jump(3), :jump(6), :jump(1), :jump(0)]
 }

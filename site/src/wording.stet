@@ -71,7 +71,7 @@ pub fn name_of_tray(tray: Tray, range: Range?) -> Text {
     :step(step) => "Step of {signed(step)}"
     :size(size) => name_of_size(size, range).across()
     :jump(trays) => "Jump of {trays}"
-    :first_coin | :before_jumps => "First coin"
+    :first_coin(_) => "First coin"
   }
 }
 
@@ -79,7 +79,7 @@ pub fn name_of_tray(tray: Tray, range: Range?) -> Text {
 pub fn why_unjudged(sorting: Sorting, range: Range?) -> List<Text> {
   asked = range else return []
   Certainty.all.filter_map(certainty => {
-    trays = sorting.trays().filter(tray => certainty_of(tray, asked) == certainty)
+    trays = sorting.ordinary_trays().filter(tray => certainty_of(tray, asked) == certainty)
     if trays.is_empty() { return none }
     numbers = "from {name_of_range(asked)}{if sorting == :repeats { ", written the range's way," } else { "" }}"
     reason = match certainty {
@@ -115,7 +115,7 @@ pub fn name_of_habit(habit: Habit, range: Range?) -> Text {
     :size(size) => "{verb} {name_of_size(size, range).across()}"
     :jump(0) => "{verb} staying the same size"
     :jump(trays) => "{verb} jumping {trays.with_noun("tray", "trays")}"
-    :first_coin | :before_jumps => panic("the first coin's tray is never judged")
+    :first_coin(_) => panic("the first coin's tray is never judged")
   }
 }
 

@@ -56,7 +56,7 @@ const habit_names: List<(Tray, Text)> = [
 ]
 
 test "every habit that there can be has the right name" {
-  expect habit_names.map(row => row.0) == all_trays().filter(tray => not tray.is_for_first_coin())
+  expect habit_names.map(row => row.0) == all_trays().filter(tray => tray is not :first_coin(_))
   (lean, verb, count) = each((Lean.too_many, "Favors", 40), (Lean.too_few, "Avoids", 2))
   for (tray, name) in habit_names {
     habit = Habit { tray, lean, count, low: 8, high: 34, log_rarity: -11.5 }
