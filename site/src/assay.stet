@@ -7,13 +7,13 @@ import ./sortings { Pile, Sorting, Tray, lands_once }
 part lemmas/assay
 
 // With many fewer coins, even an empty tray for a digit would be within chance, and a pass would
-// mean nothing.
+// mean nothing. A range's stricter odds can take a few more than this to catch one.
 pub const min_coins = 70
 
 pub type Lean = too_few | too_many
 pub type Verdict = passed | flagged
 
-// A tray's coins and its chance range. It has no range if it isn't judged.
+// A tray's coins and its chance range. It has no chance range if it isn't judged.
 pub data Tally { pile: Pile, chance: Chance? }
 
 pub fn Tally.count(self) -> Int { @pile.places.size }

@@ -5,7 +5,7 @@ import ./coins { Batch }
 import ./sortings { Tray }
 
 // The picture is this many units high. It's as wide as its canvas up to `widest`, and a larger
-// canvas magnifies it. style.css gives the canvas the same shape.
+// canvas magnifies it. machine.css gives the canvas the same shape.
 pub const height = 480.0
 pub const widest = 580.0
 pub const narrowest = 240.0

@@ -1,4 +1,4 @@
-// These tests fill the browser's storage, so that a tab's save fails. In most of them, another tab
+// These tests fill the browser's storage, so that a tab's save fails. In some of them, another tab
 // goes on using the logbook.
 import random
 import test_tabs { BrowserTab, css }

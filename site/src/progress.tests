@@ -13,7 +13,7 @@ fn numbers_before(batches: [Batch]) -> List<Int?> {
   batches.map(batch => number_to_compare_with(batch, logbook))
 }
 
-test "a try is compared with the one just before it, and one that isn't in the logbook with none" {
+test "a try is compared with the nearest one before it, and one that isn't in the logbook with none" {
   logbook = Logbook { all: ["1", "2", "3"].map(text => Attempt(seventy(text), 1)) }
   expect number_to_compare_with(seventy("1"), logbook) is none
   expect number_to_compare_with(seventy("2"), logbook) == 1

@@ -1,4 +1,5 @@
-// These tests look at the browser's storage, and at what the logbook makes of it.
+// These tests look at the browser's storage, and at what the logbook makes of it when it's damaged.
+// Those that fill it are in full_storage.tests.
 import test_tabs { BrowserTab, css, wait }
 import ./batches { cut_short, example_numbers }
 import ./visits {
